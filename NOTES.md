@@ -1,0 +1,18 @@
+# Notes
+
+## Open questions
+- **Which leads can the rules ask for?** The spec says that a game "usually" takes a two-point lead.
+  A game or a set here takes a lead of two or of one, which are the leads that tennis uses. A
+  tiebreak always takes two.
+- **Is a tie that nobody can win refused if the match can't reach it?** No. In a one-set match only
+  the final set's rules count.
+
+## Rules that must always hold
+1. Every chance is the exact one that the scoring rules give. Nothing is sampled or cut short, and no
+   share of the chance goes missing.
+2. The right player serves: the server alternates by game, changes after a tiebreak's first point
+   and then every two, and carries on from one set into the next.
+3. If there's any chance of playing forever, I get no figures, and I'm told where play gets stuck.
+   A match that's sure to end is never refused for that.
+4. A printed figure is the exact chance, rounded once. It only says 0% or 100% when that's certain.
+5. A chance or a rule that makes no sense is refused, and never guessed at.
