@@ -1,0 +1,109 @@
+// An exact probability, and how it's read and printed.
+import big { Integer, Nat }
+import system
+
+// The fraction `part / whole`, which needn't be in its lowest terms.
+pub data Chance { part: Nat, whole: Nat } where not whole.is_zero(), part.compare(whole) <= 0
+
+pub Chance is Shown {
+  fn text(self) -> Text { @fraction() }
+}
+
+pub Chance is FromText {
+  misfit = "must be a chance from 0 to 1, such as 0.65, 65% or 13/20"
+
+  fn read(text: Str) -> Chance? { parse(text) }
+}
+
+// Reads a decimal, a percentage or a fraction, with no rounding.
+pub fn parse(text: Str) -> Chance? {
+  if text.cut('/') is (top, some(bottom)) {
+    return ratio(try parse_digits(top), try parse_digits(bottom))
+  }
+
+  if text.strip_suffix("%") is some(number) {
+    parse_decimal(number, 2)
+  } else {
+    parse_decimal(text, 0)
+  }
+}
+
+// Reads a decimal whose point has been moved `shift` places to the right.
+fn parse_decimal(text: Str, shift: u8) -> Chance? {
+  (units, after_point) = text.cut('.')
+  places = after_point else ""
+  ratio(try parse_digits("{units}{places}"), power_of_ten(places.size + shift))
+}
+
+fn parse_digits(text: Str) -> Nat? { Nat.parse_decimal(text, system.no_limit) }
+
+fn ratio(take part: Nat, take whole: Nat) -> Chance? {
+  if whole.is_zero() or part.compare(whole) > 0 { none } else { Chance { part, whole } }
+}
+
+fn power_of_ten(exponent: Size) -> Nat { Nat.from_u64(10).pow(exponent) }
+
+// Returns the chance in its lowest terms, such as "13/20", "0" or "1".
+pub fn Chance.fraction(self) -> Text {
+  common = @part.gcd(@whole)
+  top = @part.div_rem(common) else panic("a whole isn't zero, so nor is its divisor")
+  bottom = @whole.div_rem(common) else panic("a whole isn't zero, so nor is its divisor")
+  if bottom.quotient == Nat.from_u64(1) {
+    "{top.quotient}"
+  } else {
+    "{top.quotient}/{bottom.quotient}"
+  }
+}
+
+// A chance as a whole number of steps. One that would round to impossible or to certain, and isn't,
+// has a case of its own.
+type Rounded = near(Nat) | almost_impossible | almost_certain
+
+// Rounds to the nearest of `steps` equal steps. A tie goes to the even one, so that a chance and
+// its opposite still add up to 100%.
+fn Chance.rounded(self, steps: Nat) -> Rounded {
+  // The error is at most half a step.
+  claim if result is :near(count) {
+    2 * (count.value() * @whole.value() - @part.value() * steps.value()).abs() <= @whole.value()
+  }
+
+  // Only what's impossible is called 0%, and only what's certain 100%.
+  claim if result is :near(count) and count.value() == 0 { @part.value() == 0 }
+  claim if result is :near(count) and count.value() == steps.value() {
+    @part.value() == @whole.value()
+  }
+
+  // The other two cases are kept for chances within half a step of those.
+  claim if result is :almost_impossible {
+    @part.value() > 0 and 2 * @part.value() * steps.value() <= @whole.value()
+  }
+
+  claim if result is :almost_certain {
+    @part.value() < @whole.value()
+      and 2 * (@whole.value() - @part.value()) * steps.value() <= @whole.value()
+  }
+
+  nearest = @part.mul(steps).to_integer().div_rounded(@whole.to_integer(), :half_even)
+    else panic("a whole isn't zero")
+  count = nearest.magnitude
+  if count.is_zero() and not @part.is_zero() { return :almost_impossible }
+  if count.compare(steps) == 0 and @part.compare(@whole) != 0 { return :almost_certain }
+  :near(count)
+}
+
+// Returns a percentage with this many decimal places, such as "65.00%", "<0.01%" or ">99.99%".
+pub fn Chance.percent(self, places: Size) -> Text {
+  match @rounded(power_of_ten(places).mul(Nat.from_u64(100))) {
+    :near(count) => "{with_point(count.decimal(), places)}%"
+    :almost_impossible => "<{with_point("1", places)}%"
+    :almost_certain => ">{with_point("99" + "9".repeat(places), places)}%"
+  }
+}
+
+// Puts a decimal point before the last `places` digits.
+fn with_point(digits: Str, places: Size) -> Text {
+  if places == 0 { return digits }
+  padded = digits.pad_start(places + 1, '0')
+  point = padded.size - places
+  "{padded[..point]}.{padded[point..]}"
+}

@@ -1,0 +1,42 @@
+fn of(text: Str) -> Chance { parse(text) else panic("the test's chance is valid") }
+
+test "a decimal, a percentage and a fraction are read exactly" {
+  expect of(each("0.65", ".65", "0.6500", "65%", "65.0%", "13/20", "130/200")).fraction() == "13/20"
+  expect of(each("0", "0.0", "0%", "0/7")).fraction() == "0"
+  expect of(each("1", "1.", "1.000", "100%", "7/7")).fraction() == "1"
+  expect of("0.5%").fraction() == "1/200"
+  expect of("0.{"9".repeat(30)}").fraction() == "{"9".repeat(30)}/1{"0".repeat(30)}"
+}
+
+test "what isn't a chance is refused" {
+  expect parse(each("65", "1.0000000000000000000001", "101%", "3/2", "-0.1", "0/0", "1/0")) is none
+  expect parse(each("", ".", "%", "/", "1/", "/2", "0.1.2", "1/2/3", "1/2%", "5%%")) is none
+  expect parse(each("nan", "1e-3", "0,5", " 0.5", "+0.5", "0.5/1", "½")) is none
+}
+
+test "a percentage is rounded once, and a tie goes to the even digit" {
+  expect of("2/3").percent(4) == "66.6667%"
+  expect of("2/3").percent(0) == "67%"
+  expect of("2/3").percent(25) == "66.{"6".repeat(24)}7%"
+  expect of("0.0005").percent(3) == "0.050%"
+  expect of("0.125").percent(0) == "12%"
+  expect of("0.875").percent(0) == "88%"
+  expect of("0.12500000000000000000000001").percent(0) == "13%"
+}
+
+test "only a sure thing is printed as 0% or 100%" {
+  expect of("0").percent(2) == "0.00%"
+  expect of("1").percent(2) == "100.00%"
+  expect of("0.00001").percent(2) == "<0.01%"
+  expect of("0.99999").percent(2) == ">99.99%"
+  expect of("0.005").percent(0) == "<1%"
+  expect of("0.995").percent(0) == ">99%"
+}
+
+test "a fraction reads back as the same chance" (wins: u32, losses: u32) {
+  whole = Int(wins) + losses + 1
+  again = of(of("{wins}/{whole}").fraction())
+  expect again.part.mul(Nat.from_u64(u64(whole))) == again.whole.mul(Nat.from_u64(wins))
+}
+
+test "any text is read or refused" (text: Text) { _ = parse(text)?.percent(2) }
