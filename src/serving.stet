@@ -1,0 +1,55 @@
+// Who serves each contest in a run of them. A contest is a point or a game.
+import ./odds { Odds, Player }
+
+pub type Rotation =
+  | same_server  // the points of a game
+  | alternate    // the games of a match
+  | tiebreak     // the points of a tiebreak
+
+// The serve order as an umpire would keep it, one contest at a time.
+pub spec fn Rotation.umpires_server(self, first: Player, played: Int) -> Player {
+  claim if played >= 0 {
+    (result == first) == match self {
+      :same_server => true
+      :alternate => played % 2 == 0
+      :tiebreak => played % 4 == 0 or played % 4 == 3
+    }
+  }
+
+  if played <= 0 { return first }
+  previous = @umpires_server(first, played - 1)
+  changes = match self {
+    :same_server => false
+    :alternate => true
+    :tiebreak => played % 2 == 1  // after the first point, and then every two
+  }
+
+  if changes { previous.other() } else { previous }
+}
+
+// Returns who serves once this many contests have been played.
+pub fn Rotation.server(self, first: Player, played: Size) -> Player {
+  claim result == @umpires_server(first, played)
+
+  is_first = match self {
+    :same_server => true
+    :alternate => played % 2 == 0
+    :tiebreak => played % 4 is 0 | 3
+  }
+
+  if is_first { first } else { first.other() }
+}
+
+// The odds of one contest, which depend only on who serves it.
+pub data ByServer { a: Odds, b: Odds }
+
+pub fn ByServer.get(self, server: Player) -> read Odds {
+  if server == :a { @a } else { @b }
+}
+
+pub data Serving { first: Player, rotation: Rotation, contests: ByServer }
+
+// Returns the odds of the next contest, once this many have been played.
+pub fn Serving.odds(self, played: Size) -> read Odds {
+  @contests.get(@rotation.server(@first, played))
+}
