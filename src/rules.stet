@@ -1,0 +1,60 @@
+// The scoring rules, and the short form in which a set's rules are written.
+import ./race { Count, Race }
+
+pub type Lead = Int where 1 <= it <= 2
+pub data GameRules { points: Count, lead: Lead }
+
+// What decides a set that reaches its tie.
+pub type Decider = tiebreak(points: Count) | advantage | deciding_game
+
+pub data SetRules { games: Race, decider: Decider }
+
+pub type BestOf = Count where it % 2 == 1, "must be odd"
+
+// The final set is the last one that could be played.
+pub data Rules { game: GameRules, set: SetRules, final_set: SetRules, best_of: BestOf }
+
+pub SetRules is Shown {
+  fn text(self) -> Text {
+    match @decider {
+      :tiebreak(points) if @games.tie_at == 0 => "tb{points}"
+      :tiebreak(points) => "{@games.target}/tb{points}@{@games.tie_at}"
+      :advantage => "{@games.target}/adv"
+      :deciding_game => "{@games.target}/game"
+    }
+  }
+}
+
+pub SetRules is FromText {
+  misfit = "must be like 6/tb7, 6/tb7@12, 6/adv, 6/game or tb10, and a set to 6 can't have its tiebreak before 5-5"
+
+  fn read(text: Str) -> SetRules? { parse_set(text) }
+}
+
+// Reads GAMES/tbPOINTS, GAMES/tbPOINTS@TIE, GAMES/adv, GAMES/game or tbPOINTS.
+pub fn parse_set(text: Str) -> SetRules? {
+  (before, some(ending)) = text.cut('/')
+    else return SetRules { games: Race.to(1), decider: try parse_tiebreak(text) }
+
+  target = try Count.of(try parse_size(before))
+  if ending == "adv" {
+    return SetRules { games: Race.to(target), decider: :advantage }
+  }
+
+  if ending == "game" {
+    return SetRules { games: Race.to(target), decider: :deciding_game }
+  }
+
+  (tiebreak, at) = ending.cut('@')
+  tie_at = if at is some(digits) { try parse_size(digits) } else { target }
+
+  // A set could pass an earlier tie by, and the rules wouldn't say what decides it then.
+  if tie_at < target - 1 { return none }
+  SetRules { games: Race { target, tie_at }, decider: try parse_tiebreak(tiebreak) }
+}
+
+fn parse_tiebreak(text: Str) -> Decider? {
+  :tiebreak(try Count.of(try parse_size(try text.strip_prefix("tb"))))
+}
+
+fn parse_size(text: Str) -> Size? { Size.of(try text.parse_digits(10)) }
