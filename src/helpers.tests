@@ -1,5 +1,7 @@
 import ./chance { Chance }
 import ./odds { Odds, Player }
+import ./rules { SetRules }
+import ./serving { ByServer }
 
 pub fn chance_of(text: Str) -> Chance {
   chance.parse(text) else panic("the test's chance is valid")
@@ -10,3 +12,8 @@ pub fn odds_of(player: Player, text: Str) -> Odds { Odds.of(player, chance_of(te
 
 // Returns A's chance, as a fraction in its lowest terms.
 pub fn a_wins(odds: Odds) -> Text { odds.chance(:a).fraction() }
+
+// Returns the odds of a point, given each player's chance of winning one on serve.
+pub fn points_of(a: Str, b: Str) -> ByServer { ByServer { a: odds_of(:a, a), b: odds_of(:b, b) } }
+
+pub fn set_of(text: Str) -> SetRules { rules.parse_set(text) else panic("the test's set is valid") }

@@ -1,0 +1,40 @@
+// The odds of a game, a tiebreak and a set.
+import ./odds { Odds, Player }
+import ./race { Count, Outcome, Race }
+import ./rules { GameRules, SetRules }
+import ./serving { ByServer, Serving }
+
+// Returns the odds of a game that this player serves.
+pub fn game(points: ByServer, rules: GameRules, server: Player) -> Odds {
+  race = Race.to(rules.points)
+  serving = Serving { first: server, rotation: :same_server, contests: points }
+  if rules.lead == 1 {
+    return race.play_with_decider(serving, points.get(server)).odds()
+  }
+
+  outcome = race.play_with_deuce(serving) else panic("one player can win two points on one serve")
+  outcome.odds()
+}
+
+// Returns the odds of a tiebreak that this player serves first in, or none if it never ends.
+pub fn tiebreak(points: ByServer, target: Count, first: Player) -> Odds? {
+  serving = Serving { first, rotation: :tiebreak, contests: points }
+  (try Race.to(target).play_with_deuce(serving)).odds()
+}
+
+// Returns the outcome of a set that this player serves first in, or none if it never ends.
+//
+// A tie only never ends if the server is sure to win every point, or to lose every one. The score
+// is then level after each pair of games or points, so the set is sure to reach that tie.
+pub fn set(points: ByServer, games: ByServer, rules: SetRules, opener: Player) -> Outcome? {
+  serving = Serving { first: opener, rotation: :alternate, contests: games }
+
+  // The tie comes after an even number of games, so it's the opener's turn to serve. A tiebreak
+  // counts as one game, and so whoever serves first in it receives first in the next set.
+  match rules.decider {
+    :advantage => rules.games.play_with_deuce(serving)
+    :deciding_game => rules.games.play_with_decider(serving, games.get(opener))
+    :tiebreak(target) =>
+      rules.games.play_with_decider(serving, try tiebreak(points, target, opener))
+  }
+}

@@ -1,0 +1,56 @@
+// The long figures here come from a separate calculation in exact fractions.
+import ./helpers { a_wins, points_of, set_of }
+
+const usual_game = GameRules { points: 4, lead: 2 }
+
+test "a game depends only on its server's chance" {
+  expect a_wins(game(points_of("0.6", "0.7"), usual_game, :a)) == "29889/40625"
+  expect a_wins(game(points_of("0.6", "0.7"), usual_game, :b)) == "8991/90625"
+  expect a_wins(game(points_of("1", "1"), usual_game, :a)) == "1"
+  expect a_wins(game(points_of("0", "0"), usual_game, :a)) == "0"
+}
+
+test "with a lead of one, a single point decides deuce" {
+  expect a_wins(game(points_of("0.6", "0.7"), GameRules { points: 4, lead: 1 }, :a))
+    == "11097/15625"
+  expect a_wins(game(points_of("0.6", "0.7"), GameRules { points: 1, lead: 1 }, :b)) == "3/10"
+}
+
+test "a tiebreak's odds don't depend on who serves first" {
+  expect tiebreak(points_of("2/3", "1/2"), 7, each(Player.all)).map(a_wins) == "52501/69984"
+}
+
+fn play_set(a: Str, b: Str, rules: Str, opener: Player) -> Outcome? {
+  points = points_of(a, b)
+  games = ByServer { a: game(points, usual_game, :a), b: game(points, usual_game, :b) }
+  set(points, games, set_of(rules), opener)
+}
+
+fn a_wins_set(rules: Str, opener: Player) -> Text? {
+  (try play_set("0.65", "0.6", rules, opener)).odds().chance(:a).percent(10)
+}
+
+test "each kind of set" {
+  opener = each(Player.all)
+  expect a_wins_set("6/tb7", opener) == "66.3494802310%"
+  expect a_wins_set("6/tb7@12", opener) == "67.3077169260%"
+  expect a_wins_set("4/tb5@3", opener) == "62.8150190440%"
+  expect a_wins_set("6/adv", opener) == "67.3902128484%"
+  expect a_wins_set("tb10", opener) == "59.5399001134%"
+}
+
+test "the opener serves a deciding game" {
+  expect a_wins_set("6/game", :a) == "73.0081747567%"
+  expect a_wins_set("6/game", :b) == "56.5825793111%"
+}
+
+test "a tiebreak counts as one game" {
+  outcome = play_set("0.65", "0.6", "tb7", :a) else panic("it ends")
+  expect outcome.even == Odds.zero()
+}
+
+test "a set never ends if the server always wins, or always loses, and it takes a lead of two" {
+  sure = each("0", "1")
+  expect play_set(sure, sure, each("6/tb7", "6/adv", "tb1"), each(Player.all)) is none
+  expect play_set(sure, sure, "6/game", :a) is not none
+}
