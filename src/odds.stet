@@ -48,6 +48,12 @@ pub fn Odds.total(self) -> Nat { @a.add(@b) }
 pub fn Odds.add(self, other: Odds) -> Odds { Odds { a: @a.add(other.a), b: @b.add(other.b) } }
 pub fn Odds.scaled(self, factor: Nat) -> Odds { Odds { a: @a.mul(factor), b: @b.mul(factor) } }
 
+// Returns the odds of something that this contest leads to, given its odds once A or B has won the
+// contest. Those have to be out of the same total.
+pub fn Odds.leading_to(self, after_a: Odds, after_b: Odds) -> Odds {
+  after_a.scaled(@a).add(after_b.scaled(@b))
+}
+
 // Returns the odds from a tie that takes a lead of two to end, where the contests come in pairs
 // with these odds. A pair that's split brings the tie back, so only the pairs that one player
 // sweeps count. Returns none if every pair is split, so that the tie never ends.

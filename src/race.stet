@@ -46,11 +46,15 @@ pub fn Outcome.of(take odds: Odds, length: Parity) -> Outcome {
 // Returns the odds of winning, however long it takes.
 pub fn Outcome.odds(self) -> Odds { @even.add(@odd) }
 
+pub fn Outcome.scaled(self, factor: Nat) -> Outcome {
+  Outcome { even: @even.scaled(factor), odd: @odd.scaled(factor) }
+}
+
 // Returns the outcome from a score, given the next contest's odds and where each result leads.
 fn before_contest(contest: Odds, after_a: Outcome, after_b: Outcome) -> Outcome {
   Outcome {
-    even: after_a.even.scaled(contest.a).add(after_b.even.scaled(contest.b)),
-    odd: after_a.odd.scaled(contest.a).add(after_b.odd.scaled(contest.b)),
+    even: contest.leading_to(after_a.even, after_b.even),
+    odd: contest.leading_to(after_a.odd, after_b.odd),
   }
 }
 

@@ -40,7 +40,7 @@ pub fn Rotation.server(self, first: Player, played: Size) -> Player {
   if is_first { first } else { first.other() }
 }
 
-// The odds of one contest, which depend only on who serves it.
+// The odds of a contest if A serves it, or serves first in it, and if B does.
 pub data ByServer { a: Odds, b: Odds }
 
 pub fn ByServer.get(self, server: Player) -> read Odds {

@@ -1,0 +1,52 @@
+// The long figures here come from a separate calculation in exact fractions.
+import ./helpers { a_wins, points_of, set_of }
+import ./rules { GameRules }
+
+fn rules_of(best_of: BestOf, set: Str, final_set: Str) -> Rules {
+  Rules {
+    game: GameRules { points: 4, lead: 2 },
+    set: set_of(set),
+    final_set: set_of(final_set),
+    best_of,
+  }
+}
+
+fn a_wins_match(rules: Rules, first_server: Player) -> Text {
+  forecast(points_of("0.65", "0.6"), rules, first_server).whole_match.chance(:a).percent(10)
+}
+
+test "the usual formats, where it doesn't matter who serves first" {
+  first = each(Player.all)
+  expect a_wins_match(rules_of(1, "6/adv", "6/tb7"), first) == "66.3494802310%"
+  expect a_wins_match(rules_of(3, "6/tb7", "6/tb7"), first) == "73.6501591364%"
+  expect a_wins_match(rules_of(3, "6/tb7", "tb10"), first) == "70.6094167265%"
+  expect a_wins_match(rules_of(5, "6/tb7", "6/tb7"), first) == "78.5402148196%"
+  expect a_wins_match(rules_of(5, "6/tb7", "6/adv"), first) == "78.8514932442%"
+}
+
+test "with deciding games, the serve order between sets changes the answer" {
+  expect a_wins_match(rules_of(3, "6/game", "6/game"), :a) == "75.4088073965%"
+  expect a_wins_match(rules_of(3, "6/game", "6/game"), :b) == "68.4841946560%"
+  expect a_wins_match(rules_of(5, "6/tb7", "6/game"), :a) == "78.0842079386%"
+  expect a_wins_match(rules_of(5, "6/tb7", "6/game"), :b) == "78.0842076492%"
+}
+
+test "unbeatable servers get stuck in the first set that takes a lead of two" {
+  sure = each("0", "1")
+  points = points_of(sure, sure)
+  expect forecast(points, rules_of(3, "6/tb7", "6/game"), :a) fails Stuck { set_number: 1, .. }
+  expect forecast(points, rules_of(5, "6/game", "6/adv"), :a) fails Stuck { set_number: 5, .. }
+}
+
+test "unbeatable servers finish if no set that's played takes a lead of two" {
+  expect a_wins(forecast(points_of("1", "1"), rules_of(3, "6/game", "6/game"), :a).whole_match)
+    == "1"
+  expect a_wins(forecast(points_of("1", "1"), rules_of(1, "6/tb7", "6/game"), :b).whole_match)
+    == "0"
+}
+
+test "one unbeatable server is sure to win, however good the other is" {
+  points = points_of("1", each("0", "0.5", "0.999999999999999999999999"))
+  rules = rules_of(3, "6/tb7", "6/adv")
+  expect a_wins(forecast(points, rules, each(Player.all)).whole_match) == "1"
+}
