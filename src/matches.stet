@@ -75,7 +75,7 @@ fn Row.previous(self, race: Race, set: ByOpener) -> Row {
 
 // Returns the odds of a match for each player who might serve first, working back from the final
 // set.
-fn play_sets(best_of: BestOf, set: ByOpener, final_set: ByServer) -> ByServer {
+fn play_sets(best_of: BestOf, set: ByOpener, take final_set: ByServer) -> ByServer {
   race = Race.to(best_of / 2 + 1)
   var row = Row { played: best_of - 1, odds: [final_set], total: final_set.a.total() }
   while row.played > 0 { row = row.previous(race, set) }

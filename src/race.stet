@@ -4,7 +4,7 @@ import big { Nat }
 import ./odds { Odds, Player, win_by_two }
 import ./serving { Serving }
 
-pub type Count = Size where it >= 1
+pub type Count = Int where 1 <= it <= 1 << 56  // Any Size but zero.
 
 // The winner is the first to have `target` contests and a lead of two. If nobody has by the time
 // that both have `tie_at`, something else decides: deuce, a tiebreak or one more contest.

@@ -1,0 +1,104 @@
+// These tests run the real main on a simulated machine.
+import server/scenarios { CommandResult, run_command }
+
+fn with_tool(scene: fn()) { scenarios.run(main, autostart: false, scene) }
+
+test "the usual rules" with scenarios {
+  expected = """
+    Match:  best of 3 sets, and A serves first
+    Game:   first to 4 points, by 2
+    Set:    first to 6 games, by 2, with a tiebreak to 7 at 6-6
+
+                                                 A         B
+    Wins a point that A serves            65.0000%  35.0000%
+    Wins a point that B serves            40.0000%  60.0000%
+    Wins a game that A serves             82.9645%  17.0355%
+    Wins a game that B serves             26.4271%  73.5729%
+    Wins a set that A opens               66.3495%  33.6505%
+    Wins a set that B opens               66.3495%  33.6505%
+    Opens the set after one that A opens  45.3080%  54.6920%
+    Opens the set after one that B opens  43.9672%  56.0328%
+    Wins the match                        73.6502%  26.3498%
+
+    """
+
+  with_tool(() => {
+    expect run_command("0.65 60%") == CommandResult { stdout: expected }
+  })
+}
+
+// Every game is one point, and every set one game, so this can be checked by hand. B serves the
+// first set and A the second. The final set is won by two games, at odds of 9 * 2 to 1 * 8 for A.
+// So A's chance is 0.2 * 0.9 + (0.2 * 0.1 + 0.8 * 0.9) * 18/26.
+test "every rule can be changed" with scenarios {
+  expected = """
+    Match:      best of 3 sets, and B serves first
+    Game:       first to 1 point, by 1
+    Set:        first to 1 game, by 1
+    Final set:  first to 1 game, by 2, with no tiebreak
+
+                                               A       B
+    Wins a point that A serves             90.0%   10.0%
+    Wins a point that B serves             20.0%   80.0%
+    Wins a game that A serves              90.0%   10.0%
+    Wins a game that B serves              20.0%   80.0%
+    Wins a set that A opens                90.0%   10.0%
+    Wins a set that B opens                20.0%   80.0%
+    Opens the set after one that A opens    0.0%  100.0%
+    Opens the set after one that B opens  100.0%    0.0%
+    Wins a final set that A opens          69.2%   30.8%
+    Wins a final set that B opens          69.2%   30.8%
+    Wins the match                         69.2%   30.8%
+
+    """
+
+  options = "--first b --game-points 1 --game-lead 1 --set 1/game --final-set 1/adv --places 1"
+  with_tool(() => {
+    expect run_command("0.9 4/5 {options}") == CommandResult { stdout: expected }
+  })
+}
+
+test "a one-set match is its own final set" with scenarios {
+  expected = """
+    Match:  best of 1 set, and A serves first
+    Game:   first to 4 points, by 2
+    Set:    just a tiebreak to 10
+
+                                  A    B
+    Wins a point that A serves  65%  35%
+    Wins a point that B serves  40%  60%
+    Wins a game that A serves   83%  17%
+    Wins a game that B serves   26%  74%
+    Wins a set that A opens     60%  40%
+    Wins a set that B opens     60%  40%
+    Wins the match              60%  40%
+
+    """
+
+  with_tool(() => {
+    expect run_command("0.65 0.6 --best-of 1 --final-set tb10 --places 0")
+      == CommandResult { stdout: expected }
+  })
+}
+
+table Mistake          | arguments: Str                | message: Str {
+  one_chance           | "0.6"                         | "too few arguments"
+  percent_without_sign | "65 0.6"                      | "A_SERVE must be a chance from 0 to 1"
+  negative_chance      | "0.6 -0.1"                    | "B_SERVE must be a chance from 0 to 1"
+  even_sets            | "0.6 0.6 --best-of 4"         | "--best-of: must be odd"
+  no_sets              | "0.6 0.6 --best-of -1"        | "--best-of must be at least 1"
+  no_points            | "0.6 0.6 --game-points 0"     | "--game-points must be at least 1"
+  no_lead              | "0.6 0.6 --game-lead 0"       | "--game-lead must be 1 to 2"
+  early_tiebreak       | "0.6 0.6 --set 6/tb7@4"       | "--set must be like 6/tb7"
+  third_player         | "0.6 0.6 --first c"           | "--first has to be one of a, b"
+  two_answers          | "0.6 0.6 --first a --first b" | "--first was given twice"
+}
+
+test "a mistake in the command line is named, and gives no figures" with scenarios {
+  mistake = each(Mistake.all)
+  with_tool(() => {
+    answer = run_command(mistake.arguments)
+    expect answer.exit_code == 2 and answer.stdout == ""
+    expect answer.stderr.starts_with("matchodds: {mistake.message}")
+  })
+}

@@ -1,0 +1,97 @@
+// The words and figures that the command prints.
+import unicode
+import ./matches { ByOpener, Forecast, next_opener }
+import ./odds { Odds, Player }
+import ./rules { Rules, SetRules }
+import ./serving { ByServer }
+
+// Something that one of the players will do, and the odds that it's A.
+pub data Line { label: Text, odds: Odds }
+
+// Returns the report's figures, from a point up to the match.
+pub fn lines(points: ByServer, rules: Rules, forecast: Forecast) -> List<Line> {
+  var found = List<Line>()
+  found += for_each_player(server => Line {
+    label: "Wins a point that {server.label} serves",
+    odds: points.get(server),
+  })
+
+  found += for_each_player(server => Line {
+    label: "Wins a game that {server.label} serves",
+    odds: forecast.games.get(server),
+  })
+
+  if forecast.set is some(set) {
+    found += winning_lines("a set", set)
+    found += for_each_player(opener => opening_line(set, opener))
+    if rules.final_set != rules.set { found += winning_lines("a final set", forecast.final_set) }
+  } else {
+    found += winning_lines("a set", forecast.final_set)
+  }
+
+  found.push(Line { label: "Wins the match", odds: forecast.whole_match })
+  found
+}
+
+fn for_each_player(line: fn(Player) -> Line) -> List<Line> { Player.all.map(line) }
+
+fn winning_lines(name: Str, set: ByOpener) -> List<Line> {
+  for_each_player(opener => Line {
+    label: "Wins {name} that {opener.label} opens",
+    odds: set.get(opener).odds(),
+  })
+}
+
+fn opening_line(set: ByOpener, opener: Player) -> Line {
+  outcome = set.get(opener)
+  after_even = Odds.certain(next_opener(opener, :even), outcome.even.total())
+  after_odd = Odds.certain(next_opener(opener, :odd), outcome.odd.total())
+  Line {
+    label: "Opens the set after one that {opener.label} opens",
+    odds: after_even.add(after_odd),
+  }
+}
+
+// Returns a table with a column of percentages for each player.
+pub fn percentages(figures: [Line], places: Size) -> Text {
+  var rows: List<List<Text>> = [["", "A", "B"]]
+  for line in figures {
+    rows.push([
+      line.label,
+      line.odds.chance(:a).percent(places),
+      line.odds.chance(:b).percent(places),
+    ])
+  }
+
+  unicode.format_table(rows, [:left, :right, :right])
+}
+
+// Returns the rules in words, so that a reader can check what was worked out.
+pub fn describe(rules: Rules, first_server: Player) -> Text {
+  var rows: List<List<Text>> = [
+    [
+      "Match:",
+      "best of {rules.best_of.with_noun("set", "sets")}, and {first_server.label} serves first",
+    ],
+    ["Game:", "first to {rules.game.points.with_noun("point", "points")}, by {rules.game.lead}"],
+    ["Set:", describe_set(if rules.best_of == 1 { rules.final_set } else { rules.set })],
+  ]
+
+  if rules.best_of > 1 and rules.final_set != rules.set {
+    rows.push(["Final set:", describe_set(rules.final_set)])
+  }
+
+  unicode.format_table(rows, [])
+}
+
+fn describe_set(rules: SetRules) -> Text {
+  race = "first to {rules.games.target.with_noun("game", "games")}"
+  match rules.decider {
+    :tiebreak(points) if rules.games.tie_at == 0 => "just a tiebreak to {points}"
+    :tiebreak(points) => "{race}, by 2, with a tiebreak to {points} at {level(rules.games.tie_at)}"
+    :advantage => "{race}, by 2, with no tiebreak"
+    :deciding_game => "{race}, by 1"
+  }
+}
+
+fn level(score: Int) -> Text { "{score}-{score}" }

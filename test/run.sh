@@ -1,0 +1,30 @@
+#!/bin/sh
+# Runs the built program, $PROGRAM, for each of its exit codes.
+set -eu
+
+expect_exit() {
+  expected=$1
+  shift
+  code=0
+  "$PROGRAM" "$@" > out 2> err || code=$?
+  [ "$code" = "$expected" ] || { echo "$*: exited with $code, not $expected: $(cat err)"; exit 1; }
+}
+
+expect_exit 0 0.65 0.6
+grep -q '^Wins the match  *73.6502%  26.3498%$' out
+
+expect_exit 0 --help
+grep -q '^usage' out
+
+expect_exit 1 1 1
+[ ! -s out ]
+grep -q 'never end' err
+
+expect_exit 2 65 60
+[ ! -s out ]
+
+if [ -w /dev/full ]; then
+  code=0
+  "$PROGRAM" 0.65 0.6 > /dev/full 2> err || code=$?
+  [ "$code" = 3 ]
+fi
