@@ -1,5 +1,6 @@
 import cli
 import io
+import system
 import ./chance { Chance }
 import ./matches
 import ./odds { Odds, Player }
@@ -30,6 +31,7 @@ data Options {
   game_points: Count = 4,     // the points that win a game
   game_lead: Lead = 2,        // the lead that a game takes: 2, or 1 for no-ad scoring
   places: Size = 4,           // decimal places in each percentage
+  fractions: Bool,            // also print A's chances as exact fractions
 }
 
 Options is cli.Cli {
@@ -54,12 +56,13 @@ fn main() -> u8 {
   points = ByServer { a: Odds.of(:a, options.a), b: Odds.of(:b, options.b) }
   scoring = options.rules()
   forecast = matches.forecast(points, scoring, options.first) catch stuck {
-    return io.report(1, "matchodds: play would never end in set {stuck.set_number}")
+    return io.report(1, "matchodds: {system.unquoted_line(report.refusal(stuck, points))}")
   }
 
   figures = report.lines(points, scoring, forecast)
-  output =
+  var output =
     "{report.describe(scoring, options.first)}\n{report.percentages(figures, options.places)}"
+  if options.fractions { output.add("\n{report.fractions(figures)}") }
   io.write_stdout(output) catch e { return io.report(3, "matchodds: output was lost: {e}") }
 
   0

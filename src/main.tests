@@ -102,3 +102,57 @@ test "a mistake in the command line is named, and gives no figures" with scenari
     expect answer.stderr.starts_with("matchodds: {mistake.message}")
   })
 }
+
+fn refused(place: Str, verb: Str) -> CommandResult {
+  CommandResult {
+    exit_code: 1,
+    stderr: "matchodds: this match would never end. Play gets stuck in {place}. "
+      + "Both players {verb} every point that they serve, so neither can ever lead by two.\n",
+  }
+}
+
+test "a match that would never end is refused, with the place where it gets stuck" with scenarios {
+  with_tool(() => {
+    expect run_command("1 1")
+      == refused("set 1, at 6-6 in games, in the tiebreak, from 6-6 in points", "win")
+    expect run_command("0 0% --set 4/tb5@3")
+      == refused("set 1, at 3-3 in games, in the tiebreak, from 4-4 in points", "lose")
+    expect run_command("1 1 --set 6/adv")
+      == refused("set 1, at 5-5 in games, with no tiebreak", "win")
+    expect run_command("1 1 --best-of 5 --set 6/game --final-set tb10")
+      == refused("set 5, at 0-0 in games, in the tiebreak, from 9-9 in points", "win")
+  })
+}
+
+test "a match that's sure to end isn't refused, however long it may take" with scenarios {
+  arguments = each("1 0.99999999999999999999999999 --set 6/adv", "1 1 --set 6/game", "1 0", "0.5 0")
+  with_tool(() => {
+    answer = run_command(arguments)
+    expect answer.exit_code == 0
+    expect answer.stdout.words().list().join(" ").ends_with("Wins the match 100.0000% 0.0000%")
+  })
+}
+
+// A tiebreak to 1 goes to A at odds of 2 * 1 to 1 * 1, so the match is (2/3)^2 * (1 + 2 * 1/3).
+test "the chances can be printed as exact fractions too" with scenarios {
+  expected = """
+
+    A's exact chances
+    Wins a point that A serves: 2/3
+    Wins a point that B serves: 1/2
+    Wins a game that A serves: 208/243
+    Wins a game that B serves: 1/2
+    Wins a set that A opens: 2/3
+    Wins a set that B opens: 2/3
+    Opens the set after one that A opens: 0
+    Opens the set after one that B opens: 1
+    Wins the match: 20/27
+
+    """
+
+  with_tool(() => {
+    percentages = run_command("2/3 1/2 --set tb1").stdout
+    expect run_command("2/3 1/2 --set tb1 --fractions")
+      == CommandResult { stdout: percentages + expected }
+  })
+}

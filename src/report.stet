@@ -1,6 +1,6 @@
 // The words and figures that the command prints.
 import unicode
-import ./matches { ByOpener, Forecast, next_opener }
+import ./matches { ByOpener, Forecast, Stuck, next_opener }
 import ./odds { Odds, Player }
 import ./rules { Rules, SetRules }
 import ./serving { ByServer }
@@ -66,6 +66,17 @@ pub fn percentages(figures: [Line], places: Size) -> Text {
   unicode.format_table(rows, [:left, :right, :right])
 }
 
+// Returns A's chances as fractions. They can run to hundreds of digits, which wouldn't suit a
+// table.
+pub fn fractions(figures: [Line]) -> Text {
+  var text = "A's exact chances\n"
+  for line in figures {
+    text.add("{line.label}: {line.odds.chance(:a).fraction()}\n")
+  }
+
+  text
+}
+
 // Returns the rules in words, so that a reader can check what was worked out.
 pub fn describe(rules: Rules, first_server: Player) -> Text {
   var rows: List<List<Text>> = [
@@ -92,6 +103,20 @@ fn describe_set(rules: SetRules) -> Text {
     :advantage => "{race}, by 2, with no tiebreak"
     :deciding_game => "{race}, by 1"
   }
+}
+
+// Says which tie never ends, and why.
+pub fn refusal(stuck: Stuck, points: ByServer) -> Text {
+  games = level(stuck.rules.games.tie_at)
+  place = match stuck.rules.decider {
+    :tiebreak(target) => "{games} in games, in the tiebreak, from {level(target - 1)} in points"
+    :advantage => "{games} in games, with no tiebreak"
+    :deciding_game => panic("a deciding game always ends")
+  }
+
+  verb = if points.a.b.is_zero() { "win" } else { "lose" }
+  "this match would never end. Play gets stuck in set {stuck.set_number}, at {place}. "
+    + "Both players {verb} every point that they serve, so neither can ever lead by two."
 }
 
 fn level(score: Int) -> Text { "{score}-{score}" }
