@@ -1,5 +1,6 @@
 // These tests run the real main on a simulated machine.
 import server/scenarios { CommandResult, run_command }
+import ./umpire { Format, SetFormat }
 
 fn with_tool(scene: fn()) { scenarios.run(main, autostart: false, scene) }
 
@@ -155,4 +156,107 @@ test "the chances can be printed as exact fractions too" with scenarios {
     expect run_command("2/3 1/2 --set tb1 --fractions")
       == CommandResult { stdout: percentages + expected }
   })
+}
+
+fn set_argument(set: SetFormat) -> Text {
+  match set.ending {
+    :tiebreak(at, points) => "{set.games}/tb{points}@{at}"
+    :advantage => "{set.games}/adv"
+    :deciding_game => "{set.games}/game"
+  }
+}
+
+// Runs the command with chances that are counted in quarters, and compares it with the model.
+fn compare_with_umpire(format: Format, a: Int, b: Int, first: Player) {
+  answer = run_command(
+    "{a}/4 {b}/4 --first {first.name} --best-of {format.best_of} --places 10"
+      + " --game-points {format.game_points} --game-lead {format.game_lead}"
+      + " --set {set_argument(format.set)} --final-set {set_argument(format.final_set)}"
+  )
+
+  match umpire.verdict(format, [F64(a) / 4.0, F64(b) / 4.0], Int(first)) {
+    :wins(a_wins, b_wins) => {
+      expect answer.exit_code == 0
+      for player, printed in answer.stdout.words().list().last_items(2) {
+        percent = printed.trim_chars(ascii_set("<>%")).to_float() else panic("it's a percentage")
+        expect (percent / 100.0 - [a_wins, b_wins][player]).abs() < 1e-9
+      }
+    }
+
+    :stuck(set_number, games, in_tiebreak) => {
+      expect answer.exit_code == 1 and answer.stdout == ""
+      expect answer.stderr.contains("stuck in set {set_number},")
+      expect answer.stderr.contains(
+        if in_tiebreak {
+          "{games[0]}-{games[1]} in games, in the tiebreak"
+        } else {
+          "with no tiebreak"
+        }
+      )
+    }
+  }
+}
+
+type Quarters = Int where 0 <= it <= 4
+type Few = Int where 1 <= it <= 4
+type SmallBestOf = Int where 1 <= it <= 5, it % 2 == 1
+type SmallEnding = tiebreak(delay: Quarters, points: Few) | advantage | deciding_game
+
+fn small_set(games: Few, ending: SmallEnding) -> SetFormat {
+  SetFormat {
+    games,
+    ending: match ending {
+      :tiebreak(delay, points) => :tiebreak(games - 1 + delay, points)
+      :advantage => :advantage
+      :deciding_game => :deciding_game
+    },
+  }
+}
+
+test "any small match agrees with an umpire's model" (
+  chances: (Quarters, Quarters),
+  first: Player,
+  game: (Few, Lead),
+  set: (Few, SmallEnding),
+  final_set: (Few, SmallEnding),
+  best_of: SmallBestOf,
+) with scenarios {
+  format = Format {
+    game_points: game.0,
+    game_lead: game.1,
+    set: small_set(set.0, set.1),
+    final_set: small_set(final_set.0, final_set.1),
+    best_of,
+  }
+
+  with_tool(() => compare_with_umpire(format, chances.0, chances.1, first))
+}
+
+test "the command refuses just when the model can get stuck" with scenarios {
+  endings: List<SmallEnding> = [:tiebreak(1, 2), :advantage, :deciding_game]
+  format = Format {
+    game_points: 2,
+    game_lead: 2,
+    set: small_set(2, each(endings)),
+    final_set: small_set(2, each(endings)),
+    best_of: each(1, 3, 5),
+  }
+
+  with_tool(() => {
+    for a in [0, 2, 4] {
+      for b in [0, 2, 4] { compare_with_umpire(format, a, b, :b) }
+    }
+  })
+}
+
+test "a full five-set match agrees with an umpire's model" with scenarios {
+  format = Format {
+    game_points: 4,
+    game_lead: 2,
+    set: SetFormat { games: 6, ending: :tiebreak(6, 7) },
+    final_set: SetFormat { games: 6, ending: :tiebreak(12, 10) },
+    best_of: 5,
+  }
+
+  with_tool(() => compare_with_umpire(format, 2, 1, :a))
 }
