@@ -58,44 +58,108 @@ fn before_contest(contest: Odds, after_a: Outcome, after_b: Outcome) -> Outcome 
   }
 }
 
+// All that settles a race's outcome. `tie` is its outcome from the tie.
+pub data Setup { race: Race, serving: Serving, tie: Outcome }
+
+// The total that the weights are out of, after this many contests.
+pub spec fn Setup.total_from(self, played: Int) -> Int {
+  decreases 2 * @race.tie_at - played
+
+  if played >= 2 * @race.tie_at { return @tie.total_weight() }
+  @serving.umpires_odds(played).total_weight() * @total_from(played + 1)
+}
+
+// The textbook recurrence, for the chance of one result from the score `a`-`b`.
+pub spec fn Setup.weight_from(self, winner: Player, length: Parity, a: Int, b: Int) -> Int {
+  decreases 2 * @race.tie_at - a - b
+
+  if max(a, b) >= @race.target and (a - b).abs() >= 2 {
+    is_this_result = (winner == :a) == (a > b) and (length == :even) == ((a + b) % 2 == 0)
+    return if is_this_result { @total_from(a + b) } else { 0 }
+  }
+
+  if a + b >= 2 * @race.tie_at { return @tie.weight(winner, length) }
+  next = @serving.umpires_odds(a + b)
+  next.weight(:a) * @weight_from(winner, length, a + 1, b)
+    + next.weight(:b) * @weight_from(winner, length, a, b + 1)
+}
+
+// Whether this is the recurrence's outcome from `a`-`b`, with none of the chance missing.
+pub spec fn Setup.leads_to(self, a: Int, b: Int, outcome: Outcome) -> Bool {
+  outcome.total_weight() == @total_from(a + b)
+    and outcome.weight(:a, :even) == @weight_from(:a, :even, a, b)
+    and outcome.weight(:a, :odd) == @weight_from(:a, :odd, a, b)
+    and outcome.weight(:b, :even) == @weight_from(:b, :even, a, b)
+    and outcome.weight(:b, :odd) == @weight_from(:b, :odd, a, b)
+}
+
 // The outcome from each score that's open after `played` contests, from A's highest score down.
 // Each is out of `total`.
 type Row { played: Int, outcomes: List<Outcome>, total: Nat }
 
+spec fn Setup.is_solved(self, row: Row) -> Bool {
+  highest = @race.highest_open(row.played)
+  0 <= row.played <= 2 * @race.tie_at
+    and row.total.value() == @total_from(row.played)
+    and row.outcomes.size == 2 * highest - row.played + 1
+    and every at, outcome in row.outcomes {
+      @leads_to(highest - at, row.played - highest + at, outcome)
+    }
+}
+
 // Returns the outcome from the score at which A has `a`. If that isn't open, the leader has won.
-fn Row.outcome(self, race: Race, a: Int) -> Outcome {
-  if @outcomes.get(race.highest_open(@played) - a) is some(open) { return open }
-  leader: Player = if 2 * a > @played { :a } else { :b }
-  Outcome.of(Odds.certain(leader, copy @total), Parity.of(@played))
+fn Setup.outcome_at(self, row: Row, a: Int) -> Outcome {
+  proved require @is_solved(row) and 0 <= a <= row.played
+  claim @leads_to(a, row.played - a, result)
+
+  if row.outcomes.get(@race.highest_open(row.played) - a) is some(open) { return open }
+  leader: Player = if 2 * a > row.played { :a } else { :b }
+  Outcome.of(Odds.certain(leader, copy row.total), Parity.of(row.played))
 }
 
 // Returns the row for one contest earlier.
-fn Row.previous(self, race: Race, contest: Odds) -> Row {
-  played = @played - 1
-  highest = race.highest_open(played)
+fn Setup.row_before(self, row: Row) -> Row {
+  proved require @is_solved(row) and row.played > 0
+  claim @is_solved(result) and result.played == row.played - 1
+
+  played = row.played - 1
+  contest = @serving.odds(played)
+  highest = @race.highest_open(played)
   var outcomes = List<Outcome>()
   for a in reverse played - highest..highest + 1 {
-    outcomes.push(before_contest(contest, @outcome(race, a + 1), @outcome(race, a)))
+    invariant outcomes.size == highest + 1 - a
+    invariant every at, outcome in outcomes {
+      @leads_to(highest - at, played - highest + at, outcome)
+    }
+
+    outcomes.push(before_contest(contest, @outcome_at(row, a + 1), @outcome_at(row, a)))
   }
 
-  Row { played, outcomes, total: @total.mul(contest.total()) }
+  Row { played, outcomes, total: row.total.mul(contest.total()) }
 }
 
-// Returns the outcome from 0-0, given the outcome from the tie.
-pub fn Race.play(self, serving: Serving, tie: Outcome) -> Outcome {
-  var row = Row { played: 2 * @tie_at, outcomes: [tie], total: tie.odds().total() }
-  while row.played > 0 { row = row.previous(self, serving.odds(row.played - 1)) }
-  row.outcome(self, 0)
+// Returns the outcome from 0-0.
+pub fn Setup.play(self) -> Outcome {
+  claim @leads_to(0, 0, result)
+
+  var row = Row { played: 2 * @race.tie_at, outcomes: [@tie], total: @tie.odds().total() }
+  while row.played > 0 {
+    invariant @is_solved(row)
+
+    row = @row_before(row)
+  }
+
+  @outcome_at(row, 0)
 }
 
 // Returns the outcome if one more contest, with these odds, decides the tie.
 pub fn Race.play_with_decider(self, serving: Serving, decider: Odds) -> Outcome {
-  @play(serving, Outcome.of(decider, :odd))
+  Setup { race: self, serving, tie: Outcome.of(decider, :odd) }.play()
 }
 
 // Returns the outcome if play goes on from the tie until someone leads by two, or none if nobody
 // ever can. In every rotation, each pair of contests from a tie has the same two servers.
 pub fn Race.play_with_deuce(self, serving: Serving) -> Outcome? {
   deuce = try win_by_two(serving.odds(2 * @tie_at), serving.odds(2 * @tie_at + 1))
-  @play(serving, Outcome.of(deuce, :even))
+  Setup { race: self, serving, tie: Outcome.of(deuce, :even) }.play()
 }

@@ -49,7 +49,14 @@ pub fn ByServer.get(self, server: Player) -> read Odds {
 
 pub data Serving { first: Player, rotation: Rotation, contests: ByServer }
 
+// The odds of the next contest, by the umpire's serve order.
+pub spec fn Serving.umpires_odds(self, played: Int) -> Odds {
+  if @rotation.umpires_server(@first, played) == :a { @contests.a } else { @contests.b }
+}
+
 // Returns the odds of the next contest, once this many have been played.
 pub fn Serving.odds(self, played: Size) -> read Odds {
+  claim result == @umpires_odds(played)
+
   @contests.get(@rotation.server(@first, played))
 }
