@@ -7,7 +7,8 @@ import ./serving { ByServer, Rotation }
 import ./tennis
 
 // A set's outcome for each player who might serve first in it. Both are out of the same total.
-pub data ByOpener { a: Outcome, b: Outcome }
+pub type ByOpener { pub readonly a: Outcome, pub readonly b: Outcome }
+  claim @a.total_weight() == @b.total_weight()
 
 pub fn ByOpener.get(self, opener: Player) -> read Outcome {
   if opener == :a { @a } else { @b }
@@ -35,51 +36,136 @@ pub fn next_opener(opener: Player, length: Parity) -> Player {
   if length == :even { opener } else { opener.other() }
 }
 
-// Returns the odds of the match from the start of a set that `opener` serves first in. `after_a`
-// and `after_b` are its odds once A or B has won that set, for each player who might serve next.
-fn before_set(set: ByOpener, opener: Player, after_a: ByServer, after_b: ByServer) -> Odds {
-  outcome = set.get(opener)
-  after_even = next_opener(opener, :even)
-  after_odd = next_opener(opener, :odd)
-  outcome.even.leading_to(after_a.get(after_even), after_b.get(after_even))
-    .add(outcome.odd.leading_to(after_a.get(after_odd), after_b.get(after_odd)))
+// All that settles a match's odds.
+pub data Sets { best_of: BestOf, set: ByOpener, final_set: ByOpener }
+
+fn Sets.race(self) -> Race { Race.to(@best_of / 2 + 1) }
+
+// The total that the weights are out of, after this many sets.
+pub spec fn Sets.total_from(self, played: Int) -> Int {
+  decreases @best_of - played
+
+  if played >= @best_of - 1 { return @final_set.a.total_weight() }
+  @set.a.total_weight() * @total_from(played + 1)
+}
+
+// The recurrence for a player's chance from `a`-`b` in sets, when `opener` is next to serve.
+pub spec fn Sets.weight_from(self, winner: Player, a: Int, b: Int, opener: Player) -> Int {
+  decreases @best_of - a - b
+
+  if 2 * max(a, b) > @best_of {
+    return if (winner == :a) == (a > b) { @total_from(a + b) } else { 0 }
+  }
+
+  if a + b >= @best_of - 1 {
+    last = @final_set.get(opener)
+    return last.weight(winner, :even) + last.weight(winner, :odd)
+  }
+
+  set = @set.get(opener)
+  set.weight(:a, :even) * @weight_from(winner, a + 1, b, opener)
+    + set.weight(:b, :even) * @weight_from(winner, a, b + 1, opener)
+    + set.weight(:a, :odd) * @weight_from(winner, a + 1, b, opener.other())
+    + set.weight(:b, :odd) * @weight_from(winner, a, b + 1, opener.other())
+}
+
+// Whether these are the recurrence's odds from `a`-`b`, with none of the chance missing.
+pub spec fn Sets.leads_to(self, a: Int, b: Int, odds: ByServer) -> Bool {
+  @opener_leads_to(a, b, :a, odds.a) and @opener_leads_to(a, b, :b, odds.b)
+}
+
+pub spec fn Sets.opener_leads_to(self, a: Int, b: Int, opener: Player, odds: Odds) -> Bool {
+  odds.total_weight() == @total_from(a + b)
+    and odds.weight(:a) == @weight_from(:a, a, b, opener)
+    and odds.weight(:b) == @weight_from(:b, a, b, opener)
 }
 
 // The odds of the match from each score that's open after `played` sets, from A's highest score
 // down. Each is out of `total`.
 type Row { played: Int, odds: List<ByServer>, total: Nat }
 
+spec fn Sets.is_solved(self, row: Row) -> Bool {
+  highest = @race().highest_open(row.played)
+  0 <= row.played < @best_of
+    and row.total.value() == @total_from(row.played)
+    and row.odds.size == 2 * highest - row.played + 1
+    and every at, odds in row.odds { @leads_to(highest - at, row.played - highest + at, odds) }
+}
+
 // Returns the odds once A has `a` sets. If that score isn't open, the leader has won.
-fn Row.odds_at(self, race: Race, a: Int) -> ByServer {
-  if @odds.get(race.highest_open(@played) - a) is some(open) { return open }
-  won = Odds.certain(if 2 * a > @played { :a } else { :b }, copy @total)
+fn Sets.odds_at(self, row: Row, a: Int) -> ByServer {
+  proved require @is_solved(row) and 0 <= a <= row.played
+  claim @leads_to(a, row.played - a, result)
+
+  if row.odds.get(@race().highest_open(row.played) - a) is some(open) { return open }
+  won = Odds.certain(if 2 * a > row.played { :a } else { :b }, copy row.total)
   ByServer { a: won, b: won }
 }
 
-// Returns the row for one set earlier.
-fn Row.previous(self, race: Race, set: ByOpener) -> Row {
-  played = @played - 1
-  highest = race.highest_open(played)
-  var odds = List<ByServer>()
-  for a in reverse played - highest..highest + 1 {
-    after_a = @odds_at(race, a + 1)
-    after_b = @odds_at(race, a)
-    odds.push(ByServer {
-      a: before_set(set, :a, after_a, after_b),
-      b: before_set(set, :b, after_a, after_b),
-    })
-  }
+// Returns the odds from the start of a set that `opener` serves first in, when A has `a` sets.
+// `after` is the row for when that set is over.
+fn Sets.odds_before(self, after: Row, a: Int, opener: Player) -> Odds {
+  proved require @is_solved(after) and 0 <= a < after.played
+  proved require 2 * max(a, after.played - 1 - a) < @best_of
+  claim @opener_leads_to(a, after.played - 1 - a, opener, result)
 
-  Row { played, odds, total: @total.mul(set.a.odds().total()) }
+  set = @set.get(opener)
+  won_by_a = @odds_at(after, a + 1)
+  won_by_b = @odds_at(after, a)
+  after_even = next_opener(opener, :even)
+  after_odd = next_opener(opener, :odd)
+  by_even_set = set.even.leading_to(won_by_a.get(after_even), won_by_b.get(after_even))
+  by_odd_set = set.odd.leading_to(won_by_a.get(after_odd), won_by_b.get(after_odd))
+  spec b = after.played - 1 - a
+  prove after_even == opener and after_odd == opener.other()
+  prove @opener_leads_to(a + 1, b, opener, won_by_a.get(after_even))
+  prove @opener_leads_to(a, b + 1, opener, won_by_b.get(after_even))
+  prove @opener_leads_to(a + 1, b, opener.other(), won_by_a.get(after_odd))
+  prove @opener_leads_to(a, b + 1, opener.other(), won_by_b.get(after_odd))
+  prove by_even_set.total_weight() == set.even.total_weight() * @total_from(after.played)
+  prove by_odd_set.total_weight() == set.odd.total_weight() * @total_from(after.played)
+  prove set.total_weight() == @set.a.total_weight()
+  prove by_even_set.total_weight() + by_odd_set.total_weight() == @total_from(a + b)
+  prove by_even_set.weight(:a) + by_odd_set.weight(:a) == @weight_from(:a, a, b, opener)
+  prove by_even_set.weight(:b) + by_odd_set.weight(:b) == @weight_from(:b, a, b, opener)
+  by_even_set.add(by_odd_set)
 }
 
-// Returns the odds of a match for each player who might serve first, working back from the final
-// set.
-fn play_sets(best_of: BestOf, set: ByOpener, take final_set: ByServer) -> ByServer {
-  race = Race.to(best_of / 2 + 1)
-  var row = Row { played: best_of - 1, odds: [final_set], total: final_set.a.total() }
-  while row.played > 0 { row = row.previous(race, set) }
-  row.odds_at(race, 0)
+// Returns the row for one set earlier.
+fn Sets.row_before(self, row: Row) -> Row {
+  proved require @is_solved(row) and row.played > 0
+  claim @is_solved(result) and result.played == row.played - 1
+
+  played = row.played - 1
+  highest = @race().highest_open(played)
+  var odds = List<ByServer>()
+  for a in reverse played - highest..highest + 1 {
+    invariant odds.size == highest + 1 - a
+    invariant every at, found in odds { @leads_to(highest - at, played - highest + at, found) }
+
+    odds.push(ByServer { a: @odds_before(row, a, :a), b: @odds_before(row, a, :b) })
+  }
+
+  Row { played, odds, total: row.total.mul(@set.a.odds().total()) }
+}
+
+// Returns the odds of the match for each player who might serve first.
+pub fn Sets.play(self) -> ByServer {
+  claim @leads_to(0, 0, result)
+
+  var row = Row {
+    played: @best_of - 1,
+    odds: [@final_set.odds()],
+    total: @final_set.a.odds().total(),
+  }
+
+  while row.played > 0 {
+    invariant @is_solved(row)
+
+    row = @row_before(row)
+  }
+
+  @odds_at(row, 0)
 }
 
 // Returns none if the set never ends.
@@ -88,7 +174,7 @@ fn solve_set(points: ByServer, games: ByServer, rules: SetRules) -> ByOpener? {
   b = try tennis.set(points, games, rules, :b)
   a_total = a.odds().total()
   b_total = b.odds().total()
-  if a_total == b_total {
+  if a_total.compare(b_total) == 0 {
     ByOpener { a, b }
   } else {
     ByOpener { a: a.scaled(b_total), b: b.scaled(a_total) }
@@ -112,9 +198,10 @@ pub fn forecast(points: ByServer, rules: Rules, first_server: Player) -> Forecas
   final_set = solve_set(points, games, rules.final_set)
     else fail Stuck { set_number: rules.best_of, rules: rules.final_set }
 
-  var by_first_server = final_set.odds()
-  if set is some(earlier) {
-    by_first_server = play_sets(rules.best_of, earlier, by_first_server)
+  by_first_server = if set is some(earlier) {
+    Sets { best_of: rules.best_of, set: earlier, final_set }.play()
+  } else {
+    final_set.odds()
   }
 
   Forecast { games, set, final_set, whole_match: by_first_server.get(first_server) }
