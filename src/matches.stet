@@ -183,6 +183,15 @@ fn solve_set(points: ByServer, games: ByServer, rules: SetRules) -> ByOpener? {
 
 // Fails with Stuck if there's any chance of playing forever.
 pub fn forecast(points: ByServer, rules: Rules, first_server: Player) -> Forecast {
+  // A match is refused just if the server always wins, or always loses, and one of its sets takes a
+  // lead of two.
+  claim if points.is_playable() {
+    fails
+      == (points.is_deadlock()
+        and (rules.final_set.decider is not :deciding_game
+          or (rules.best_of > 1 and rules.set.decider is not :deciding_game)))
+  }
+
   games = ByServer {
     a: tennis.game(points, rules.game, :a),
     b: tennis.game(points, rules.game, :b),

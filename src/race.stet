@@ -1,5 +1,7 @@
 // A game, a tiebreak, a set and a match are all races to a target. This solves one by working back
 // from the tie that decides it to 0-0.
+part proofs/race
+
 import big { Nat }
 import ./odds { Odds, Player, win_by_two }
 import ./serving { Serving }
@@ -35,6 +37,10 @@ pub spec fn Outcome.weight(self, winner: Player, length: Parity) -> Int {
 
 pub spec fn Outcome.total_weight(self) -> Int { @even.total_weight() + @odd.total_weight() }
 
+pub spec fn Outcome.gives_chance(self, player: Player) -> Bool {
+  @weight(player, :even) + @weight(player, :odd) > 0
+}
+
 // Returns the outcome of a race whose length is known.
 pub fn Outcome.of(take odds: Odds, length: Parity) -> Outcome {
   match length {
@@ -61,8 +67,13 @@ fn before_contest(contest: Odds, after_a: Outcome, after_b: Outcome) -> Outcome 
 // All that settles a race's outcome. `tie` is its outcome from the tie.
 pub data Setup { race: Race, serving: Serving, tie: Outcome }
 
+pub spec fn Setup.has_chance_in_contest(self, player: Player) -> Bool {
+  @serving.umpires_odds(0).weight(player) > 0
+}
+
 // The total that the weights are out of, after this many contests.
 pub spec fn Setup.total_from(self, played: Int) -> Int {
+  claim result >= 0
   decreases 2 * @race.tie_at - played
 
   if played >= 2 * @race.tie_at { return @tie.total_weight() }
@@ -71,6 +82,7 @@ pub spec fn Setup.total_from(self, played: Int) -> Int {
 
 // The textbook recurrence, for the chance of one result from the score `a`-`b`.
 pub spec fn Setup.weight_from(self, winner: Player, length: Parity, a: Int, b: Int) -> Int {
+  claim result >= 0
   decreases 2 * @race.tie_at - a - b
 
   if max(a, b) >= @race.target and (a - b).abs() >= 2 {
@@ -141,6 +153,18 @@ fn Setup.row_before(self, row: Row) -> Row {
 // Returns the outcome from 0-0.
 pub fn Setup.play(self) -> Outcome {
   claim @leads_to(0, 0, result)
+
+  // With one server, a player who can win neither a contest nor the tie can't win the race, and one
+  // who can win both can.
+  claim every player: Player {
+    if @serving.rotation == :same_server
+        and @has_chance_in_contest(player) == @tie.gives_chance(player) {
+      result.gives_chance(player) == @has_chance_in_contest(player)
+    }
+  } by {
+    chance_carries_through(self, :a)
+    chance_carries_through(self, :b)
+  }
 
   var row = Row { played: 2 * @race.tie_at, outcomes: [@tie], total: @tie.odds().total() }
   while row.played > 0 {

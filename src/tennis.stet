@@ -6,6 +6,11 @@ import ./serving { ByServer, Serving }
 
 // Returns the odds of a game that this player serves.
 pub fn game(points: ByServer, rules: GameRules, server: Player) -> Odds {
+  // A player has some chance in a game just if they have some in each of its points.
+  claim every player: Player {
+    (result.weight(player) > 0) == (points.get(server).weight(player) > 0)
+  }
+
   race = Race.to(rules.points)
   serving = Serving { first: server, rotation: :same_server, contests: points }
   if rules.lead == 1 {
@@ -18,6 +23,8 @@ pub fn game(points: ByServer, rules: GameRules, server: Player) -> Odds {
 
 // Returns the odds of a tiebreak that this player serves first in, or none if it never ends.
 pub fn tiebreak(points: ByServer, target: Count, first: Player) -> Odds? {
+  claim if points.is_playable() { (result is none) == points.is_deadlock() }
+
   serving = Serving { first, rotation: :tiebreak, contests: points }
   (try Race.to(target).play_with_deuce(serving)).odds()
 }
@@ -27,6 +34,12 @@ pub fn tiebreak(points: ByServer, target: Count, first: Player) -> Odds? {
 // A tie only never ends if the server is sure to win every point, or to lose every one. The score
 // is then level after each pair of games or points, so the set is sure to reach that tie.
 pub fn set(points: ByServer, games: ByServer, rules: SetRules, opener: Player) -> Outcome? {
+  claim if points.is_playable()
+      and games.is_playable()
+      and games.is_deadlock() == points.is_deadlock() {
+    (result is none) == (points.is_deadlock() and rules.decider is not :deciding_game)
+  }
+
   serving = Serving { first: opener, rotation: :alternate, contests: games }
 
   // The tie comes after an even number of games, so it's the opener's turn to serve. A tiebreak
