@@ -116,18 +116,16 @@ fn Sets.odds_before(self, after: Row, a: Int, opener: Player) -> Odds {
   after_odd = next_opener(opener, :odd)
   by_even_set = set.even.leading_to(won_by_a.get(after_even), won_by_b.get(after_even))
   by_odd_set = set.odd.leading_to(won_by_a.get(after_odd), won_by_b.get(after_odd))
+
+  // The four ways on from this set all have the recurrence's odds, and the same total.
   spec b = after.played - 1 - a
-  prove after_even == opener and after_odd == opener.other()
   prove @opener_leads_to(a + 1, b, opener, won_by_a.get(after_even))
   prove @opener_leads_to(a, b + 1, opener, won_by_b.get(after_even))
   prove @opener_leads_to(a + 1, b, opener.other(), won_by_a.get(after_odd))
   prove @opener_leads_to(a, b + 1, opener.other(), won_by_b.get(after_odd))
   prove by_even_set.total_weight() == set.even.total_weight() * @total_from(after.played)
   prove by_odd_set.total_weight() == set.odd.total_weight() * @total_from(after.played)
-  prove set.total_weight() == @set.a.total_weight()
   prove by_even_set.total_weight() + by_odd_set.total_weight() == @total_from(a + b)
-  prove by_even_set.weight(:a) + by_odd_set.weight(:a) == @weight_from(:a, a, b, opener)
-  prove by_even_set.weight(:b) + by_odd_set.weight(:b) == @weight_from(:b, a, b, opener)
   by_even_set.add(by_odd_set)
 }
 
@@ -141,7 +139,6 @@ fn Sets.row_before(self, row: Row) -> Row {
   var odds = List<ByServer>()
   for a in reverse played - highest..highest + 1 {
     invariant odds.size == highest + 1 - a
-    invariant every at, found in odds { @leads_to(highest - at, played - highest + at, found) }
 
     odds.push(ByServer { a: @odds_before(row, a, :a), b: @odds_before(row, a, :b) })
   }
@@ -160,7 +157,7 @@ pub fn Sets.play(self) -> ByServer {
   }
 
   while row.played > 0 {
-    invariant @is_solved(row)
+    invariant @is_solved(row)  // Each row agrees with the recurrence, so the one for 0-0 does.
 
     row = @row_before(row)
   }

@@ -56,14 +56,6 @@ pub fn Outcome.scaled(self, factor: Nat) -> Outcome {
   Outcome { even: @even.scaled(factor), odd: @odd.scaled(factor) }
 }
 
-// Returns the outcome from a score, given the next contest's odds and where each result leads.
-fn before_contest(contest: Odds, after_a: Outcome, after_b: Outcome) -> Outcome {
-  Outcome {
-    even: contest.leading_to(after_a.even, after_b.even),
-    odd: contest.leading_to(after_a.odd, after_b.odd),
-  }
-}
-
 // All that settles a race's outcome. `tie` is its outcome from the tie.
 pub data Setup { race: Race, serving: Serving, tie: Outcome }
 
@@ -129,13 +121,33 @@ fn Setup.outcome_at(self, row: Row, a: Int) -> Outcome {
   Outcome.of(Odds.certain(leader, copy row.total), Parity.of(row.played))
 }
 
+// Returns the outcome from the start of a contest, when A has `a`. `after` is the row for when that
+// contest is over.
+fn Setup.outcome_before(self, after: Row, a: Int) -> Outcome {
+  proved require @is_solved(after) and after.played > 0
+  proved require max(a, after.played - 1 - a) <= @race.highest_open(after.played - 1)
+  claim @leads_to(a, after.played - 1 - a, result)
+
+  contest = @serving.odds(after.played - 1)
+  won_by_a = @outcome_at(after, a + 1)
+  won_by_b = @outcome_at(after, a)
+  even = contest.leading_to(won_by_a.even, won_by_b.even)
+  odd = contest.leading_to(won_by_a.odd, won_by_b.odd)
+
+  // Both ways on are out of the same total, so no chance is lost.
+  prove won_by_a.total_weight() == @total_from(after.played)
+  prove won_by_b.total_weight() == @total_from(after.played)
+  prove even.total_weight() + odd.total_weight()
+    == contest.total_weight() * @total_from(after.played)
+  Outcome { even, odd }
+}
+
 // Returns the row for one contest earlier.
 fn Setup.row_before(self, row: Row) -> Row {
   proved require @is_solved(row) and row.played > 0
   claim @is_solved(result) and result.played == row.played - 1
 
   played = row.played - 1
-  contest = @serving.odds(played)
   highest = @race.highest_open(played)
   var outcomes = List<Outcome>()
   for a in reverse played - highest..highest + 1 {
@@ -144,10 +156,10 @@ fn Setup.row_before(self, row: Row) -> Row {
       @leads_to(highest - at, played - highest + at, outcome)
     }
 
-    outcomes.push(before_contest(contest, @outcome_at(row, a + 1), @outcome_at(row, a)))
+    outcomes.push(@outcome_before(row, a))
   }
 
-  Row { played, outcomes, total: row.total.mul(contest.total()) }
+  Row { played, outcomes, total: row.total.mul(@serving.odds(played).total()) }
 }
 
 // Returns the outcome from 0-0.
