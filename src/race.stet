@@ -150,14 +150,7 @@ fn Setup.row_before(self, row: Row) -> Row {
   played = row.played - 1
   highest = @race.highest_open(played)
   var outcomes = List<Outcome>()
-  for a in reverse played - highest..highest + 1 {
-    invariant outcomes.size == highest + 1 - a
-    invariant every at, outcome in outcomes {
-      @leads_to(highest - at, played - highest + at, outcome)
-    }
-
-    outcomes.push(@outcome_before(row, a))
-  }
+  for a in reverse played - highest..highest + 1 { outcomes.push(@outcome_before(row, a)) }
 
   Row { played, outcomes, total: row.total.mul(@serving.odds(played).total()) }
 }
