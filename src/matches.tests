@@ -50,3 +50,40 @@ test "one unbeatable server is sure to win, however good the other is" {
   rules = rules_of(3, "6/tb7", "6/adv")
   expect a_wins(forecast(points, rules, each(Player.all)).whole_match) == "1"
 }
+
+// Neither 0 nor 100, so that every match ends.
+type Percent = Int where 1 <= it <= 99
+
+fn match_odds(a: Int, b: Int, rules: Rules, first_server: Player) -> Odds {
+  forecast(points_of("{a}%", "{b}%"), rules, first_server).whole_match
+}
+
+table SetKind   | text: Str {
+  tiebreak      | "6/tb7"
+  advantage     | "4/adv"
+  deciding_game | "3/game"
+  only_tiebreak | "tb10"
+}
+
+test "it makes no difference which player is called A" (
+  a: Percent,
+  b: Percent,
+  set: SetKind,
+  final_set: SetKind,
+) {
+  rules = rules_of(3, set.text, final_set.text)
+  expect a_wins(match_odds(a, b, rules, :a)) == match_odds(b, a, rules, :b).chance(:b).fraction()
+}
+
+test "a better serve always gives a better chance" (
+  a: Percent,
+  b: Percent,
+  set: SetKind,
+  final_set: SetKind,
+  first: Player,
+) {
+  rules = rules_of(3, set.text, final_set.text)
+  worse = match_odds(a, b, rules, first)
+  better = match_odds(a + 1, b, rules, first)
+  expect better.a.mul(worse.b).compare(worse.a.mul(better.b)) > 0
+}
