@@ -6,6 +6,9 @@ pub type Rotation =
   | alternate    // the games of a match
   | tiebreak     // the points of a tiebreak
 
+// A count of both players' contests, so it can be twice as large as a score.
+pub type Played = Int where it >= 0
+
 // The serve order as an umpire would keep it, one contest at a time.
 pub spec fn Rotation.umpires_server(self, first: Player, played: Int) -> Player {
   claim if played >= 0 {
@@ -28,7 +31,7 @@ pub spec fn Rotation.umpires_server(self, first: Player, played: Int) -> Player 
 }
 
 // Returns who serves once this many contests have been played.
-pub fn Rotation.server(self, first: Player, played: Size) -> Player {
+pub fn Rotation.server(self, first: Player, played: Played) -> Player {
   claim result == @umpires_server(first, played)
 
   is_first = match self {
@@ -63,7 +66,7 @@ pub spec fn Serving.umpires_odds(self, played: Int) -> Odds {
 }
 
 // Returns the odds of the next contest, once this many have been played.
-pub fn Serving.odds(self, played: Size) -> read Odds {
+pub fn Serving.odds(self, played: Played) -> read Odds {
   claim result == @umpires_odds(played)
 
   @contests.get(@rotation.server(@first, played))

@@ -9,3 +9,7 @@ test "the serve order of a game, a set and a tiebreak" {
   expect order(:tiebreak, :a) == "ABBAABBAA"
   expect order(:tiebreak, :b) == "BAABBAABB"
 }
+
+test "the server is known at the tie of the longest race that can be asked for" {
+  expect Rotation.tiebreak.server(:a, 2 * (1 << 56) + 1) == :b
+}
