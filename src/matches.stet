@@ -58,11 +58,11 @@ pub spec fn Sets.weight_from(self, winner: Player, a: Int, b: Int, opener: Playe
   }
 
   if a + b >= @best_of - 1 {
-    last = @final_set.get(opener)
+    last = if opener == :a { @final_set.a } else { @final_set.b }
     return last.weight(winner, :even) + last.weight(winner, :odd)
   }
 
-  set = @set.get(opener)
+  set = if opener == :a { @set.a } else { @set.b }
   set.weight(:a, :even) * @weight_from(winner, a + 1, b, opener)
     + set.weight(:b, :even) * @weight_from(winner, a, b + 1, opener)
     + set.weight(:a, :odd) * @weight_from(winner, a + 1, b, opener.other())

@@ -8,6 +8,8 @@ pub table Player | label: Str {
 }
 
 pub fn Player.other(self) -> Player {
+  claim result != self
+
   if self == :a { :b } else { :a }
 }
 
