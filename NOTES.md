@@ -16,3 +16,15 @@
    A match that's sure to end is never refused for that.
 4. A printed figure is the exact chance, rounded once. It only says 0% or 100% when that's certain.
 5. A chance or a rule that makes no sense is refused, and never guessed at.
+
+## Other rules
+- A tiebreak counts as one game, so whoever serves first in it receives first in the next set. That
+  goes for a set that's just a tiebreak too.
+- A tiebreak can't come earlier than one game short of the set's target, since a set could pass an
+  earlier tie by.
+- A chance above 1 with no percent sign, such as `65`, is refused and not taken as a percentage. So is
+  an option that's given twice.
+- A percentage that's halfway between two last digits goes to the even one, so each line adds up to
+  100%. One that would wrongly round to 0% or 100% is printed as `<0.0001%` or `>99.9999%`.
+- A set's figures are for a set that's played. They don't include the chance of getting that far.
+- The final set has its own lines only if its rules differ from the other sets'.
