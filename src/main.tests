@@ -1,6 +1,8 @@
 // These tests run the real main on a simulated machine.
+import big { Nat }
 import server/scenarios { CommandResult, run_command }
-import ./umpire { Format, SetFormat }
+import ./residues { Residue }
+import ./umpire { Format, OnServe, SetFormat }
 
 fn with_tool(scene: fn()) { scenarios.run(main, autostart: false, scene) }
 
@@ -166,41 +168,111 @@ fn set_argument(set: SetFormat) -> Text {
   }
 }
 
-// Runs the command with chances that are counted in quarters, and compares it with the model.
-fn compare_with_umpire(format: Format, a: Int, b: Int, first: Player) {
-  answer = run_command(
-    "{a}/4 {b}/4 --first {first.name} --best-of {format.best_of} --places 10"
-      + " --game-points {format.game_points} --game-lead {format.game_lead}"
-      + " --set {set_argument(format.set)} --final-set {set_argument(format.final_set)}"
-  )
+// Returns each line that the report should have, with A's chance by the model.
+fn umpires_lines(format: Format, on_serve: OnServe, first: Player) -> List<(Text, Residue)> {
+  // The first game of this set is never a tiebreak.
+  one_game = Format {
+    ..format,
+    best_of: 1,
+    final_set: SetFormat { games: 1, ending: :deciding_game },
+  }
 
-  match umpire.verdict(format, [F64(a) / 4.0, F64(b) / 4.0], Int(first)) {
-    :wins(a_wins, b_wins) => {
-      expect answer.exit_code == 0
-      for player, printed in answer.stdout.words().list().last_items(2) {
-        percent = printed.trim_chars(ascii_set("<>%")).to_float() else panic("it's a percentage")
-        expect (percent / 100.0 - [a_wins, b_wins][player]).abs() < 1e-9
-      }
+  var asked: List<(Str, Str, Format, umpire.Question, Int)> = [
+    ("Wins a point", "serves", one_game, :wins_point, 0),
+    ("Wins a game", "serves", one_game, :wins_game, 0),
+    ("Wins a set", "opens", format, :wins_set, 0),
+  ]
+
+  if format.best_of > 1 {
+    asked.push(("Opens the set after one", "opens", format, :opens_next_set, 0))
+    if format.final_set != format.set {
+      asked.push(("Wins a final set", "opens", format, :wins_set, format.best_of / 2))
     }
+  }
 
-    :stuck(set_number, games, in_tiebreak) => {
-      expect answer.exit_code == 1 and answer.stdout == ""
-      expect answer.stderr.contains("stuck in set {set_number},")
-      expect answer.stderr.contains(
-        if in_tiebreak {
-          "{games[0]}-{games[1]} in games, in the tiebreak"
-        } else {
-          "with no tiebreak"
-        }
+  var lines = List<(Text, Residue)>()
+  for (what, verb, played, question, sets_each) in asked {
+    for server, name in ["A", "B"] {
+      lines.push(
+        ("{what} that {name} {verb}", played.chance(on_serve, question, server, sets_each))
       )
     }
   }
+
+  lines.push(("Wins the match", format.chance(on_serve, :wins_match, Int(first))))
+  lines
 }
 
-type Quarters = Int where 0 <= it <= 4
+fn number(digits: Str) -> Nat {
+  Nat.parse_decimal(digits, system.no_limit) else panic("it's a number")
+}
+
+// Expects a percentage, with ten decimal places, to be `part / whole` to the nearest step.
+fn expect_rounded(printed: Str, part: Nat, whole: Nat) {
+  steps = Nat.from_u64(1_000_000_000_000)
+  count = match printed {
+    "<0.0000000001%" => Nat.zero()
+    ">99.9999999999%" => copy steps
+    else => number(printed.trim_suffix("%").replace(".", ""))
+  }
+
+  error = count.mul(whole).to_integer().sub(part.mul(steps).to_integer()).magnitude
+  expect error.add(error).compare(whole) <= 0
+  expect (printed == "0.0000000000%") == part.is_zero()
+  expect (printed == "100.0000000000%") == (part == whole)
+}
+
+// Expects a line's fraction to be the model's chance, and its percentages to be that fraction's.
+fn expect_line(label: Str, chance: Residue, percent_row: Str, fraction_row: Str) {
+  fraction = fraction_row.strip_prefix("{label}: ") else panic("expected {label}: {fraction_row}")
+  (top, bottom) = fraction.cut('/')
+  expect Residue.read(top).over(Residue.read(bottom else "1")) == chance
+
+  (part, whole) = (number(top), number(bottom else "1"))
+  expect part.gcd(whole) == Nat.from_u64(1)
+  expect percent_row.starts_with("{label}  ")
+  [for_a, for_b] = percent_row[label.size..].words().list() else panic("a row has two figures")
+  expect_rounded(for_a, part, whole)
+  expect_rounded(for_b, whole.checked_sub(part) else panic("a chance is at most 1"), whole)
+}
+
+// Runs the command, and compares every figure that it prints, or its refusal, with the model's.
+fn compare_with_umpire(format: Format, on_serve: OnServe, first: Player) {
+  [a, b] = on_serve
+  answer = run_command(
+    "{a.0}/{a.1} {b.0}/{b.1} --first {first.name} --best-of {format.best_of}"
+      + " --game-points {format.game_points} --game-lead {format.game_lead}"
+      + " --set {set_argument(format.set)} --final-set {set_argument(format.final_set)}"
+      + " --places 10 --fractions"
+  )
+
+  if format.stuck_at(on_serve, Int(first)) is some(place) {
+    expect answer.exit_code == 1 and answer.stdout == ""
+    expect answer.stderr.contains("stuck in set {place.set_number},")
+    expect answer.stderr.contains(
+      if place.in_tiebreak {
+        "{place.games[0]}-{place.games[1]} in games, in the tiebreak"
+      } else {
+        "with no tiebreak"
+      }
+    )
+    return
+  }
+
+  expect answer.exit_code == 0 and answer.stderr == ""
+  [_, percentages, fractions] = answer.stdout.split_text("\n\n") else panic("it has three parts")
+  (percent_rows, fraction_rows) = (percentages.lines(), fractions.lines())
+  expected = umpires_lines(format, on_serve, first)
+  expect percent_rows.size == expected.size + 1 and fraction_rows.size == expected.size + 1
+  for at, (label, chance) in expected {
+    expect_line(label, chance, percent_rows[at + 1], fraction_rows[at + 1])
+  }
+}
+
+type UpToFour = Int where 0 <= it <= 4
 type Few = Int where 1 <= it <= 4
 type SmallBestOf = Int where 1 <= it <= 5, it % 2 == 1
-type SmallEnding = tiebreak(delay: Quarters, points: Few) | advantage | deciding_game
+type SmallEnding = tiebreak(delay: UpToFour, points: Few) | advantage | deciding_game
 
 fn small_set(games: Few, ending: SmallEnding) -> SetFormat {
   SetFormat {
@@ -213,8 +285,12 @@ fn small_set(games: Few, ending: SmallEnding) -> SetFormat {
   }
 }
 
+// Makes a chance from the points that a server wins and loses, so two can have different wholes.
+fn small_chance(record: (Int, Int)) -> (Int, Int) { (record.0, max(record.0 + record.1, 1)) }
+
 test "any small match agrees with an umpire's model" (
-  chances: (Quarters, Quarters),
+  a: (UpToFour, UpToFour),
+  b: (UpToFour, UpToFour),
   first: Player,
   game: (Few, Lead),
   set: (Few, SmallEnding),
@@ -229,7 +305,7 @@ test "any small match agrees with an umpire's model" (
     best_of,
   }
 
-  with_tool(() => compare_with_umpire(format, chances.0, chances.1, first))
+  with_tool(() => compare_with_umpire(format, [small_chance(a), small_chance(b)], first))
 }
 
 test "the command refuses just when the model can get stuck" with scenarios {
@@ -244,7 +320,7 @@ test "the command refuses just when the model can get stuck" with scenarios {
 
   with_tool(() => {
     for a in [0, 2, 4] {
-      for b in [0, 2, 4] { compare_with_umpire(format, a, b, :b) }
+      for b in [0, 2, 4] { compare_with_umpire(format, [(a, 4), (b, 4)], :b) }
     }
   })
 }
@@ -258,5 +334,5 @@ test "a full five-set match agrees with an umpire's model" with scenarios {
     best_of: 5,
   }
 
-  with_tool(() => compare_with_umpire(format, 2, 1, :a))
+  with_tool(() => compare_with_umpire(format, [(2, 4), (1, 4)], :a))
 }

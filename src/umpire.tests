@@ -1,6 +1,7 @@
 // A slow model, written from the spec's words, that shares no arithmetic with the program. It
-// scores a match point by point as an umpire would, and finds the chances by sweeping over every
-// score that can come up, in floats, until they settle.
+// scores a match point by point as an umpire would, writes an equation for every score that can
+// come up, and solves them all by elimination.
+import ./residues { Residue }
 
 pub type Ending = tiebreak(at: Int, points: Int) | advantage | deciding_game
 pub data SetFormat { games: Int, ending: Ending }
@@ -71,25 +72,47 @@ fn Format.after_point(self, before: Board, winner: Int) -> Board {
   board
 }
 
-// A score, and each score that the next point can lead to, by its place in the list.
-data Score { board: Board, next: List<(Int, F64)> = [], wins: [F64; 2] = [0.0, 0.0] }
+// Each player's chance of winning a point on serve, as a part and a whole.
+pub type OnServe = [(Int, Int); 2]
 
-// Lists every score that has some chance of coming up.
-fn reachable_scores(format: Format, on_serve: [F64; 2], first: Int) -> List<Score> {
-  start = Board { server: first, first_server_of_game: first }
+// What a line of the report asks about play from the start of a set. Its answer is a player.
+pub type Question = wins_point | wins_game | wins_set | opens_next_set | wins_match
+
+// Returns the answer, if play has gone far enough from `start` to give one.
+fn Format.answer(self, question: Question, start: Board, board: Board) -> Int? {
+  set_winner = [0, 1].find_where(player => board.sets[player] > start.sets[player])
+  game_winner = set_winner else board.games.find(1)
+  match question {
+    :wins_point => game_winner else board.points.find(1)
+    :wins_game => game_winner
+    :wins_set => set_winner
+    :opens_next_set => set_winner.map(_ => board.server)
+    :wins_match => board.sets.find_where(sets => 2 * sets > @best_of)
+  }
+}
+
+// A score, and the chance of each score that the next point can lead to, by its place in the list.
+data Score { board: Board, next: Map<Int, Residue> = Map(), answer: Int? = none }
+
+// Lists every score that has some chance of coming up before the question is answered.
+fn Format.reachable_scores(
+  self,
+  on_serve: OnServe,
+  question: Question,
+  start: Board,
+) -> List<Score> {
   var scores: List<Score> = [Score { board: start }], places = Map.of_pairs([(start, 0)]), at = 0
   while at < scores.size {
     board = copy scores[at].board
-    if board.sets.find_where(sets => 2 * sets > format.best_of) is some(champion) {
-      scores[at].wins[champion] = 1.0
-    } else {
-      held = on_serve[board.server]
-      for (winner, chance) in [(board.server, held), (1 - board.server, 1.0 - held)] {
-        if chance == 0.0 { continue }
-        after = format.after_point(board, winner)
+    scores[at].answer = @answer(question, start, board)
+    if scores[at].answer is none {
+      (held, whole) = on_serve[board.server]
+      for (winner, part) in [(board.server, held), (1 - board.server, whole - held)] {
+        if part == 0 { continue }
+        after = @after_point(board, winner)
         place = copy places.get_or_insert(after, scores.size)
         if place == scores.size { scores.push(Score { board: after }) }
-        scores[at].next.push((place, chance))
+        scores[at].next[place] = Residue.of(part).over(Residue.of(whole))
       }
     }
 
@@ -99,27 +122,71 @@ fn reachable_scores(format: Format, on_serve: [F64; 2], first: Int) -> List<Scor
   scores
 }
 
-pub type Verdict = wins(a: F64, b: F64) | stuck(set_number: Int, games: [Int; 2], in_tiebreak: Bool)
+fn start_of_set(server: Int, sets_each: Int) -> Board {
+  Board { sets: [sets_each, sets_each], server, first_server_of_game: server }
+}
 
-pub fn verdict(format: Format, on_serve: [F64; 2], first: Int) -> Verdict {
-  var scores = reachable_scores(format, on_serve, first), has_moved = true
-  while has_moved {
-    has_moved = false
-    for at in reverse 0..scores.size {
-      if scores[at].next.is_empty() { continue }
-      for player in 0..2 {
-        wins = scores[at].next.sum(((place, chance)) => chance * scores[place].wins[player])
-        if wins > scores[at].wins[player] * (1.0 + 1e-13) { has_moved = true }
-        scores[at].wins[player] = wins
+// A score's chance is `known`, plus a multiple of the chance of each score in `terms`.
+data Equation { known: Residue, terms: Map<Int, Residue> }
+
+// Returns the chance that the answer is A, if `server` starts a set when both have `sets_each`.
+pub fn Format.chance(
+  self,
+  on_serve: OnServe,
+  question: Question,
+  server: Int,
+  sets_each: Int = 0,
+) -> Residue {
+  var equations = @reachable_scores(on_serve, question, start_of_set(server, sets_each))
+    .map(score => Equation {
+      known: Residue.of(if score.answer == 0 { 1 } else { 0 }),
+      terms: score.next,
+    })
+
+  // Rewrite each equation so that it only has earlier scores. The first then has none.
+  for at in reverse 0..equations.size {
+    var row = copy equations[at]
+    while row.terms.keys().max() is some(later) and later > at {
+      share = row.terms.swap_remove(later) else panic("it's one of the keys")
+      row.known = row.known.plus(share.times(equations[later].known))
+      for place, chance in equations[later].terms {
+        row.terms[place] = share.times(chance).plus(row.terms.get(place) else Residue.of(0))
+      }
+    }
+
+    if row.terms.swap_remove(at) is some(comes_back) {
+      leaves = Residue.of(1).minus(comes_back)
+      row.known = row.known.over(leaves)
+      for _, edit chance in row.terms { chance = chance.over(leaves) }
+    }
+
+    equations[at] = row
+  }
+
+  equations[0].known
+}
+
+pub data Place { set_number: Int, games: [Int; 2], in_tiebreak: Bool }
+
+// Returns where play gets stuck, if it can reach a score from which nobody can win.
+pub fn Format.stuck_at(self, on_serve: OnServe, first: Int) -> Place? {
+  scores = @reachable_scores(on_serve, :wins_match, start_of_set(first, 0))
+  var can_end = scores.map(score => score.answer is not none), has_grown = true
+  while has_grown {
+    has_grown = false
+    for at, score in reverse scores {
+      if not can_end[at] and score.next.any((place, _) => can_end[place]) {
+        can_end[at] = true
+        has_grown = true
       }
     }
   }
 
-  // Play is stuck at a score from which nobody can win. The last to be found is in the loop itself.
-  if scores.last_where(score => score.wins == [0.0, 0.0]) is some(score) {
-    board = score.board
-    return :stuck(board.sets.sum() + 1, board.games, format.tiebreak_at(board) is not none)
+  // The last to be found is in the loop itself.
+  last = scores[try can_end.find_last_where(can => not can)].board
+  Place {
+    set_number: last.sets.sum() + 1,
+    games: last.games,
+    in_tiebreak: @tiebreak_at(last) is not none,
   }
-
-  :wins(scores[0].wins[0], scores[0].wins[1])
 }
