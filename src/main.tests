@@ -236,6 +236,15 @@ fn expect_line(label: Str, chance: Residue, percent_row: Str, fraction_row: Str)
   expect_rounded(for_b, whole.checked_sub(part) else panic("a chance is at most 1"), whole)
 }
 
+fn in_words(place: umpire.Place) -> Text {
+  games = "set {place.set_number}, at {place.games[0]}-{place.games[1]} in games"
+  if place.tiebreak_points is some([a, b]) {
+    "{games}, in the tiebreak, from {a}-{b} in points"
+  } else {
+    "{games}, with no tiebreak"
+  }
+}
+
 // Runs the command, and compares every figure that it prints, or its refusal, with the model's.
 fn compare_with_umpire(format: Format, on_serve: OnServe, first: Player) {
   [a, b] = on_serve
@@ -247,15 +256,7 @@ fn compare_with_umpire(format: Format, on_serve: OnServe, first: Player) {
   )
 
   if format.stuck_at(on_serve, Int(first)) is some(place) {
-    expect answer.exit_code == 1 and answer.stdout == ""
-    expect answer.stderr.contains("stuck in set {place.set_number},")
-    expect answer.stderr.contains(
-      if place.in_tiebreak {
-        "{place.games[0]}-{place.games[1]} in games, in the tiebreak"
-      } else {
-        "with no tiebreak"
-      }
-    )
+    expect answer == refused(in_words(place), if a.0 == 0 { "lose" } else { "win" })
     return
   }
 
@@ -285,6 +286,21 @@ fn small_set(games: Few, ending: SmallEnding) -> SetFormat {
   }
 }
 
+fn small_format(
+  game: (Few, Lead),
+  set: (Few, SmallEnding),
+  final_set: (Few, SmallEnding),
+  best_of: Int,
+) -> Format {
+  Format {
+    game_points: game.0,
+    game_lead: game.1,
+    set: small_set(set.0, set.1),
+    final_set: small_set(final_set.0, final_set.1),
+    best_of,
+  }
+}
+
 // Makes a chance from the points that a server wins and loses, so two can have different wholes.
 fn small_chance(record: (Int, Int)) -> (Int, Int) { (record.0, max(record.0 + record.1, 1)) }
 
@@ -297,14 +313,7 @@ test "any small match agrees with an umpire's model" (
   final_set: (Few, SmallEnding),
   best_of: SmallBestOf,
 ) with scenarios {
-  format = Format {
-    game_points: game.0,
-    game_lead: game.1,
-    set: small_set(set.0, set.1),
-    final_set: small_set(final_set.0, final_set.1),
-    best_of,
-  }
-
+  format = small_format(game, set, final_set, best_of)
   with_tool(() => compare_with_umpire(format, [small_chance(a), small_chance(b)], first))
 }
 
@@ -323,6 +332,20 @@ test "the command refuses just when the model can get stuck" with scenarios {
       for b in [0, 2, 4] { compare_with_umpire(format, [(a, 4), (b, 4)], :b) }
     }
   })
+}
+
+// Chances that are drawn at random are seldom both 0, or both 1.
+test "any small match between sure servers is stuck just where the model is" (
+  held: Bool,
+  first: Player,
+  game: (Few, Lead),
+  set: (Few, SmallEnding),
+  final_set: (Few, SmallEnding),
+  best_of: SmallBestOf,
+) with scenarios {
+  format = small_format(game, set, final_set, best_of)
+  on_serve: OnServe = if held { [(1, 1), (3, 3)] } else { [(0, 1), (0, 3)] }
+  with_tool(() => compare_with_umpire(format, on_serve, first))
 }
 
 test "a full five-set match agrees with an umpire's model" with scenarios {

@@ -166,7 +166,14 @@ pub fn Format.chance(
   equations[0].known
 }
 
-pub data Place { set_number: Int, games: [Int; 2], in_tiebreak: Bool }
+// The first deuce, in games or in a tiebreak's points, of the set that never ends.
+pub data Place { set_number: Int, games: [Int; 2], tiebreak_points: [Int; 2]? }
+
+// Whether the score is level, and only the lead is still needed: if one were enough, the next would
+// win.
+fn is_deuce(score: [Int; 2], target: Int) -> Bool {
+  score[0] == score[1] and has_won([score[0] + 1, score[1]], 0, target, 1)
+}
 
 // Returns where play gets stuck, if it can reach a score from which nobody can win.
 pub fn Format.stuck_at(self, on_serve: OnServe, first: Int) -> Place? {
@@ -183,10 +190,20 @@ pub fn Format.stuck_at(self, on_serve: OnServe, first: Int) -> Place? {
   }
 
   // The last to be found is in the loop itself.
-  last = scores[try can_end.find_last_where(can => not can)].board
+  looping = scores[try can_end.find_last_where(can => not can)].board
+  tiebreak = @tiebreak_at(looping)
+  deuce = scores.map(score => score.board).first_where(board => {
+    board.sets == looping.sets
+      and if tiebreak is some(target) {
+        board.games == looping.games and is_deuce(board.points, target)
+      } else {
+        is_deuce(board.games, @set_at(looping).games)
+      }
+  }) else panic("a loop begins at deuce")
+
   Place {
-    set_number: last.sets.sum() + 1,
-    games: last.games,
-    in_tiebreak: @tiebreak_at(last) is not none,
+    set_number: deuce.sets.sum() + 1,
+    games: deuce.games,
+    tiebreak_points: tiebreak.map(_ => deuce.points),
   }
 }
