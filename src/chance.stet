@@ -1,4 +1,6 @@
 // An exact probability, and how it's read and printed.
+part proofs/chance
+
 import big { Integer, Nat }
 import system
 
@@ -59,6 +61,22 @@ pub fn Chance.fraction(self) -> Text {
 // has a case of its own.
 type Rounded = near(Nat) | almost_impossible | almost_certain
 
+// Whether `count` is the whole number of steps nearest to `part / whole`, or the even one if two
+// are.
+spec fn is_nearest(count: Int, steps: Int, part: Int, whole: Int) -> Bool {
+  opaque
+  twice_the_error = 2 * (count * whole - part * steps).abs()
+  twice_the_error < whole or (twice_the_error == whole and count % 2 == 0)
+}
+
+spec fn Rounded.count(self, steps: Int) -> Int {
+  match self {
+    :near(count) => count.value()
+    :almost_impossible => 0
+    :almost_certain => steps
+  }
+}
+
 // Rounds to the nearest of `steps` equal steps. A tie goes to the even one, so that a chance and
 // its opposite still add up to 100%.
 fn Chance.rounded(self, steps: Nat) -> Rounded {
@@ -66,6 +84,9 @@ fn Chance.rounded(self, steps: Nat) -> Rounded {
   claim if result is :near(count) {
     2 * (count.value() * @whole.value() - @part.value() * steps.value()).abs() <= @whole.value()
   }
+
+  // A tie goes to the even step.
+  claim is_nearest(result.count(steps.value()), steps.value(), @part.value(), @whole.value())
 
   // Only what's impossible is called 0%, and only what's certain 100%.
   claim if result is :near(count) and count.value() == 0 { @part.value() == 0 }
@@ -91,9 +112,46 @@ fn Chance.rounded(self, steps: Nat) -> Rounded {
   :near(count)
 }
 
+// Rounds to a percentage with this many decimal places, counted in steps of its last place.
+fn Chance.rounded_percent(self, places: Size) -> Rounded {
+  spec steps = 100 * big.power(10, places)
+  claim is_nearest(result.count(steps), steps, @part.value(), @whole.value())
+  claim (result is :almost_impossible) == (result.count(steps) == 0 and @part.value() > 0)
+  claim (result is :almost_certain)
+    == (result.count(steps) == steps and @part.value() < @whole.value())
+
+  @rounded(power_of_ten(places).mul(Nat.from_u64(100)))
+}
+
+// A chance and its opposite are printed as percentages that add up to 100%, or else as a pair such
+// as "<1%" and ">99%".
+pub proof fn opposites_add_up(one: Chance, other: Chance, places: Size) {
+  require one.whole.value() == other.whole.value()
+  require one.part.value() + other.part.value() == one.whole.value()
+
+  spec first = one.rounded_percent(places)
+  spec second = other.rounded_percent(places)
+  claim if first is :near(count) and second is :near(rest) {
+    count.value() + rest.value() == 100 * big.power(10, places)
+  }
+
+  claim (first is :almost_impossible) == (second is :almost_certain)
+  claim (first is :almost_certain) == (second is :almost_impossible)
+
+  steps = 100 * big.power(10, places)
+  halves_cancel(
+    first.count(steps),
+    second.count(steps),
+    one.part.value(),
+    other.part.value(),
+    one.whole.value(),
+    steps,
+  )
+}
+
 // Returns a percentage with this many decimal places, such as "65.00%", "<0.01%" or ">99.99%".
 pub fn Chance.percent(self, places: Size) -> Text {
-  match @rounded(power_of_ten(places).mul(Nat.from_u64(100))) {
+  match @rounded_percent(places) {
     :near(count) => "{with_point(count.decimal(), places)}%"
     :almost_impossible => "<{with_point("1", places)}%"
     :almost_certain => ">{with_point("99" + "9".repeat(places), places)}%"

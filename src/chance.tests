@@ -33,6 +33,28 @@ test "only a sure thing is printed as 0% or 100%" {
   expect of("0.995").percent(0) == ">99%"
 }
 
+// Returns a percentage in steps of its last place, and expects it to be well formed.
+fn steps_in(printed: Str, places: Int) -> Int {
+  (units, decimals) = printed.trim_chars(ascii_set("<>%")).cut('.')
+  expect printed.ends_with("%") and decimals?.size == if places == 0 { none } else { places }
+  expect units == "{units.to_int() else -1}"
+  "{units}{decimals else ""}".parse_digits(10) else panic("it's a number")
+}
+
+// Some of these wholes put a chance just halfway between two digits, at each number of places.
+test "a percentage and its opposite add up to 100%" {
+  places = each(0..3)
+  whole = each(3, 8, 80, 200, 800, 2000, 20_000)
+  steps = 100 * Int(10).pow(places)
+  for part in 0..=min(whole, 250) {
+    (one, other) =
+      (of("{part}/{whole}").percent(places), of("{whole - part}/{whole}").percent(places))
+    expect steps_in(one, places) + steps_in(other, places) == steps
+    expect one.starts_with("<") == other.starts_with(">")
+    expect one.starts_with(">") == other.starts_with("<")
+  }
+}
+
 test "a fraction reads back as the same chance" (wins: u32, losses: u32) {
   whole = Int(wins) + losses + 1
   again = of(of("{wins}/{whole}").fraction())
