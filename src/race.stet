@@ -1,9 +1,11 @@
 // A game, a tiebreak, a set and a match are all races to a target. This solves one by working back
 // from the tie that decides it to 0-0.
-part proofs/race
+part proofs/race, proofs/ties
 
 import big { Nat }
 import ./odds { Odds, Player, win_by_two }
+import ./proofs/fractions
+import ./scoring { Number, Scoring, Standing, Tiebreak, is_at_most }
 import ./serving { Serving }
 
 pub type Count = Int where 1 <= it <= 1 << 56  // Any Size but zero.
@@ -183,7 +185,30 @@ pub fn Setup.play(self) -> Outcome {
 
 // Returns the outcome if one more contest, with these odds, decides the tie.
 pub fn Race.play_with_decider(self, serving: Serving, decider: Odds) -> Outcome {
-  Setup { race: self, serving, tie: Outcome.of(decider, :odd) }.play()
+  spec with_tiebreak = Scoring {
+    target: @target,
+    lead: 2,
+    serving,
+    tiebreak: Tiebreak { at: @tie_at, odds: decider },
+  }
+
+  claim if serving.contests.is_playable() and decider.total_weight() > 0 {
+    with_tiebreak.gives(result)
+  }
+
+  // If the decider is just the next contest, and comes one short of the target, any lead wins.
+  spec by_one = Scoring { target: @target, lead: 1, serving }
+  claim if serving.contests.is_playable()
+      and @tie_at == @target - 1
+      and decider == serving.umpires_odds(2 * @tie_at) {
+    by_one.gives(result)
+  }
+
+  setup = Setup { race: self, serving, tie: Outcome.of(decider, :odd) }
+  outcome = setup.play()
+  proof decider_is_exact(setup, with_tiebreak, outcome)
+  proof decider_is_exact(setup, by_one, outcome)
+  outcome
 }
 
 // Returns the outcome if play goes on from the tie until someone leads by two, or none if nobody

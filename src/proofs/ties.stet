@@ -1,0 +1,173 @@
+// Lemmas that tie the solver, which stops at the tie, to the rules, which play on.
+part of race
+
+// Whether the two are played alike up to the tie.
+spec fn Setup.is_start_of(self, rules: Scoring) -> Bool {
+  @serving.contests.is_playable()
+    and rules.serving == @serving
+    and rules.target == @race.target
+    and (rules.lead == 2 or (rules.lead == 1 and @race.tie_at == @race.target - 1))
+    and (rules.tiebreak is none
+      or (rules.tiebreak is some(tiebreak) and tiebreak.at == @race.tie_at))
+}
+
+spec fn Setup.covers(
+  self,
+  rules: Scoring,
+  winner: Player,
+  length: Parity,
+  a: Int,
+  b: Int,
+  limit: Int,
+) -> Bool {
+  is_at_most(
+    rules.weight(:won(winner, length), a, b, limit),
+    rules.total(a + b, limit),
+    @weight_from(winner, length, a, b),
+    @total_from(a + b),
+  )
+}
+
+// If the solver gives a result enough of the chance from the tie, it does from each earlier score.
+proof fn covers_earlier(
+  setup: Setup,
+  rules: Scoring,
+  winner: Player,
+  length: Parity,
+  a: Int,
+  b: Int,
+  limit: Int,
+) {
+  require setup.is_start_of(rules), a + b <= 2 * setup.race.tie_at
+  require setup.covers(rules, winner, length, setup.race.tie_at, setup.race.tie_at, limit)
+  claim setup.covers(rules, winner, length, a, b, limit)
+  decreases 2 * setup.race.tie_at - a - b
+
+  won = Standing.won(winner, length)
+  fractions.nothing_is_least(
+    rules.total(a + b, limit),
+    setup.weight_from(winner, length, a, b),
+    setup.total_from(a + b),
+  )
+  if rules.is_over(a, b) {
+    fractions.wholes_are_equal(rules.total(a + b, limit), setup.total_from(a + b))
+  } else if a + b < 2 * setup.race.tie_at and a + b < limit {
+    covers_earlier(setup, rules, winner, length, a + 1, b, limit)
+    covers_earlier(setup, rules, winner, length, a, b + 1, limit)
+    next = rules.odds(a + b)
+    fractions.averages_keep_order(
+      next.weight(:a),
+      next.weight(:b),
+      (rules.weight(won, a + 1, b, limit), rules.weight(won, a, b + 1, limit)),
+      rules.total(a + b + 1, limit),
+      (setup.weight_from(winner, length, a + 1, b), setup.weight_from(winner, length, a, b + 1)),
+      setup.total_from(a + b + 1),
+    )
+  }
+}
+
+spec fn is_rarely_open(rules: Scoring, a: Int, b: Int, limit: Int, many: Int) -> Bool {
+  is_at_most(rules.weight(:open, a, b, limit), rules.total(a + b, limit), 1, many)
+}
+
+// Play is no likelier to go on from an earlier score than it is from the tie.
+proof fn rarely_open_earlier(setup: Setup, rules: Scoring, a: Int, b: Int, limit: Int, many: Int) {
+  require setup.is_start_of(rules), a + b <= 2 * setup.race.tie_at <= limit
+  require is_rarely_open(rules, setup.race.tie_at, setup.race.tie_at, limit, many)
+  claim is_rarely_open(rules, a, b, limit, many)
+  decreases 2 * setup.race.tie_at - a - b
+
+  if rules.is_over(a, b) {
+    fractions.nothing_is_least(rules.total(a + b, limit), 1, many)
+  } else if a + b < 2 * setup.race.tie_at {
+    rarely_open_earlier(setup, rules, a + 1, b, limit, many)
+    rarely_open_earlier(setup, rules, a, b + 1, limit, many)
+    next = rules.odds(a + b)
+    fractions.average_keeps_bound(
+      next.weight(:a),
+      next.weight(:b),
+      (rules.weight(:open, a + 1, b, limit), rules.weight(:open, a, b + 1, limit)),
+      rules.total(a + b + 1, limit),
+      many,
+    )
+  }
+}
+
+proof fn total_stays_positive(setup: Setup, played: Int) {
+  require setup.serving.contests.is_playable(), setup.tie.total_weight() > 0
+  claim setup.total_from(played) > 0
+  decreases 2 * setup.race.tie_at - played
+
+  if played < 2 * setup.race.tie_at { total_stays_positive(setup, played + 1) }
+}
+
+// Whether the tie's outcome is that of one more contest, which ends play.
+spec fn Setup.has_decider_of(self, rules: Scoring) -> Bool {
+  decider = rules.odds(2 * @race.tie_at)
+  (rules.lead == 1 or rules.tiebreak is not none)
+    and decider.total_weight() > 0
+    and @tie.odd == decider
+    and @tie.even.total_weight() == 0
+}
+
+proof fn decider_is_covered(
+  setup: Setup,
+  rules: Scoring,
+  winner: Player,
+  length: Parity,
+  limit: Int,
+) {
+  require setup.is_start_of(rules), setup.has_decider_of(rules)
+  claim setup.covers(rules, winner, length, setup.race.tie_at, setup.race.tie_at, limit)
+
+  tie = setup.race.tie_at
+  won = Standing.won(winner, length)
+  share = setup.tie.weight(winner, length)
+  if 2 * tie >= limit {
+    fractions.nothing_is_least(1, share, setup.tie.total_weight())
+  } else {
+    rest = rules.total(2 * tie + 1, limit)
+    prove rules.weight(won, tie + 1, tie, limit)
+      == if winner == :a and length == :odd { rest } else { 0 }
+    prove rules.weight(won, tie, tie + 1, limit)
+      == if winner == :b and length == :odd { rest } else { 0 }
+    prove rules.weight(won, tie, tie, limit) == share * rest
+    prove rules.total(2 * tie, limit) == setup.tie.total_weight() * rest
+    fractions.scaling_changes_nothing(share, setup.tie.total_weight(), rest)
+  }
+}
+
+proof fn decider_is_exact(setup: Setup, rules: Scoring, outcome: Outcome) {
+  require setup.leads_to(0, 0, outcome)
+  claim if setup.is_start_of(rules) and setup.has_decider_of(rules) { rules.gives(outcome) }
+
+  if setup.is_start_of(rules) and setup.has_decider_of(rules) {
+    tie = setup.race.tie_at
+    total_stays_positive(setup, 0)
+    prove rules.weight(:open, tie, tie, 2 * tie + 1) == 0
+    prove every many: Number { rules.ends_but_for_one_in(many.value) } by {
+      fractions.nothing_is_least(rules.total(2 * tie, 2 * tie + 1), 1, many.value)
+      ends_from_tie(setup, rules, Number { value: 2 * tie + 1 }, many.value)
+    }
+
+    prove every limit: Number {
+      every winner: Player {
+        every length: Parity { rules.is_within(outcome, winner, length, limit.value) }
+      }
+    } by {
+      decider_is_covered(setup, rules, winner, length, limit.value)
+      covers_earlier(setup, rules, winner, length, 0, 0, limit.value)
+    }
+
+    unfold rules.gives(outcome)
+  }
+}
+
+proof fn ends_from_tie(setup: Setup, rules: Scoring, limit: Number, many: Int) {
+  require setup.is_start_of(rules), 2 * setup.race.tie_at <= limit.value
+  require is_rarely_open(rules, setup.race.tie_at, setup.race.tie_at, limit.value, many)
+  claim rules.ends_but_for_one_in(many)
+
+  rarely_open_earlier(setup, rules, 0, 0, limit.value, many)
+  prove rules.has_at_most(:open, limit.value, 1, many)
+}

@@ -1,0 +1,108 @@
+// What the chances of a game, a tiebreak or a set are, for claims. This only plays the rules out,
+// one contest at a time and for any number of contests. It knows nothing of how the solver treats a
+// tie.
+import ./odds { Odds, Player }
+import ./race { Outcome, Parity }
+import ./serving { Serving }
+
+// Any whole number. An `every` or an `any` over Int would stop at 64 bits.
+pub spec data Number { value: Int }
+
+// The contest that settles a set once both players have `at` games.
+pub spec data Tiebreak { at: Int, odds: Odds }
+
+// The winner is the first to have `target` contests and this lead, or else the tiebreak's winner.
+pub spec data Scoring { target: Int, lead: Int, serving: Serving, tiebreak: Tiebreak? = none }
+
+pub spec fn Scoring.is_over(self, a: Int, b: Int) -> Bool {
+  (max(a, b) >= @target and (a - b).abs() >= @lead)
+    or (@tiebreak is some(tiebreak) and a + b > 2 * tiebreak.at)
+}
+
+// The odds of the next contest. A tiebreak is one contest, as any other game is.
+pub spec fn Scoring.odds(self, played: Int) -> Odds {
+  if @tiebreak is some(tiebreak) and played == 2 * tiebreak.at { return tiebreak.odds }
+  @serving.umpires_odds(played)
+}
+
+pub spec type Standing = won(winner: Player, length: Parity) | open
+
+// The total that the weights are out of, for the contests from `played` up to `limit`.
+pub spec fn Scoring.total(self, played: Int, limit: Int) -> Int {
+  claim result >= 0
+  decreases limit - played
+
+  if played >= limit { return 1 }
+  @odds(played).total_weight() * @total(played + 1, limit)
+}
+
+// The chance, from the score `a`-`b`, that things stand this way after `limit` contests in all.
+pub spec fn Scoring.weight(self, standing: Standing, a: Int, b: Int, limit: Int) -> Int {
+  claim result >= 0
+  decreases limit - a - b
+
+  if @is_over(a, b) {
+    is_this_result = standing is :won(winner, length)
+      and (winner == :a) == (a > b)
+      and (length == :even) == ((a + b) % 2 == 0)
+    return if is_this_result { @total(a + b, limit) } else { 0 }
+  }
+
+  if a + b >= limit {
+    return if standing is :open { 1 } else { 0 }
+  }
+
+  next = @odds(a + b)
+  next.weight(:a) * @weight(standing, a + 1, b, limit)
+    + next.weight(:b) * @weight(standing, a, b + 1, limit)
+}
+
+// Whether `part / whole` is at most `other_part / other_whole`.
+pub spec fn is_at_most(part: Int, whole: Int, other_part: Int, other_whole: Int) -> Bool {
+  opaque
+  part * other_whole <= other_part * whole
+}
+
+// Whether the chance of this standing after `limit` contests is at most `part / whole`.
+pub spec fn Scoring.has_at_most(
+  self,
+  standing: Standing,
+  limit: Int,
+  part: Int,
+  whole: Int,
+) -> Bool {
+  is_at_most(@weight(standing, 0, 0, limit), @total(0, limit), part, whole)
+}
+
+// Whether play is over, but for one chance in `many`, after enough contests.
+pub spec fn Scoring.ends_but_for_one_in(self, many: Int) -> Bool {
+  any limit: Number { @has_at_most(:open, limit.value, 1, many) }
+}
+
+// Whether there's no chance of playing forever.
+pub spec fn Scoring.is_sure_to_end(self) -> Bool {
+  every many: Number { @ends_but_for_one_in(many.value) }
+}
+
+// Whether the chance of this result within `limit` contests is at most what `outcome` gives it.
+pub spec fn Scoring.is_within(
+  self,
+  outcome: Outcome,
+  winner: Player,
+  length: Parity,
+  limit: Int,
+) -> Bool {
+  @has_at_most(:won(winner, length), limit, outcome.weight(winner, length), outcome.total_weight())
+}
+
+// Whether these are the exact chances. Each is at least the chance of that result within any number
+// of contests. Those chances come as near to a total of 1 as you like, and the outcome's own add up
+// to 1, so none of them has room to be any more.
+pub spec fn Scoring.gives(self, outcome: Outcome) -> Bool {
+  opaque
+  outcome.total_weight() > 0 and @is_sure_to_end() and every limit: Number {
+    every winner: Player {
+      every length: Parity { @is_within(outcome, winner, length, limit.value) }
+    }
+  }
+}
