@@ -1,6 +1,6 @@
 // A game, a tiebreak, a set and a match are all races to a target. This solves one by working back
 // from the tie that decides it to 0-0.
-part proofs/race, proofs/ties
+part proofs/race, proofs/ties, proofs/deuce
 
 import big { Nat }
 import ./odds { Odds, Player, win_by_two }
@@ -214,6 +214,12 @@ pub fn Race.play_with_decider(self, serving: Serving, decider: Odds) -> Outcome 
 // Returns the outcome if play goes on from the tie until someone leads by two, or none if nobody
 // ever can. In every rotation, each pair of contests from a tie has the same two servers.
 pub fn Race.play_with_deuce(self, serving: Serving) -> Outcome? {
+  spec by_two = Scoring { target: @target, lead: 2, serving }
+  claim if serving.contests.is_playable() and result is some(outcome) { by_two.gives(outcome) }
+
   deuce = try win_by_two(serving.odds(2 * @tie_at), serving.odds(2 * @tie_at + 1))
-  Setup { race: self, serving, tie: Outcome.of(deuce, :even) }.play()
+  setup = Setup { race: self, serving, tie: Outcome.of(deuce, :even) }
+  outcome = setup.play()
+  proof deuce_is_exact(setup, by_two, outcome)
+  outcome
 }

@@ -57,6 +57,22 @@ pub spec fn Scoring.weight(self, standing: Standing, a: Int, b: Int, limit: Int)
     + next.weight(:b) * @weight(standing, a, b + 1, limit)
 }
 
+// However long play goes on, those chances add up to 1.
+pub proof fn no_chance_is_lost(rules: Scoring, a: Int, b: Int, limit: Int) {
+  claim rules.total(a + b, limit)
+    == rules.weight(:open, a, b, limit)
+      + rules.weight(:won(:a, :even), a, b, limit)
+      + rules.weight(:won(:a, :odd), a, b, limit)
+      + rules.weight(:won(:b, :even), a, b, limit)
+      + rules.weight(:won(:b, :odd), a, b, limit)
+  decreases limit - a - b
+
+  if a + b < limit {
+    no_chance_is_lost(rules, a + 1, b, limit)
+    no_chance_is_lost(rules, a, b + 1, limit)
+  }
+}
+
 // Whether `part / whole` is at most `other_part / other_whole`.
 pub spec fn is_at_most(part: Int, whole: Int, other_part: Int, other_whole: Int) -> Bool {
   opaque

@@ -39,3 +39,30 @@ pub proof fn average_keeps_bound(a: Int, b: Int, x: (Int, Int), whole: Int, many
 pub proof fn scaling_changes_nothing(part: Int, whole: Int, factor: Int) {
   claim is_at_most(part * factor, whole * factor, part, whole)
 }
+
+// A pair of contests gives a result `wins` shares, settles the tie in `sweeps` and brings it back
+// in `splits`. If the result has at most `wins / sweeps` after the pair, it does before it.
+pub proof fn pair_keeps_bound(wins: Int, sweeps: Int, splits: Int, part: Int, whole: Int) {
+  require splits >= 0, is_at_most(part, whole, wins, sweeps)
+  claim is_at_most(wins * whole + splits * part, (sweeps + splits) * whole, wins, sweeps)
+
+  mul_monotonic(part * sweeps, wins * whole, splits)
+}
+
+// If a pair leaves less than all of its `total`, it takes `total / n` down to `total / (n + 1)`.
+pub proof fn pair_shrinks_bound(total: Int, splits: Int, part: Int, whole: Int, n: Int) {
+  require 0 <= splits < total <= n, part >= 0, is_at_most(part, whole, total, n)
+  claim is_at_most(splits * part, total * whole, total, n + 1)
+
+  mul_monotonic(splits, total - 1, n + 1)
+  mul_monotonic(splits * (n + 1), total * n, part)
+  mul_monotonic(part * n, total * whole, total)
+}
+
+pub proof fn bound_cancels(part: Int, whole: Int, total: Int, many: Int, n: Int) {
+  require total > 0, part >= 0, total * many <= n, is_at_most(part, whole, total, n)
+  claim is_at_most(part, whole, 1, many)
+
+  mul_monotonic(total * many, n, part)
+  if part * many > whole { mul_monotonic(whole + 1, part * many, total) }
+}
