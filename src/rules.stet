@@ -7,7 +7,9 @@ pub data GameRules { points: Count, lead: Lead }
 // What decides a set that reaches its tie.
 pub type Decider = tiebreak(points: Count) | advantage | deciding_game
 
+// Only a tiebreak can be put off. Any other set's tie comes one game short of its target.
 pub data SetRules { games: Race, decider: Decider }
+  where decider is :tiebreak(_) or games.tie_at == games.target - 1
 
 pub type BestOf = Count where it % 2 == 1, "must be odd"
 

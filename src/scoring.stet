@@ -122,3 +122,12 @@ pub spec fn Scoring.gives(self, outcome: Outcome) -> Bool {
     }
   }
 }
+
+// Whether these are the exact odds of winning, however long that takes.
+pub spec fn Scoring.gives_odds(self, odds: Odds) -> Bool {
+  odds.total_weight() > 0 and any outcome: Outcome {
+    @gives(outcome)
+      and odds.weight(:a) == outcome.weight(:a, :even) + outcome.weight(:a, :odd)
+      and odds.weight(:b) == outcome.weight(:b, :even) + outcome.weight(:b, :odd)
+  }
+}

@@ -1,11 +1,14 @@
 // The odds of a game, a tiebreak and a set.
 import ./odds { Odds, Player }
 import ./race { Count, Outcome, Race }
+import ./rulebook
 import ./rules { GameRules, SetRules }
 import ./serving { ByServer, Serving }
 
 // Returns the odds of a game that this player serves.
 pub fn game(points: ByServer, rules: GameRules, server: Player) -> Odds {
+  claim if points.is_playable() { rulebook.game(points, rules, server).gives_odds(result) }
+
   // A player has some chance in a game just if they have some in each of its points.
   claim every player: Player {
     (result.weight(player) > 0) == (points.get(server).weight(player) > 0)
@@ -24,6 +27,9 @@ pub fn game(points: ByServer, rules: GameRules, server: Player) -> Odds {
 // Returns the odds of a tiebreak that this player serves first in, or none if it never ends.
 pub fn tiebreak(points: ByServer, target: Count, first: Player) -> Odds? {
   claim if points.is_playable() { (result is none) == points.is_deadlock() }
+  claim if points.is_playable() and result is some(odds) {
+    rulebook.tiebreak(points, target, first).gives_odds(odds)
+  }
 
   serving = Serving { first, rotation: :tiebreak, contests: points }
   (try Race.to(target).play_with_deuce(serving)).odds()
@@ -38,6 +44,10 @@ pub fn set(points: ByServer, games: ByServer, rules: SetRules, opener: Player) -
       and games.is_playable()
       and games.is_deadlock() == points.is_deadlock() {
     (result is none) == (points.is_deadlock() and rules.decider is not :deciding_game)
+  }
+
+  claim if points.is_playable() and games.is_playable() and result is some(outcome) {
+    rulebook.is_set(points, games, rules, opener, outcome)
   }
 
   serving = Serving { first: opener, rotation: :alternate, contests: games }
