@@ -1,8 +1,13 @@
 // The odds of a match, with the serve order carried from each set into the next.
+part proofs/matches
+
 import big { Nat }
 import ./odds { Odds, Player }
 import ./race { Outcome, Parity, Race }
+import ./rulebook
 import ./rules { BestOf, Rules, SetRules }
+import ./proofs/fractions
+import ./scoring { Number, Scoring, Standing, Tiebreak }
 import ./serving { ByServer, Rotation }
 import ./tennis
 
@@ -43,6 +48,7 @@ fn Sets.race(self) -> Race { Race.to(@best_of / 2 + 1) }
 
 // The total that the weights are out of, after this many sets.
 pub spec fn Sets.total_from(self, played: Int) -> Int {
+  claim if @set.a.total_weight() > 0 and @final_set.a.total_weight() > 0 { result > 0 }
   decreases @best_of - played
 
   if played >= @best_of - 1 { return @final_set.a.total_weight() }
@@ -165,8 +171,17 @@ pub fn Sets.play(self) -> ByServer {
   @odds_at(row, 0)
 }
 
+// Whether these are a set's exact chances, whoever opens it.
+pub spec fn ByOpener.follows(self, points: ByServer, games: ByServer, rules: SetRules) -> Bool {
+  rulebook.is_set(points, games, rules, :a, @a) and rulebook.is_set(points, games, rules, :b, @b)
+}
+
 // Returns none if the set never ends.
 fn solve_set(points: ByServer, games: ByServer, rules: SetRules) -> ByOpener? {
+  claim if points.is_playable() and games.is_playable() and result is some(set) {
+    set.follows(points, games, rules) and set.a.total_weight() > 0
+  }
+
   a = try tennis.set(points, games, rules, :a)
   b = try tennis.set(points, games, rules, :b)
   a_total = a.odds().total()
@@ -174,12 +189,32 @@ fn solve_set(points: ByServer, games: ByServer, rules: SetRules) -> ByOpener? {
   if a_total.compare(b_total) == 0 {
     ByOpener { a, b }
   } else {
-    ByOpener { a: a.scaled(b_total), b: b.scaled(a_total) }
+    scaled = ByOpener { a: a.scaled(b_total), b: b.scaled(a_total) }
+    proof scaled_set_is_exact(points, games, rules, :a, a, scaled.a, b_total.value())
+    proof scaled_set_is_exact(points, games, rules, :b, b, scaled.b, a_total.value())
+    scaled
   }
+}
+
+// Whether every figure is the exact one for these rules. A one-set match has only a final set.
+pub spec fn Forecast.follows(self, points: ByServer, rules: Rules, first_server: Player) -> Bool {
+  sets = Sets { best_of: rules.best_of, set: @set else @final_set, final_set: @final_set }
+  rulebook.are_games(points, rules.game, @games)
+    and (if @set is some(set) {
+      rules.best_of > 1 and set.follows(points, @games, rules.set)
+    } else {
+      rules.best_of == 1
+    })
+    and @final_set.follows(points, @games, rules.final_set)
+    and sets.opener_leads_to(0, 0, first_server, @whole_match)
+    and @whole_match.total_weight() > 0
 }
 
 // Fails with Stuck if there's any chance of playing forever.
 pub fn forecast(points: ByServer, rules: Rules, first_server: Player) -> Forecast {
+  // The figures are exact. That includes that each game, tiebreak and set is sure to end.
+  claim if points.is_playable() and succeeds { result.follows(points, rules, first_server) }
+
   // A match is refused just if the server always wins, or always loses, and one of its sets takes a
   // lead of two.
   claim if points.is_playable() {

@@ -15,6 +15,11 @@ pub spec fn game(points: ByServer, rules: GameRules, server: Player) -> Scoring 
   }
 }
 
+// Whether these are the exact odds of a game on each player's serve.
+pub spec fn are_games(points: ByServer, rules: GameRules, games: ByServer) -> Bool {
+  game(points, rules, :a).gives_odds(games.a) and game(points, rules, :b).gives_odds(games.b)
+}
+
 // A tiebreak takes a lead of two, and serve changes after its first point and then every two.
 pub spec fn tiebreak(points: ByServer, target: Int, first: Player) -> Scoring {
   Scoring { target, lead: 2, serving: Serving { first, rotation: :tiebreak, contests: points } }

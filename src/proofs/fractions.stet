@@ -66,3 +66,10 @@ pub proof fn bound_cancels(part: Int, whole: Int, total: Int, many: Int, n: Int)
   mul_monotonic(total * many, n, part)
   if part * many > whole { mul_monotonic(whole + 1, part * many, total) }
 }
+
+pub proof fn scaled_bound(part: Int, whole: Int, other_part: Int, other_whole: Int, factor: Int) {
+  require factor >= 0, is_at_most(part, whole, other_part, other_whole)
+  claim is_at_most(part, whole, other_part * factor, other_whole * factor)
+
+  mul_monotonic(part * other_whole, other_part * whole, factor)
+}

@@ -1,0 +1,57 @@
+// Lemmas that putting a set's outcome over a larger total keeps it exact.
+part of matches
+
+spec fn is_multiple(scaled: Outcome, outcome: Outcome, factor: Int) -> Bool {
+  factor > 0
+    and scaled.weight(:a, :even) == outcome.weight(:a, :even) * factor
+    and scaled.weight(:a, :odd) == outcome.weight(:a, :odd) * factor
+    and scaled.weight(:b, :even) == outcome.weight(:b, :even) * factor
+    and scaled.weight(:b, :odd) == outcome.weight(:b, :odd) * factor
+}
+
+proof fn scaled_is_exact(rules: Scoring, outcome: Outcome, scaled: Outcome, factor: Int) {
+  require rules.gives(outcome), is_multiple(scaled, outcome, factor)
+  claim rules.gives(scaled)
+
+  unfold rules.gives(outcome)
+  prove scaled.total_weight() == outcome.total_weight() * factor
+  prove every limit: Number {
+    every winner: Player {
+      every length: Parity { rules.is_within(scaled, winner, length, limit.value) }
+    }
+  } by {
+    prove rules.is_within(outcome, winner, length, limit.value)
+    fractions.scaled_bound(
+      rules.weight(:won(winner, length), 0, 0, limit.value),
+      rules.total(0, limit.value),
+      outcome.weight(winner, length),
+      outcome.total_weight(),
+      factor,
+    )
+  }
+
+  unfold rules.gives(scaled)
+}
+
+proof fn scaled_set_is_exact(
+  points: ByServer,
+  games: ByServer,
+  rules: SetRules,
+  opener: Player,
+  outcome: Outcome,
+  scaled: Outcome,
+  factor: Int,
+) {
+  claim if rulebook.is_set(points, games, rules, opener, outcome)
+      and is_multiple(scaled, outcome, factor) {
+    rulebook.is_set(points, games, rules, opener, scaled)
+  }
+
+  if is_multiple(scaled, outcome, factor) {
+    prove every scoring: Scoring {
+      if scoring.gives(outcome) { scoring.gives(scaled) }
+    } by {
+      scaled_is_exact(scoring, outcome, scaled, factor)
+    }
+  }
+}
