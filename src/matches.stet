@@ -1,5 +1,5 @@
 // The odds of a match, with the serve order carried from each set into the next.
-part proofs/matches
+part proofs/matches, proofs/stuck
 
 import big { Nat }
 import ./odds { Odds, Player }
@@ -28,8 +28,13 @@ pub data Forecast {
   whole_match: Odds,
 }
 
-// Play can reach a tie that never ends, in this set and with these rules. Sets count from 1.
-pub data Stuck { set_number: Size, rules: SetRules }
+// The tie that never ends, by what each player has there. Sets count from 1.
+pub data Stuck { set_number: Size, games: Size, tiebreak_points: Size? }
+
+fn Stuck.in_set(set_number: Size, rules: SetRules) -> Stuck {
+  tiebreak_points: Size? = if rules.decider is :tiebreak(target) { target - 1 } else { none }
+  Stuck { set_number, games: rules.games.tie_at, tiebreak_points }
+}
 
 // Returns who serves first in the set after one of this length.
 pub fn next_opener(opener: Player, length: Parity) -> Player {
@@ -215,6 +220,14 @@ pub fn forecast(points: ByServer, rules: Rules, first_server: Player) -> Forecas
   // The figures are exact. That includes that each game, tiebreak and set is sure to end.
   claim if points.is_playable() and succeeds { result.follows(points, rules, first_server) }
 
+  // A match that's refused is sure to reach the tie that's named, and never to get past it.
+  claim if points.is_playable() and fails Stuck(stuck) {
+    any games: ByServer {
+      rulebook.are_games(points, rules.game, games)
+        and rulebook.gets_stuck(points, games, rules, stuck, 0, 0, first_server)
+    }
+  }
+
   // A match is refused just if the server always wins, or always loses, and one of its sets takes a
   // lead of two.
   claim if points.is_playable() {
@@ -229,15 +242,17 @@ pub fn forecast(points: ByServer, rules: Rules, first_server: Player) -> Forecas
     b: tennis.game(points, rules.game, :b),
   }
 
+  proof deadlock_gets_stuck(points, games, rules, first_server)
+
   var set: ByOpener? = none
   if rules.best_of > 1 {
-    set = solve_set(points, games, rules.set) else fail Stuck { set_number: 1, rules: rules.set }
+    set = solve_set(points, games, rules.set) else fail Stuck.in_set(1, rules.set)
   }
 
   // If the final set never ends, then every earlier one went to a deciding game. The players have
   // won those sets in turn, so the match is sure to get this far.
-  final_set = solve_set(points, games, rules.final_set)
-    else fail Stuck { set_number: rules.best_of, rules: rules.final_set }
+  final_set =
+    solve_set(points, games, rules.final_set) else fail Stuck.in_set(rules.best_of, rules.final_set)
 
   by_first_server = if set is some(earlier) {
     Sets { best_of: rules.best_of, set: earlier, final_set }.play()

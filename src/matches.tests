@@ -34,8 +34,17 @@ test "with deciding games, the serve order between sets changes the answer" {
 test "unbeatable servers get stuck in the first set that takes a lead of two" {
   sure = each("0", "1")
   points = points_of(sure, sure)
-  expect forecast(points, rules_of(3, "6/tb7", "6/game"), :a) fails Stuck { set_number: 1, .. }
-  expect forecast(points, rules_of(5, "6/game", "6/adv"), :a) fails Stuck { set_number: 5, .. }
+  expect forecast(points, rules_of(3, "6/tb7", "6/game"), :a) fails Stuck {
+    set_number: 1,
+    games: 6,
+    tiebreak_points: some(6),
+  }
+
+  expect forecast(points, rules_of(5, "6/game", "6/adv"), :a) fails Stuck {
+    set_number: 5,
+    games: 5,
+    tiebreak_points: none,
+  }
 }
 
 test "unbeatable servers finish if no set that's played takes a lead of two" {

@@ -107,11 +107,11 @@ fn describe_set(rules: SetRules) -> Text {
 
 // Says which tie never ends, and why.
 pub fn refusal(stuck: Stuck, points: ByServer) -> Text {
-  games = level(stuck.rules.games.tie_at)
-  place = match stuck.rules.decider {
-    :tiebreak(target) => "{games} in games, in the tiebreak, from {level(target - 1)} in points"
-    :advantage => "{games} in games, with no tiebreak"
-    :deciding_game => panic("a deciding game always ends")
+  games = level(stuck.games)
+  place = if stuck.tiebreak_points is some(each_has) {
+    "{games} in games, in the tiebreak, from {level(each_has)} in points"
+  } else {
+    "{games} in games, with no tiebreak"
   }
 
   verb = if points.a.b.is_zero() { "win" } else { "lose" }

@@ -1,8 +1,9 @@
 // The rules of tennis, in the spec's words, for claims. Points make games, and games make sets.
 // None of this runs, and the code that it judges mustn't share it.
+import ./matches { Stuck }
 import ./odds { Odds, Player }
-import ./race { Outcome }
-import ./rules { GameRules, SetRules }
+import ./race { Outcome, Parity }
+import ./rules { GameRules, Rules, SetRules }
 import ./scoring { Scoring, Tiebreak }
 import ./serving { ByServer, Rotation, Serving }
 
@@ -52,5 +53,55 @@ pub spec fn is_set(
   any odds: Odds {
     tiebreak(points, target, tiebreak_server(rules, opener)).gives_odds(odds)
       and Scoring { ..set, tiebreak: Tiebreak { at: rules.games.tie_at, odds } }.gives(outcome)
+  }
+}
+
+// Whether a set is sure to reach this tie, and never to end.
+pub spec fn sticks_at(
+  points: ByServer,
+  games: ByServer,
+  rules: SetRules,
+  opener: Player,
+  stuck: Stuck,
+) -> Bool {
+  set = games_of_set(games, rules, opener)
+  :tiebreak(target) =
+    rules.decider else return stuck.tiebreak_points is none and set.sticks_at(stuck.games)
+  stuck.games == rules.games.tie_at
+    and set.is_sure_to_reach(stuck.games)
+    and stuck.tiebreak_points is some(tie)
+    and tiebreak(points, target, tiebreak_server(rules, opener)).sticks_at(tie)
+}
+
+// Whether a match at `a`-`b` in sets is sure to go on to the set that's named, and to stick there.
+pub spec fn gets_stuck(
+  points: ByServer,
+  games: ByServer,
+  rules: Rules,
+  stuck: Stuck,
+  a: Int,
+  b: Int,
+  opener: Player,
+) -> Bool {
+  decreases stuck.set_number - a - b
+
+  if 2 * max(a, b) > rules.best_of or a + b >= stuck.set_number { return false }
+  set = if a + b == rules.best_of - 1 { rules.final_set } else { rules.set }
+  if a + b + 1 == stuck.set_number { return sticks_at(points, games, set, opener, stuck) }
+
+  // This set is sure to end one way, with no tiebreak, and the match goes on from there.
+  set.decider is not :tiebreak(_) and any winner: Player {
+    any length: Parity {
+      games_of_set(games, set, opener).is_sure_to_give(winner, length)
+        and gets_stuck(
+          points,
+          games,
+          rules,
+          stuck,
+          if winner == :a { a + 1 } else { a },
+          if winner == :b { b + 1 } else { b },
+          if length == :even { opener } else { opener.other() },
+        )
+    }
   }
 }

@@ -131,3 +131,23 @@ pub spec fn Scoring.gives_odds(self, odds: Odds) -> Bool {
       and odds.weight(:b) == outcome.weight(:b, :even) + outcome.weight(:b, :odd)
   }
 }
+
+// Whether things are certain to stand this way after `limit` contests.
+pub spec fn Scoring.is_sure(self, standing: Standing, limit: Int) -> Bool {
+  @weight(standing, 0, 0, limit) == @total(0, limit) and @total(0, limit) > 0
+}
+
+pub spec fn Scoring.is_sure_to_give(self, winner: Player, length: Parity) -> Bool {
+  any limit: Number { @is_sure(:won(winner, length), limit.value) }
+}
+
+// Whether the score is sure to come to `tie`-`tie`. From one short of the target, that's the only
+// score of its length that leaves play open.
+pub spec fn Scoring.is_sure_to_reach(self, tie: Int) -> Bool {
+  tie >= @target - 1 and @is_sure(:open, 2 * tie)
+}
+
+// Whether this is the first deuce, and play is sure to reach it and to go on forever.
+pub spec fn Scoring.sticks_at(self, tie: Int) -> Bool {
+  tie == @target - 1 and every limit: Number { @is_sure(:open, limit.value) }
+}
