@@ -51,7 +51,37 @@ fn Options.rules(self) -> Rules {
   }
 }
 
+// Whether this is the match that the command line asks about.
+spec fn Options.asks_for(self, points: ByServer, scoring: Rules, first_server: Player) -> Bool {
+  points.a.weight(:a) == @a.part.value()
+    and points.a.total_weight() == @a.whole.value()
+    and points.b.weight(:b) == @b.part.value()
+    and points.b.total_weight() == @b.whole.value()
+    and scoring.game.points == @game_points
+    and scoring.game.lead == @game_lead
+    and scoring.set == @set
+    and scoring.final_set == (@final_set else @set)
+    and scoring.best_of == @best_of
+    and first_server == @first
+}
+
 fn main() -> u8 {
+  // The forecast is for the user's match, with the real odds that its claims suppose.
+  claim before matches.forecast(points, scoring, first_server) {
+    points.is_playable() and any cli.read<Options>(_, _, _, _, _) returned options {
+      options.asks_for(points, scoring, first_server)
+    }
+  }
+
+  // The report is made from that forecast, and isn't written for a match that's refused.
+  claim before report.lines(points, scoring, forecast) {
+    matches.forecast(points, scoring, _) returned forecast
+  }
+
+  claim before io.write_stdout(_) { matches.forecast returned _ }
+  claim never uses Stdout except [io.write_stdout, cli.read, cli.report]  // cli prints the help.
+  claim if matches.forecast failed _ { result == 1 }
+
   options = cli.read<Options>("matchodds", reject_repeats: true) catch e { return cli.report(e) }
   points = ByServer { a: Odds.of(:a, options.a), b: Odds.of(:b, options.b) }
   scoring = options.rules()

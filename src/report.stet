@@ -43,6 +43,11 @@ fn winning_lines(name: Str, set: ByOpener) -> List<Line> {
 }
 
 fn opening_line(set: ByOpener, opener: Player) -> Line {
+  // The opener opens the next set too just if this one has an even number of games.
+  spec played = if opener == :a { set.a } else { set.b }
+  claim result.odds.weight(opener) == played.even.total_weight()
+  claim result.odds.weight(opener.other()) == played.odd.total_weight()
+
   outcome = set.get(opener)
   after_even = Odds.certain(next_opener(opener, :even), outcome.even.total())
   after_odd = Odds.certain(next_opener(opener, :odd), outcome.odd.total())
