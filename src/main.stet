@@ -83,6 +83,12 @@ fn main() -> u8 {
   claim if matches.forecast failed _ { result == 1 }
 
   options = cli.read<Options>("matchodds", reject_repeats: true) catch e { return cli.report(e) }
+
+  // `reject_repeats` only covers the options that take a value.
+  if Env.args().count(argument => argument == "--fractions") > 1 {
+    return cli.report(cli.invalid("matchodds", "--fractions was given twice"))
+  }
+
   points = ByServer { a: Odds.of(:a, options.a), b: Odds.of(:b, options.b) }
   scoring = options.rules()
   forecast = matches.forecast(points, scoring, options.first) catch stuck {

@@ -84,17 +84,18 @@ test "a one-set match is its own final set" with scenarios {
   })
 }
 
-table Mistake          | arguments: Str                | message: Str {
-  one_chance           | "0.6"                         | "too few arguments"
-  percent_without_sign | "65 0.6"                      | "A_SERVE must be a chance from 0 to 1"
-  negative_chance      | "0.6 -0.1"                    | "B_SERVE must be a chance from 0 to 1"
-  even_sets            | "0.6 0.6 --best-of 4"         | "--best-of: must be odd"
-  no_sets              | "0.6 0.6 --best-of -1"        | "--best-of must be at least 1"
-  no_points            | "0.6 0.6 --game-points 0"     | "--game-points must be at least 1"
-  no_lead              | "0.6 0.6 --game-lead 0"       | "--game-lead must be 1 to 2"
-  early_tiebreak       | "0.6 0.6 --set 6/tb7@4"       | "--set must be like 6/tb7"
-  third_player         | "0.6 0.6 --first c"           | "--first has to be one of a, b"
-  two_answers          | "0.6 0.6 --first a --first b" | "--first was given twice"
+table Mistake          | arguments: Str                    | message: Str {
+  one_chance           | "0.6"                             | "too few arguments"
+  percent_without_sign | "65 0.6"                          | "A_SERVE must be a chance from 0 to 1"
+  negative_chance      | "0.6 -0.1"                        | "B_SERVE must be a chance from 0 to 1"
+  even_sets            | "0.6 0.6 --best-of 4"             | "--best-of: must be odd"
+  no_sets              | "0.6 0.6 --best-of -1"            | "--best-of must be at least 1"
+  no_points            | "0.6 0.6 --game-points 0"         | "--game-points must be at least 1"
+  no_lead              | "0.6 0.6 --game-lead 0"           | "--game-lead must be 1 to 2"
+  early_tiebreak       | "0.6 0.6 --set 6/tb7@4"           | "--set must be like 6/tb7"
+  third_player         | "0.6 0.6 --first c"               | "--first has to be one of a, b"
+  two_answers          | "0.6 0.6 --first a --first b"     | "--first was given twice"
+  repeated_flag        | "0.6 0.6 --fractions --fractions" | "--fractions was given twice"
 }
 
 test "a mistake in the command line is named, and gives no figures" with scenarios {
