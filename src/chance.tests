@@ -1,3 +1,5 @@
+import ./helpers { every_text }
+
 fn of(text: Str) -> Chance { parse(text) else panic("the test's chance is valid") }
 
 test "a decimal, a percentage and a fraction are read exactly" {
@@ -12,6 +14,42 @@ test "what isn't a chance is refused" {
   expect parse(each("65", "1.0000000000000000000001", "101%", "3/2", "-0.1", "0/0", "1/0")) is none
   expect parse(each("", ".", "%", "/", "1/", "/2", "0.1.2", "1/2/3", "1/2%", "5%%")) is none
   expect parse(each("nan", "1e-3", "0,5", " 0.5", "+0.5", "0.5/1", "½")) is none
+}
+
+// Reads a part and a whole a character at a time, as a person would.
+fn read_by_hand(text: Str) -> (Int, Int)? {
+  var top: Int? = none, bottom: Int? = none, scale = 1, marks = ""
+  for char in text.chars {
+    if marks.ends_with("%") { return none }
+    if char.to_digit(10) is some(digit) {
+      if marks == "/" {
+        bottom = (bottom else 0) * 10 + digit
+      } else {
+        top = (top else 0) * 10 + digit
+      }
+
+      if marks == "." { scale *= 10 }
+    } else {
+      marks.push_char(char)
+    }
+  }
+
+  whole = match marks {
+    "" | "." => scale
+    "%" | ".%" => 100 * scale
+    "/" => try bottom
+    else => return none
+  }
+
+  part = try top
+  if whole == 0 or part > whole { none } else { (part, whole) }
+}
+
+test "every short text is read just as it would be by hand, or refused" {
+  for text in every_text(["0", "1", "7", ".", "/", "%", "-", " "], 5) {
+    expect (text, parse(text).map(read => "{read.part} of {read.whole}"))
+      == (text, read_by_hand(text).map(((part, whole)) => "{part} of {whole}"))
+  }
 }
 
 test "a percentage is rounded once, and a tie goes to the even digit" {

@@ -17,3 +17,14 @@ pub fn a_wins(odds: Odds) -> Text { odds.chance(:a).fraction() }
 pub fn points_of(a: Str, b: Str) -> ByServer { ByServer { a: odds_of(:a, a), b: odds_of(:b, b) } }
 
 pub fn set_of(text: Str) -> SetRules { rules.parse_set(text) else panic("the test's set is valid") }
+
+// Returns every text that's made of at most `most` of these pieces.
+pub fn every_text(pieces: [Str], most: Int) -> List<Text> {
+  if most == 0 { return [""] }
+  var texts: List<Text> = [""]
+  for start in every_text(pieces, most - 1) {
+    for piece in pieces { texts.push(start + piece) }
+  }
+
+  texts
+}

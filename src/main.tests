@@ -84,6 +84,20 @@ test "a one-set match is its own final set" with scenarios {
   })
 }
 
+test "the report opens with the rules that were used" with scenarios {
+  expected = """
+    Match:      best of 5 sets, and B serves first
+    Game:       first to 3 points, by 1
+    Set:        first to 4 games, by 2, with a tiebreak to 5 at 3-3
+    Final set:  first to 6 games, by 2, with a tiebreak to 10 at 12-12
+    """
+
+  options = "--best-of 5 --game-points 3 --game-lead 1 --set 4/tb5@3 --final-set 6/tb10@12"
+  with_tool(() => {
+    expect run_command("0.6 0.6 --first b {options}").stdout.cut_text("\n\n").0 == expected
+  })
+}
+
 table Mistake          | arguments: Str                    | message: Str {
   one_chance           | "0.6"                             | "too few arguments"
   percent_without_sign | "65 0.6"                          | "A_SERVE must be a chance from 0 to 1"
@@ -92,6 +106,9 @@ table Mistake          | arguments: Str                    | message: Str {
   no_sets              | "0.6 0.6 --best-of -1"            | "--best-of must be at least 1"
   no_points            | "0.6 0.6 --game-points 0"         | "--game-points must be at least 1"
   no_lead              | "0.6 0.6 --game-lead 0"           | "--game-lead must be 1 to 2"
+  long_lead            | "0.6 0.6 --game-lead 3"           | "--game-lead must be 1 to 2"
+  negative_places      | "0.6 0.6 --places -1"             | "--places must be at least 0"
+  empty_final_set      | "0.6 0.6 --final-set 0/adv"       | "--final-set must be like 6/tb7"
   early_tiebreak       | "0.6 0.6 --set 6/tb7@4"           | "--set must be like 6/tb7"
   third_player         | "0.6 0.6 --first c"               | "--first has to be one of a, b"
   two_answers          | "0.6 0.6 --first a --first b"     | "--first was given twice"

@@ -1,3 +1,5 @@
+import ./helpers { every_text }
+
 fn set_of(target: Count, tie_at: Size, decider: Decider) -> SetRules {
   SetRules { games: Race { target, tie_at }, decider }
 }
@@ -22,4 +24,38 @@ test "a set's rules read back as they're printed" (target: Count, ending: Str) {
   if parse_set("{target}/{each("adv", "game", "tb7", ending)}") is some(rules) {
     expect parse_set("{rules}") == rules
   }
+}
+
+// Lists every way to write a set's rules with these numbers, by the forms in README.md.
+fn spellings(numbers: [Size]) -> Map<Text, SetRules> {
+  var found = Map<Text, SetRules>()
+  counts = numbers.filter_map(number => Count.of(number))
+  for games in counts {
+    found["tb{games}"] = set_of(1, 0, :tiebreak(games))
+    found["{games}/adv"] = set_of(games, games - 1, :advantage)
+    found["{games}/game"] = set_of(games, games - 1, :deciding_game)
+    for points in counts {
+      found["{games}/tb{points}"] = set_of(games, games, :tiebreak(points))
+      for at in numbers.filter(at => at >= games - 1) {
+        found["{games}/tb{points}@{at}"] = set_of(games, at, :tiebreak(points))
+      }
+    }
+  }
+
+  found
+}
+
+test "no short text is taken for a set's rules, unless it has one of their forms" {
+  valid = spellings([0, 1, 3])
+  for text in every_text(["#", "/", "tb", "@", "adv", "game", "-"], 6) {
+    if text.contains("##") { continue }  // Each # stands for a whole number.
+    for filled in with_numbers(text) {
+      expect (filled, parse_set(filled)) == (filled, valid.get(filled).map(rules => copy rules))
+    }
+  }
+}
+
+fn with_numbers(text: Str) -> List<Text> {
+  (before, some(after)) = text.cut('#') else return [text]
+  with_numbers(after).flat_map(rest => [0, 1, 3].map(number => "{before}{number}{rest}"))
 }
