@@ -26,5 +26,7 @@
   an option that's given twice.
 - A percentage that's halfway between two last digits goes to the even one, so each line adds up to
   100%. One that would wrongly round to 0% or 100% is printed as `<0.0001%` or `>99.9999%`.
+- A refusal names the first deuce of the tiebreak or the advantage set that never ends, which is when
+  both players are one short of its target.
 - A set's figures are for a set that's played. They don't include the chance of getting that far.
 - The final set has its own lines only if its rules differ from the other sets'.
