@@ -68,21 +68,22 @@ are in src/serving.stet, and the match's recurrence is in src/matches.stet. Read
 
 - **It works out your match.** Once the command line has been read, both chances, the rules and the
   first server reach the calculation unchanged.
-- **A game's, a tiebreak's and a set's chances are exact for your rules,** however long deuce goes on,
-  and no share goes missing. So is the chance that the same player opens the next set.
+- **A game's, a tiebreak's and a set's chances are exact for your rules,** however long deuce goes
+  on, and no share goes missing. So is the chance that the same player opens the next set.
 - **The match's chances are exactly those of the set-by-set recurrence,** from the first server that
   you gave, with the final set's rules for the last possible set.
-- **The right player serves, at a tie too.** One player serves a whole game, the server alternates by
-  game, and a tiebreak's changes after the first point and then every two. A tiebreak counts as one
-  game, and the other player opens the next set after an odd number of games.
-- **You only get figures if there's no chance of playing forever.** Every game, tiebreak and set that
-  they rest on is sure to end. A match that's refused gets no report, and exits with 1.
+- **The right player serves, at a tie too.** One player serves a whole game, the server alternates
+  by game, and a tiebreak's changes after the first point and then every two. A tiebreak counts as
+  one game, and the other player opens the next set after an odd number of games.
+- **You only get figures if there's no chance of playing forever.** Every game, tiebreak and set
+  that they rest on is sure to end. A match that's refused gets no report, and exits with 1.
 - **A match is only refused as endless if it would never end.** It's sure to reach the set and the
   score that were found for the message, and never to finish that set. This happens just when both
-  players win every point on serve, or both lose every one, and a set that's played takes a lead of two.
-- **Rounding** goes to the nearest step, or to the even one at a tie, and gives 0% or 100% only for a
-  chance that's exactly that. A chance and its opposite round to a total of 100%, or else to a pair such
-  as `<1%` and `>99%`.
+  players win every point on serve, or both lose every one, and a set that's played takes a lead of
+  two.
+- **Rounding** goes to the nearest step, or to the even one at a tie, and gives 0% or 100% only for
+  a chance that's exactly that. A chance and its opposite round to a total of 100%, or else to a
+  pair such as `<1%` and `>99%`.
 
 The proofs go a level at a time: a game from its points, a set from its games and a match from its
 sets. That this comes to the same as following a whole match point by point is only tested. They
@@ -91,12 +92,12 @@ assume the claims of Stet's own libraries, such as its big numbers.
 ## What's only tested
 - **Reading the command line.** The readers of chances and of a set's rules are compared with simple
   models, on every short text that's made from a few digits and the forms' other pieces.
-- **The words and digits.** That's turning a rounded chance into digits, reducing a fraction, putting
-  each figure in its line and column, describing the rules, and wording a refusal.
-- **The whole command.** It's compared with a separate model, which scores a match point by point, on
-  small formats that are drawn at random and on one of full size. Each printed fraction has to be the
-  model's, modulo a prime of 19 digits, each percentage has to be that fraction rounded, and a refusal
-  has to match word for word.
+- **The words and digits.** That's turning a rounded chance into digits, reducing a fraction,
+  putting each figure in its line and column, describing the rules, and wording a refusal.
+- **The whole command.** It's compared with a separate model, which scores a match point by point,
+  on small formats that are drawn at random and on one of full size. Each printed fraction has to be
+  the model's, modulo a prime of 19 digits, each percentage has to be that fraction rounded, and a
+  refusal has to match word for word.
 
 ## What's checked on every run
 That each chance which is read or printed lies from 0 to 1, and that a set's tie comes where its rules

@@ -207,7 +207,7 @@ pub fn Race.play_with_decider(self, serving: Serving, decider: Odds) -> Outcome 
   setup = Setup { race: self, serving, tie: Outcome.of(decider, :odd) }
   outcome = setup.play()
   proof decider_is_exact(setup, with_tiebreak, outcome)
-  proof decider_is_exact(setup, by_one, outcome)
+  proof decider_is_exact(setup, by_one, outcome)  // The same lemma gives the second claim.
   outcome
 }
 

@@ -7,11 +7,4 @@ proof fn halves_cancel(count: Int, rest: Int, part: Int, other_part: Int, whole:
   require is_nearest(count, steps, part, whole)
   require is_nearest(rest, steps, other_part, whole)
   claim count + rest == steps
-
-  multiply_both_sides(part + other_part, whole, steps)
-  excess = count + rest - steps
-  if excess >= 1 { mul_monotonic(1, excess, whole) }
-  if excess >= 2 { mul_monotonic(2, excess, whole) }
-  if excess <= -1 { mul_monotonic(excess, -1, whole) }
-  if excess <= -2 { mul_monotonic(excess, -2, whole) }
 }

@@ -26,9 +26,6 @@ proof fn pairs_are_alike(rules: Scoring, tie: Int) {
   claim sweeps(rules, :a, tie) == sweeps(rules, :a, 0)
   claim sweeps(rules, :b, tie) == sweeps(rules, :b, 0)
   claim splits(rules, tie) == splits(rules, 0)
-
-  prove (rules.odds(2 * tie) == rules.odds(0) and rules.odds(2 * tie + 1) == rules.odds(1))
-    or (rules.odds(2 * tie) == rules.odds(1) and rules.odds(2 * tie + 1) == rules.odds(0))
 }
 
 spec fn is_deuce(rules: Scoring, tie: Int) -> Bool {
@@ -53,6 +50,8 @@ proof fn after_a_pair(rules: Scoring, standing: Standing, tie: Int, limit: Int) 
   second = rules.odds(2 * tie + 1)
   for_a = if standing == :won(:a, :even) { rest } else { 0 }
   for_b = if standing == :won(:b, :even) { rest } else { 0 }
+
+  // A sweep ends play, and a split comes back level.
   prove rules.weight(standing, tie + 2, tie, limit) == for_a
   prove rules.weight(standing, tie, tie + 2, limit) == for_b
   prove rules.weight(standing, tie + 1, tie, limit)
@@ -81,7 +80,7 @@ proof fn sweeps_cover(rules: Scoring, winner: Player, length: Parity, tie: Int, 
   if 2 * tie + 2 <= limit {
     sweeps_cover(rules, winner, length, tie + 1, limit)
     after_a_pair(rules, won, tie, limit)
-    pairs_are_alike(rules, tie)
+    pairs_are_alike(rules, tie)  // So this pair's sweeps are the first one's.
     fractions.pair_keeps_bound(
       ending_in(rules, won, tie),
       sweeps(rules, :a, tie) + sweeps(rules, :b, tie),
@@ -92,8 +91,6 @@ proof fn sweeps_cover(rules: Scoring, winner: Player, length: Parity, tie: Int, 
   } else {
     prove rules.weight(won, tie + 1, tie, limit) == 0
       and rules.weight(won, tie, tie + 1, limit) == 0
-    prove rules.weight(won, tie, tie, limit) == 0
-    fractions.nothing_is_least(rules.total(2 * tie, limit), wins, all_sweeps)
   }
 }
 
@@ -112,9 +109,7 @@ proof fn deuce_runs_out(rules: Scoring, tie: Int, last_tie: Int) {
 
   decreases last_tie - tie
 
-  if tie == last_tie {
-    fractions.wholes_are_equal(1, total)
-  } else {
+  if tie < last_tie {
     deuce_runs_out(rules, tie + 1, last_tie)
     after_a_pair(rules, :open, tie, limit)
     pairs_are_alike(rules, tie)
@@ -168,7 +163,5 @@ proof fn deuce_is_exact(setup: Setup, rules: Scoring, outcome: Outcome) {
       sweeps_cover(rules, winner, length, tie, limit.value)
       covers_earlier(setup, rules, winner, length, 0, 0, limit.value)
     }
-
-    unfold rules.gives(outcome)
   }
 }

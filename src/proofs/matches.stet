@@ -13,14 +13,11 @@ proof fn scaled_is_exact(rules: Scoring, outcome: Outcome, scaled: Outcome, fact
   require rules.gives(outcome), is_multiple(scaled, outcome, factor)
   claim rules.gives(scaled)
 
-  unfold rules.gives(outcome)
-  prove scaled.total_weight() == outcome.total_weight() * factor
   prove every limit: Number {
     every winner: Player {
       every length: Parity { rules.is_within(scaled, winner, length, limit.value) }
     }
   } by {
-    prove rules.is_within(outcome, winner, length, limit.value)
     fractions.scaled_bound(
       rules.weight(:won(winner, length), 0, 0, limit.value),
       rules.total(0, limit.value),
@@ -29,8 +26,6 @@ proof fn scaled_is_exact(rules: Scoring, outcome: Outcome, scaled: Outcome, fact
       factor,
     )
   }
-
-  unfold rules.gives(scaled)
 }
 
 proof fn scaled_set_is_exact(

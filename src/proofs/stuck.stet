@@ -39,10 +39,7 @@ proof fn meets_its_fate(rules: Scoring, standing: Standing, a: Int, b: Int, limi
   claim rules.total(a + b, limit) > 0
   decreases limit - a - b
 
-  if rules.lead == 1 and a + b == limit - 1 {
-    prove rules.weight(standing, a + 1, b, limit) == if standing == :won(:a, :odd) { 1 } else { 0 }
-    prove rules.weight(standing, a, b + 1, limit) == if standing == :won(:b, :odd) { 1 } else { 0 }
-  } else if a + b < limit {
+  if a + b < (if rules.lead == 1 { limit - 1 } else { limit }) {
     if rules.odds(a + b).is_certain(:a) {
       meets_its_fate(rules, standing, a + 1, b, limit)
     } else {
@@ -93,7 +90,6 @@ proof fn set_is_decided(points: ByServer, games: ByServer, rules: SetRules, open
 
   limit = Number { value: 2 * rules.games.target - 1 }
   meets_its_fate(set, :won(sure_winner(games, opener), :odd), 0, 0, limit.value)
-  prove set.is_sure(:won(sure_winner(games, opener), :odd), limit.value)
 }
 
 // The players open those sets in turn, and so they win them in turn, up to the final set.

@@ -44,14 +44,7 @@ proof fn covers_earlier(
   decreases 2 * setup.race.tie_at - a - b
 
   won = Standing.won(winner, length)
-  fractions.nothing_is_least(
-    rules.total(a + b, limit),
-    setup.weight_from(winner, length, a, b),
-    setup.total_from(a + b),
-  )
-  if rules.is_over(a, b) {
-    fractions.wholes_are_equal(rules.total(a + b, limit), setup.total_from(a + b))
-  } else if a + b < 2 * setup.race.tie_at and a + b < limit {
+  if not rules.is_over(a, b) and a + b < 2 * setup.race.tie_at and a + b < limit {
     covers_earlier(setup, rules, winner, length, a + 1, b, limit)
     covers_earlier(setup, rules, winner, length, a, b + 1, limit)
     next = rules.odds(a + b)
@@ -77,9 +70,7 @@ proof fn rarely_open_earlier(setup: Setup, rules: Scoring, a: Int, b: Int, limit
   claim is_rarely_open(rules, a, b, limit, many)
   decreases 2 * setup.race.tie_at - a - b
 
-  if rules.is_over(a, b) {
-    fractions.nothing_is_least(rules.total(a + b, limit), 1, many)
-  } else if a + b < 2 * setup.race.tie_at {
+  if not rules.is_over(a, b) and a + b < 2 * setup.race.tie_at {
     rarely_open_earlier(setup, rules, a + 1, b, limit, many)
     rarely_open_earlier(setup, rules, a, b + 1, limit, many)
     next = rules.odds(a + b)
@@ -122,18 +113,12 @@ proof fn decider_is_covered(
 
   tie = setup.race.tie_at
   won = Standing.won(winner, length)
-  share = setup.tie.weight(winner, length)
-  if 2 * tie >= limit {
-    fractions.nothing_is_least(1, share, setup.tie.total_weight())
-  } else {
+  if 2 * tie < limit {
     rest = rules.total(2 * tie + 1, limit)
     prove rules.weight(won, tie + 1, tie, limit)
       == if winner == :a and length == :odd { rest } else { 0 }
     prove rules.weight(won, tie, tie + 1, limit)
       == if winner == :b and length == :odd { rest } else { 0 }
-    prove rules.weight(won, tie, tie, limit) == share * rest
-    prove rules.total(2 * tie, limit) == setup.tie.total_weight() * rest
-    fractions.scaling_changes_nothing(share, setup.tie.total_weight(), rest)
   }
 }
 
@@ -144,9 +129,7 @@ proof fn decider_is_exact(setup: Setup, rules: Scoring, outcome: Outcome) {
   if setup.is_start_of(rules) and setup.has_decider_of(rules) {
     tie = setup.race.tie_at
     total_stays_positive(setup, 0)
-    prove rules.weight(:open, tie, tie, 2 * tie + 1) == 0
     prove every many: Number { rules.ends_but_for_one_in(many.value) } by {
-      fractions.nothing_is_least(rules.total(2 * tie, 2 * tie + 1), 1, many.value)
       ends_from_tie(setup, rules, Number { value: 2 * tie + 1 }, many.value)
     }
 
@@ -158,8 +141,6 @@ proof fn decider_is_exact(setup: Setup, rules: Scoring, outcome: Outcome) {
       decider_is_covered(setup, rules, winner, length, limit.value)
       covers_earlier(setup, rules, winner, length, 0, 0, limit.value)
     }
-
-    unfold rules.gives(outcome)
   }
 }
 
@@ -169,5 +150,4 @@ proof fn ends_from_tie(setup: Setup, rules: Scoring, limit: Number, many: Int) {
   claim rules.ends_but_for_one_in(many)
 
   rarely_open_earlier(setup, rules, 0, 0, limit.value, many)
-  prove rules.has_at_most(:open, limit.value, 1, many)
 }
