@@ -84,7 +84,21 @@ test "it makes no difference which player is called A" (
   expect a_wins(match_odds(a, b, rules, :a)) == match_odds(b, a, rules, :b).chance(:b).fraction()
 }
 
-test "a better serve always gives a better chance" (
+fn favors_a_more(one: Odds, other: Odds) -> Bool {
+  one.a.mul(other.b).compare(other.a.mul(one.b)) > 0
+}
+
+// A better serve also changes how long the sets last, and so who opens the final one. If a deciding
+// game settles that set, this can cost more than the serve gains. These are all the cases that the
+// test below can draw where one more percent does, by a separate calculation in exact fractions.
+fn better_serve_backfires(a: Int, b: Int, set: SetKind, final_set: SetKind, first: Player) -> Bool {
+  set == :tiebreak
+    and final_set == :deciding_game
+    and first == :b
+    and (a, b) is (16..=20, 1) | (79..=83, 99)
+}
+
+test "a better serve always helps in a set, and in the match unless the serve order undoes it" (
   a: Percent,
   b: Percent,
   set: SetKind,
@@ -92,7 +106,18 @@ test "a better serve always gives a better chance" (
   first: Player,
 ) {
   rules = rules_of(3, set.text, final_set.text)
-  worse = match_odds(a, b, rules, first)
-  better = match_odds(a + 1, b, rules, first)
-  expect better.a.mul(worse.b).compare(worse.a.mul(better.b)) > 0
+  worse = forecast(points_of("{a}%", "{b}%"), rules, first)
+  better = forecast(points_of("{a + 1}%", "{b}%"), rules, first)
+  expect favors_a_more(better.final_set.get(first).odds(), worse.final_set.get(first).odds())
+  if better_serve_backfires(a, b, set, final_set, first) {
+    expect favors_a_more(worse.whole_match, better.whole_match)
+  } else {
+    expect favors_a_more(better.whole_match, worse.whole_match)
+  }
+}
+
+test "a better serve can lower the chance of the match, by changing who opens the final set" {
+  rules = rules_of(3, "6/tb7", "3/game")
+  expect match_odds(16, 1, rules, :b).chance(:a).percent(10) == "99.6079204202%"
+  expect match_odds(17, 1, rules, :b).chance(:a).percent(10) == "99.6069196004%"
 }
