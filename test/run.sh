@@ -23,8 +23,15 @@ grep -q 'never end' err
 expect_exit 2 65 60
 [ ! -s out ]
 
-if [ -w /dev/full ]; then
+# The caller says where standard output goes, so this complains on standard error.
+expect_lost_output() {
   code=0
-  "$PROGRAM" 0.65 0.6 > /dev/full 2> err || code=$?
-  [ "$code" = 3 ]
+  "$PROGRAM" "$@" 2> err || code=$?
+  [ "$code" = 3 ] || { echo "$*: exited with $code, not 3: $(cat err)" >&2; exit 1; }
+  grep -q '^matchodds: output was lost' err
+}
+
+if [ -w /dev/full ]; then
+  expect_lost_output 0.65 0.6 > /dev/full
+  expect_lost_output --help > /dev/full
 fi
