@@ -79,8 +79,13 @@ fn main() -> u8 {
   }
 
   claim before io.write_stdout(_) { matches.forecast returned _ }
-  claim never uses Stdout except [io.write_stdout, cli.read, cli.report]  // cli prints the help.
   claim if matches.forecast failed _ { result == 1 }
+
+  // All output goes through one call, and the exit code says how that went.
+  claim never uses Stdout except [io.write_stdout, cli.read]
+  claim before cli.read<Options>(_, _, _, _, prints_help) { not prints_help }
+  claim if io.write_stdout failed _ { result == 3 }
+  claim if result == 0 { io.write_stdout returned _ }
 
   options = cli.read<Options>("matchodds", reject_repeats: true) catch e { return cli.report(e) }
 
