@@ -78,7 +78,12 @@ fn main() -> u8 {
     matches.forecast(points, scoring, _) returned forecast
   }
 
-  claim before io.write_stdout(_) { matches.forecast returned _ }
+  claim before io.write_stdout(_) {
+    matches.forecast returned _
+      or (matches.forecast never called
+        and cli.read<Options> failed cli.Error { reason: :help, .. })
+  }
+
   claim if matches.forecast failed _ { result == 1 }
 
   // All output goes through one call, and the exit code says how that went.
@@ -87,11 +92,17 @@ fn main() -> u8 {
   claim if io.write_stdout failed _ { result == 3 }
   claim if result == 0 { io.write_stdout returned _ }
 
-  options = cli.read<Options>("matchodds", reject_repeats: true) catch e { return cli.report(e) }
+  options = cli.read<Options>("matchodds", reject_repeats: true, prints_help: false) catch e {
+    if e.reason is :help {
+      return write_output(e.help.map(line => line.unquoted() + "\n").join(""))
+    }
+
+    return report_mistake(e.text())
+  }
 
   // `reject_repeats` only covers the options that take a value.
   if Env.args().count(argument => argument == "--fractions") > 1 {
-    return cli.report(cli.invalid("matchodds", "--fractions was given twice"))
+    return report_mistake("--fractions was given twice")
   }
 
   points = ByServer { a: Odds.of(:a, options.a), b: Odds.of(:b, options.b) }
@@ -104,6 +115,12 @@ fn main() -> u8 {
   var output =
     "{report.describe(scoring, options.first)}\n{report.percentages(figures, options.places)}"
   if options.fractions { output.add("\n{report.fractions(figures)}") }
+  write_output(output)
+}
+
+fn report_mistake(mistake: LogLine) -> u8 { io.report(2, "matchodds: {mistake} (see --help)") }
+
+fn write_output(output: Str) -> u8 {
   io.write_stdout(output) catch e { return io.report(3, "matchodds: output was lost: {e}") }
 
   0
