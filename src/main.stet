@@ -84,7 +84,14 @@ fn main() -> u8 {
         and cli.read<Options> failed cli.Error { reason: :help, .. })
   }
 
-  claim if matches.forecast failed _ { result == 1 }
+  // A match is called endless just if its forecast failed, and the message is given that tie.
+  claim (result == 1) == (matches.forecast failed _)
+  claim before report.refusal(stuck, points) { matches.forecast(points, _, _) failed stuck }
+
+  // Every command line that has no mistake gets its answer.
+  claim cli.read<Options> failed _ or repeats_fractions returned true or matches.forecast called
+  claim after matches.forecast returned _ { io.write_stdout called }
+  claim after matches.forecast failed _ { report.refusal called }
 
   // All output goes through one call, and the exit code says how that went.
   claim never uses Stdout except [io.write_stdout, cli.read]
@@ -100,10 +107,7 @@ fn main() -> u8 {
     return report_mistake(e.text())
   }
 
-  // `reject_repeats` only covers the options that take a value.
-  if Env.args().count(argument => argument == "--fractions") > 1 {
-    return report_mistake("--fractions was given twice")
-  }
+  if repeats_fractions() { return report_mistake("--fractions was given twice") }
 
   points = ByServer { a: Odds.of(:a, options.a), b: Odds.of(:b, options.b) }
   scoring = options.rules()
@@ -117,6 +121,9 @@ fn main() -> u8 {
   if options.fractions { output.add("\n{report.fractions(figures)}") }
   write_output(output)
 }
+
+// cli's `reject_repeats` only covers the options that take a value.
+fn repeats_fractions() -> Bool { Env.args().count(argument => argument == "--fractions") > 1 }
 
 fn report_mistake(mistake: LogLine) -> u8 { io.report(2, "matchodds: {mistake} (see --help)") }
 
