@@ -6,6 +6,9 @@
   tiebreak always takes two.
 - **Is a tie that nobody can win refused if the match can't reach it?** No. In a one-set match only
   the final set's rules count.
+- **Should absurd sizes be refused?** The spec gives no limits, so there are none. A slip such as
+  `--game-points 100000` or `--places 4294967296` runs with no message until it's stopped, and the
+  second takes 1 GB of memory within 30 seconds. A limit would turn those into a mistake, with exit 2.
 
 ## Rules that must always hold
 1. Every chance is the exact one that the scoring rules give. Nothing is sampled or cut short, and no

@@ -55,8 +55,11 @@ A match that could go on forever is refused:
     matchodds: this match would never end. Play gets stuck in set 1, at 6-6 in games, in the tiebreak, from 6-6 in points. Both players win every point that they serve, so neither can ever lead by two.
 
 It exits with 1 for that, with 2 for a mistake in the command line, and with 3 if it can't write its
-output. Real formats take milliseconds. Larger ones aren't refused, but their time grows with about
-the cube of a target: a game to 1,000 points takes a few seconds, and so does a best of 301 sets.
+output.
+
+Real formats take milliseconds. Larger ones aren't refused, but their time grows with about the cube
+of a target, and with the digits in the chances. A game to 1,000 points or a best of 301 sets takes a
+few seconds with chances of two digits. With 16 digits, they take about 20 seconds and 3 minutes.
 
 ## What's proved
 These hold for every run that finishes. They don't say that one will, or how soon.
@@ -66,8 +69,8 @@ which defines a chance by playing those rules out for any number of points or ga
 are in src/serving.stet, and the match's recurrence is in src/matches.stet. Read those to check what
 "exact" means below.
 
-- **It works out your match.** Once the command line has been read, both chances, the rules and the
-  first server reach the calculation unchanged.
+- **It works out your match.** Once the command line has been accepted, both chances, the rules and
+  the first server reach the calculation unchanged, and you get a report or a refusal.
 - **A game's, a tiebreak's and a set's chances are exact for your rules,** however long deuce goes
   on, and no share goes missing. So is the chance that the same player opens the next set.
 - **The match's chances are exactly those of the set-by-set recurrence,** from the first server that
@@ -84,6 +87,8 @@ are in src/serving.stet, and the match's recurrence is in src/matches.stet. Read
 - **Rounding** goes to the nearest step, or to the even one at a tie, and gives 0% or 100% only for
   a chance that's exactly that. A chance and its opposite round to a total of 100%, or else to a
   pair such as `<1%` and `>99%`.
+- **Lost output is never taken for success.** It only exits with 0 once it has written its output,
+  and exits with 3 if that fails.
 
 The proofs go a level at a time: a game from its points, a set from its games and a match from its
 sets. That this comes to the same as following a whole match point by point is only tested. They
