@@ -1,26 +1,29 @@
 # Notes
 
 ## Open questions
-- **Which leads can the rules ask for?** The spec says that a game "usually" takes a two-point lead.
-  A game or a set here takes a lead of two or of one, which are the leads that tennis uses. A
-  tiebreak always takes two.
-- **Is a tie that nobody can win refused if the match can't reach it?** No. In a one-set match only
-  the final set's rules count.
-- **Should absurd sizes be refused?** The spec gives no limits, so there are none. A slip such as
-  `--game-points 100000` or `--places 4294967296` runs with no message until it's stopped, and the
-  second takes 1 GB of memory within 30 seconds. A limit would turn those into a mistake, with exit 2.
+None.
 
 ## Rules that must always hold
 1. Every chance is the exact one that the scoring rules give. Nothing is sampled or cut short, and no
    share of the chance goes missing.
 2. The right player serves: the server alternates by game, changes after a tiebreak's first point
    and then every two, and carries on from one set into the next.
-3. If there's any chance of playing forever, I get no figures, and I'm told where play gets stuck.
-   A match that's sure to end is never refused for that.
+3. If there's any chance of playing forever, from the score that I gave or else from 0-0, I get no
+   figures, and I'm told where play gets stuck. A match that's sure to end from there is never
+   refused for that, even if it has an endless tie that it can't reach.
 4. A printed figure is the exact chance, rounded once. It only says 0% or 100% when that's certain.
 5. A chance or a rule that makes no sense is refused, and never guessed at.
+6. A score is accepted just when play under my rules can reach it and the match isn't over. Only the
+   scoring rules decide that, so a break of serve is accepted even if the server's chance is 1.
+7. From a score, the server and the chances are exactly those of the same match played on from it.
+   At 0-0, the match's chance is the usual report's.
 
 ## Other rules
+- A game or a set takes a lead of two or of one, and a tiebreak always takes two. There are no other
+  leads.
+- There are no size limits. A slip such as `--game-points 100000` or `--places 4294967296` runs with
+  no message until it's stopped. A score in a tie can have any number of digits.
+- A one-set match uses `--final-set` if it's given, and `--set` then has no effect.
 - A tiebreak counts as one game, so whoever serves first in it receives first in the next set. That
   goes for a set that's just a tiebreak too.
 - A tiebreak can't come earlier than one game short of the set's target, since a set could pass an
@@ -29,7 +32,12 @@
   an option that's given twice.
 - A percentage that's halfway between two last digits goes to the even one, so each line adds up to
   100%. One that would wrongly round to 0% or 100% is printed as `<0.0001%` or `>99.9999%`.
-- A refusal names the first deuce of the tiebreak or the advantage set that never ends, which is when
-  both players are one short of its target.
+- A refusal names the first endless deuce that play is at or will reach, and counts sets from the
+  match's start. From 0-0, that's when both players are one short of the tiebreak's or the advantage
+  set's target. A set at 8-8 is still at 8-8 while its next game is being played.
 - A set's figures are for a set that's played. They don't include the chance of getting that far.
 - The final set has its own lines only if its rules differ from the other sets'.
+- A score is written with no spaces, and `AD` in capitals. Every deuce of a game to 4 points is
+  `40-40`. A tiebreak takes plain counts even if it's to 4.
+- If a score has several mistakes, one is named. The sets are checked before the points, and those
+  before the server.
