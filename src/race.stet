@@ -1,10 +1,11 @@
 // A game, a tiebreak, a set and a match are all races to a target. This solves one by working back
-// from the tie that decides it to 0-0.
+// from the tie that decides it to the score that play starts from.
 part proofs/race, proofs/ties, proofs/deuce
 
 import big { Nat }
 import ./odds { Odds, Player, win_by_two }
 import ./proofs/fractions
+import ./score { Score, love_all }
 import ./scoring { Number, Scoring, Standing, Tiebreak, is_at_most }
 import ./serving { Serving }
 
@@ -157,9 +158,10 @@ fn Setup.row_before(self, row: Row) -> Row {
   Row { played, outcomes, total: row.total.mul(@serving.odds(played).total()) }
 }
 
-// Returns the outcome from 0-0.
-pub fn Setup.play(self) -> Outcome {
-  claim @leads_to(0, 0, result)
+// Returns the outcome from `a`-`b`, which is open and no later than the tie.
+pub fn Setup.play(self, a: Size, b: Size) -> Outcome {
+  require max(a, b) <= @race.highest_open(a + b), a + b <= 2 * @race.tie_at
+  claim @leads_to(a, b, result)
 
   // With one server, a player who can win neither a contest nor the tie can't win the race, and one
   // who can win both can.
@@ -174,17 +176,22 @@ pub fn Setup.play(self) -> Outcome {
   }
 
   var row = Row { played: 2 * @race.tie_at, outcomes: [@tie], total: @tie.odds().total() }
-  while row.played > 0 {
-    invariant @is_solved(row)
+  while row.played > a + b {
+    invariant @is_solved(row) and row.played >= a + b
 
     row = @row_before(row)
   }
 
-  @outcome_at(row, 0)
+  @outcome_at(row, a)
 }
 
 // Returns the outcome if one more contest, with these odds, decides the tie.
-pub fn Race.play_with_decider(self, serving: Serving, decider: Odds) -> Outcome {
+pub fn Race.play_with_decider(
+  self,
+  serving: Serving,
+  decider: Odds,
+  from: Score = love_all,
+) -> Outcome {
   spec with_tiebreak = Scoring {
     target: @target,
     lead: 2,
@@ -204,22 +211,39 @@ pub fn Race.play_with_decider(self, serving: Serving, decider: Odds) -> Outcome 
     by_one.gives(result)
   }
 
+  (a, b) = from.within(@tie_at) else panic("a race with a decider isn't open past its tie")
   setup = Setup { race: self, serving, tie: Outcome.of(decider, :odd) }
-  outcome = setup.play()
+  outcome = setup.play(a, b)
   proof decider_is_exact(setup, with_tiebreak, outcome)
   proof decider_is_exact(setup, by_one, outcome)  // The same lemma gives the second claim.
   outcome
 }
 
+// Returns a race and a score in it that play out as this race does from an open score, if it has
+// deuce. Past the first deuce, only the lead and the serve order matter, and that repeats every
+// four contests. So a short race stands in for a tie of any length.
+fn Race.shortened(self, from: Score) -> (Race, Size, Size) {
+  if from.within(@tie_at) is some((a, b)) { return (self, a, b) }
+  level: Size = if from.low().is_odd() { 1 } else { 0 }
+  short = Race { target: 1, tie_at: 2 }
+  match from.leader() {
+    some(:a) => (short, level + 1, level)
+    some(:b) => (short, level, level + 1)
+    none => (short, level, level)
+  }
+}
+
 // Returns the outcome if play goes on from the tie until someone leads by two, or none if nobody
-// ever can. In every rotation, each pair of contests from a tie has the same two servers.
-pub fn Race.play_with_deuce(self, serving: Serving) -> Outcome? {
+// ever can from there. In every rotation, each pair of contests from a tie has the same two
+// servers.
+pub fn Race.play_with_deuce(self, serving: Serving, from: Score = love_all) -> Outcome? {
   spec by_two = Scoring { target: @target, lead: 2, serving }
   claim if serving.contests.is_playable() and result is some(outcome) { by_two.gives(outcome) }
 
-  deuce = try win_by_two(serving.odds(2 * @tie_at), serving.odds(2 * @tie_at + 1))
-  setup = Setup { race: self, serving, tie: Outcome.of(deuce, :even) }
-  outcome = setup.play()
+  (race, a, b) = @shortened(from)
+  deuce = try win_by_two(serving.odds(2 * race.tie_at), serving.odds(2 * race.tie_at + 1))
+  setup = Setup { race, serving, tie: Outcome.of(deuce, :even) }
+  outcome = setup.play(a, b)
   proof deuce_is_exact(setup, by_two, outcome)
   outcome
 }

@@ -54,3 +54,29 @@ test "a set never ends if the server always wins, or always loses, and it takes 
   expect play_set(sure, sure, each("6/tb7", "6/adv", "tb1"), each(Player.all)) is none
   expect play_set(sure, sure, "6/game", :a) is not none
 }
+
+test "a game from a score" {
+  // From deuce the server wins at odds of 3 * 3 to 2 * 2.
+  points = points_of("0.6", "0.7")
+  expect a_wins(game(points, usual_game, :a, Score.of(3, 3))) == "9/13"
+  expect a_wins(game(points, usual_game, :a, Score.of(2, 3))) == "27/65"
+  expect a_wins(game(points, usual_game, :a, Score.of(4, 3))) == "57/65"
+  expect a_wins(game(points, GameRules { points: 4, lead: 1 }, :a, Score.of(2, 3))) == "9/25"
+}
+
+test "deep in a tiebreak, only the lead and the server matter" {
+  // From deuce A wins 2/3 of the time. A serves the point after 8-7, and B the one after 9-8.
+  points = points_of("2/3", "1/2")
+  extra = each(0, 2, 1 << 55)
+  expect tiebreak(points, 7, :a, Score.of(7 + extra, 7 + extra)).map(a_wins) == "2/3"
+  expect tiebreak(points, 7, :a, Score.of(8 + extra, 7 + extra)).map(a_wins) == "8/9"
+  expect tiebreak(points, 7, :a, Score.of(7 + extra, 8 + extra)).map(a_wins) == "4/9"
+  expect tiebreak(points, 7, :a, Score.of(9 + extra, 8 + extra)).map(a_wins) == "5/6"
+}
+
+test "a set from a score" {
+  // The games have the odds of a point, and B serves at 5-4. A wins either kind of tie at 2 to 1.
+  points = points_of("2/3", "1/2")
+  outcome = set(points, points, set_of(each("6/adv", "6/game")), :a, Score.of(5, 4))
+  expect outcome.map(found => a_wins(found.odds())) == "5/6"
+}

@@ -1,0 +1,33 @@
+// A score in points or in games. A tie can last any length of time, so the numbers have no limit.
+import big { Nat }
+import ./odds { Player }
+
+pub data Score { a: Nat, b: Nat }
+
+pub fn Score.of(a: Size, b: Size) -> Score {
+  Score { a: Nat.from_u64(u64(a)), b: Nat.from_u64(u64(b)) }
+}
+
+pub const love_all = Score.of(0, 0)
+
+// Returns the larger of the two numbers.
+pub fn Score.high(self) -> read Nat {
+  if @a.compare(@b) >= 0 { @a } else { @b }
+}
+
+pub fn Score.low(self) -> read Nat {
+  if @a.compare(@b) >= 0 { @b } else { @a }
+}
+
+// Returns none if the score is level.
+pub fn Score.leader(self) -> Player? {
+  order = @a.compare(@b)
+  if order > 0 { :a } else if order < 0 { :b } else { none }
+}
+
+// Returns the two numbers, if neither is above `most`.
+pub fn Score.within(self, most: Size) -> (Size, Size)? {
+  a = try @a.to_u64()
+  b = try @b.to_u64()
+  if max(a, b) <= most { (Size(a), Size(b)) } else { none }
+}
