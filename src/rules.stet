@@ -16,6 +16,11 @@ pub type BestOf = Count where it % 2 == 1, "must be odd"
 // The final set is the last one that could be played.
 pub data Rules { game: GameRules, set: SetRules, final_set: SetRules, best_of: BestOf }
 
+// Returns the rules of the set that's played after this many others.
+pub fn Rules.of_set(self, earlier: Size) -> SetRules {
+  if earlier == @best_of - 1 { @final_set } else { @set }
+}
+
 pub SetRules is Shown {
   fn text(self) -> Text {
     match @decider {

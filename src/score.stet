@@ -2,6 +2,8 @@
 import big { Nat }
 import ./odds { Player }
 
+const one = Nat.from_u64(1)
+
 pub data Score { a: Nat, b: Nat }
 
 pub fn Score.of(a: Size, b: Size) -> Score {
@@ -30,4 +32,18 @@ pub fn Score.within(self, most: Size) -> (Size, Size)? {
   a = try @a.to_u64()
   b = try @b.to_u64()
   if max(a, b) <= most { (Size(a), Size(b)) } else { none }
+}
+
+// Whether neither player leads by two.
+pub fn Score.is_close(self) -> Bool { @high().compare(@low().add(one)) <= 0 }
+
+// Returns the score before this player won the last contest.
+pub fn Score.before(self, winner: Player) -> Score {
+  earlier = (if winner == :a { @a } else { @b }).checked_sub(one) else panic("a winner has a score")
+  if winner == :a { Score { a: earlier, b: @b } } else { Score { a: @a, b: earlier } }
+}
+
+// Returns the number of contests played, modulo 4. Every serve order repeats after that many.
+pub fn Score.turn(self) -> Size {
+  Size(@a.add(@b).low_bits(2).to_u64() else panic("it has two bits"))
 }
