@@ -1,5 +1,6 @@
 // A score in points or in games. A tie can last any length of time, so the numbers have no limit.
 import big { Nat }
+import system
 import ./odds { Player }
 
 const one = Nat.from_u64(1)
@@ -11,6 +12,19 @@ pub fn Score.of(a: Size, b: Size) -> Score {
 }
 
 pub const love_all = Score.of(0, 0)
+
+pub Score is Shown {
+  fn text(self) -> Text { "{@a}-{@b}" }
+}
+
+// Reads two plain counts, such as 9-8.
+pub fn parse(text: Str) -> Score? {
+  (a, some(b)) = text.cut('-') else return none
+  Score {
+    a: try Nat.parse_decimal(a, system.no_limit),
+    b: try Nat.parse_decimal(b, system.no_limit),
+  }
+}
 
 // Returns the larger of the two numbers.
 pub fn Score.high(self) -> read Nat {
