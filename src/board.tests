@@ -1,18 +1,4 @@
-import ./helpers { set_of }
-import ./rules { BestOf, GameRules, Lead }
-
-fn rules_of(set: Str, final_set: Str, best_of: BestOf = 3, lead: Lead = 2) -> Rules {
-  Rules {
-    game: GameRules { points: 4, lead },
-    set: set_of(set),
-    final_set: set_of(final_set),
-    best_of,
-  }
-}
-
-fn board_of(rules: Rules, sets: [(Size, Size)]) -> Board {
-  Board.of_sets(rules, sets.map(((a, b)) => Score.of(a, b)))
-}
+import ./helpers { board_of, rules_of, set_of }
 
 // Has a row for each of A's games from 0, with a dot where the set is open and else any winner.
 fn chart(rules: Str) -> Text {
@@ -39,14 +25,14 @@ test "the scores that each kind of set can reach" {
 }
 
 test "after a finished set, the next stands at 0-0" {
-  rules = rules_of("6/tb7", "6/tb7")
+  rules = rules_of(3, "6/tb7", "6/tb7")
   expect board_of(rules, [(6, 4)]) == board_of(rules, [(6, 4), (0, 0)])
   expect board_of(rules, [(6, 4), (2, 3)])
     == Board { finished: [Score.of(6, 4)], games: Score.of(2, 3), points: love_all }
 }
 
 test "the first set that's at fault is named" {
-  rules = rules_of("6/tb7", "6/adv")
+  rules = rules_of(3, "6/tb7", "6/adv")
   expect board_of(rules, [(7, 4), (1, 0)]) fails BadSet { at: 0, fault: :out_of_reach }
   expect board_of(rules, [(6, 4), (6, 8)]) fails BadSet { at: 1, fault: :out_of_reach }
   expect board_of(rules, [(6, 5), (0, 0)]) fails BadSet { at: 0, fault: :unfinished }
@@ -57,7 +43,7 @@ test "the first set that's at fault is named" {
 }
 
 test "points are judged by the game or the tiebreak that's being played" {
-  rules = rules_of("6/tb7", "tb10", lead: 1)
+  rules = rules_of(3, "6/tb7", "tb10", lead: 1)
   game = board_of(rules, [(6, 5)])
   expect game.with_points(rules, Score.of(3, 3)) is not none
   expect game.with_points(rules, Score.of(4, each(2, 3, 4))) is none
@@ -69,7 +55,7 @@ test "points are judged by the game or the tiebreak that's being played" {
 }
 
 test "the serve carries on through sets, games and a tiebreak's points" {
-  rules = rules_of("6/tb7", "6/tb7")
+  rules = rules_of(3, "6/tb7", "6/tb7")
   expect board_of(rules, [(6, 4), (2, 3)]).server(rules, :a) == :b
   expect board_of(rules, [(7, 6)]).server(rules, :a) == :b
 

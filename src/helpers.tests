@@ -1,6 +1,10 @@
+import big { Nat }
+import ./board { Board }
 import ./chance { Chance }
+import ./matches { Stuck }
 import ./odds { Odds, Player }
-import ./rules { SetRules }
+import ./rules { BestOf, GameRules, Lead, Rules, SetRules }
+import ./score { Score }
 import ./serving { ByServer }
 
 pub fn chance_of(text: Str) -> Chance {
@@ -17,6 +21,28 @@ pub fn a_wins(odds: Odds) -> Text { odds.chance(:a).fraction() }
 pub fn points_of(a: Str, b: Str) -> ByServer { ByServer { a: odds_of(:a, a), b: odds_of(:b, b) } }
 
 pub fn set_of(text: Str) -> SetRules { rules.parse_set(text) else panic("the test's set is valid") }
+
+pub fn rules_of(best_of: BestOf, set: Str, final_set: Str, lead: Lead = 2) -> Rules {
+  Rules {
+    game: GameRules { points: 4, lead },
+    set: set_of(set),
+    final_set: set_of(final_set),
+    best_of,
+  }
+}
+
+pub fn board_of(rules: Rules, sets: [(Size, Size)], points: (Size, Size) = (0, 0)) -> Board {
+  board = Board.of_sets(rules, sets.map(((a, b)) => Score.of(a, b)))
+  board.with_points(rules, Score.of(points.0, points.1)) else panic("the test's points are valid")
+}
+
+pub fn stuck_at(set_number: Size, games: u64, tiebreak_points: u64? = none) -> Stuck {
+  Stuck {
+    set_number,
+    games: Nat.from_u64(games),
+    tiebreak_points: tiebreak_points.map(Nat.from_u64),
+  }
+}
 
 // Returns every text that's made of at most `most` of these pieces.
 pub fn every_text(pieces: [Str], most: Int) -> List<Text> {

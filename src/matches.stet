@@ -7,6 +7,7 @@ import ./race { Outcome, Parity, Race }
 import ./rulebook
 import ./rules { BestOf, Rules, SetRules }
 import ./proofs/fractions
+import ./score { Score, love_all }
 import ./scoring { Number, Scoring, Standing, Tiebreak }
 import ./serving { ByServer, Rotation }
 import ./tennis
@@ -29,11 +30,22 @@ pub data Forecast {
 }
 
 // The tie that never ends, by what each player has there. Sets count from 1.
-pub data Stuck { set_number: Size, games: Size, tiebreak_points: Size? }
+pub data Stuck { set_number: Size, games: Nat, tiebreak_points: Nat? }
 
-fn Stuck.in_set(set_number: Size, rules: SetRules) -> Stuck {
-  tiebreak_points: Size? = if rules.decider is :tiebreak(target) { target - 1 } else { none }
-  Stuck { set_number, games: rules.games.tie_at, tiebreak_points }
+// Returns the set's first deuce from these games on, and from these points of its tiebreak.
+pub fn Stuck.in_set(
+  set_number: Size,
+  rules: SetRules,
+  games: Score = love_all,
+  points: Score = love_all,
+) -> Stuck {
+  tiebreak_points: Nat? = if rules.decider is :tiebreak(target) {
+    points.next_tie(target - 1)
+  } else {
+    none
+  }
+
+  Stuck { set_number, games: games.next_tie(rules.games.tie_at), tiebreak_points }
 }
 
 // Returns who serves first in the set after one of this length.

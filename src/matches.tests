@@ -1,15 +1,5 @@
 // The long figures here come from a separate calculation in exact fractions.
-import ./helpers { a_wins, points_of, set_of }
-import ./rules { GameRules }
-
-fn rules_of(best_of: BestOf, set: Str, final_set: Str) -> Rules {
-  Rules {
-    game: GameRules { points: 4, lead: 2 },
-    set: set_of(set),
-    final_set: set_of(final_set),
-    best_of,
-  }
-}
+import ./helpers { a_wins, points_of, rules_of, stuck_at }
 
 fn a_wins_match(rules: Rules, first_server: Player) -> Text {
   forecast(points_of("0.65", "0.6"), rules, first_server).whole_match.chance(:a).percent(10)
@@ -34,17 +24,10 @@ test "with deciding games, the serve order between sets changes the answer" {
 test "unbeatable servers get stuck in the first set that takes a lead of two" {
   sure = each("0", "1")
   points = points_of(sure, sure)
-  expect forecast(points, rules_of(3, "6/tb7", "6/game"), :a) fails Stuck {
-    set_number: 1,
-    games: 6,
-    tiebreak_points: some(6),
-  }
-
-  expect forecast(points, rules_of(5, "6/game", "6/adv"), :a) fails Stuck {
-    set_number: 5,
-    games: 5,
-    tiebreak_points: none,
-  }
+  expect forecast(points, rules_of(3, "6/tb7", "6/game"), :a) fails stuck
+    and stuck == stuck_at(1, 6, 6)
+  expect forecast(points, rules_of(5, "6/game", "6/adv"), :a) fails stuck
+    and stuck == stuck_at(5, 5)
 }
 
 test "unbeatable servers finish if no set that's played takes a lead of two" {

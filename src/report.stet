@@ -124,4 +124,4 @@ pub fn refusal(stuck: Stuck, points: ByServer) -> Text {
     + "Both players {verb} every point that they serve, so neither can ever lead by two."
 }
 
-fn level(score: Int) -> Text { "{score}-{score}" }
+fn level<T: Shown>(score: T) -> Text { "{score}-{score}" }

@@ -66,11 +66,11 @@ pub spec fn sticks_at(
 ) -> Bool {
   set = games_of_set(games, rules, opener)
   :tiebreak(target) =
-    rules.decider else return stuck.tiebreak_points is none and set.sticks_at(stuck.games)
-  stuck.games == rules.games.tie_at
-    and set.is_sure_to_reach(stuck.games)
+    rules.decider else return stuck.tiebreak_points is none and set.sticks_at(stuck.games.value())
+  stuck.games.value() == rules.games.tie_at
+    and set.is_sure_to_reach(stuck.games.value())
     and stuck.tiebreak_points is some(tie)
-    and tiebreak(points, target, tiebreak_server(rules, opener)).sticks_at(tie)
+    and tiebreak(points, target, tiebreak_server(rules, opener)).sticks_at(tie.value())
 }
 
 // Whether a match at `a`-`b` in sets is sure to go on to the set that's named, and to stick there.

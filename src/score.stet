@@ -27,7 +27,7 @@ pub fn parse(text: Str) -> Score? {
 }
 
 // Returns the larger of the two numbers.
-pub fn Score.high(self) -> read Nat {
+fn Score.high(self) -> read Nat {
   if @a.compare(@b) >= 0 { @a } else { @b }
 }
 
@@ -51,6 +51,11 @@ pub fn Score.within(self, most: Size) -> (Size, Size)? {
 // Whether neither player leads by two.
 pub fn Score.is_close(self) -> Bool { @high().compare(@low().add(one)) <= 0 }
 
+// Returns the score once this player has won the next contest.
+pub fn Score.after(self, winner: Player) -> Score {
+  if winner == :a { Score { a: @a.add(one), b: @b } } else { Score { a: @a, b: @b.add(one) } }
+}
+
 // Returns the score before this player won the last contest.
 pub fn Score.before(self, winner: Player) -> Score {
   earlier = (if winner == :a { @a } else { @b }).checked_sub(one) else panic("a winner has a score")
@@ -60,4 +65,9 @@ pub fn Score.before(self, winner: Player) -> Score {
 // Returns the number of contests played, modulo 4. Every serve order repeats after that many.
 pub fn Score.turn(self) -> Size {
   Size(@a.add(@b).low_bits(2).to_u64() else panic("it has two bits"))
+}
+
+// Returns what each player has at the first tie from this score on, leaving out ties below `least`.
+pub fn Score.next_tie(self, least: Size) -> Nat {
+  if @within(least) is none { @high() } else { Nat.from_u64(u64(least)) }
 }
