@@ -25,7 +25,7 @@ fn is_open_set(rules: SetRules, games: Score) -> Bool {
 }
 
 // Returns none unless a set can end with this score. Its winner has won its last game.
-fn set_winner(rules: SetRules, games: Score) -> Player? {
+pub fn set_winner(rules: SetRules, games: Score) -> Player? {
   leader = try games.leader()
   if is_open_set(rules, games.before(leader)) and not is_open_set(rules, games) {
     leader
@@ -61,6 +61,10 @@ pub fn Board.with_points(self, rules: Rules, points: Score) -> Board? {
   }
 
   if is_possible { Board { ..self, points } } else { none }
+}
+
+pub fn Board.sets_won(self, player: Player) -> Size {
+  @finished.count(games => games.leader() == player)
 }
 
 // Returns the rules of the current set.

@@ -132,23 +132,16 @@ fn Sets.odds_before(self, after: Row, a: Int, opener: Player) -> Odds {
   proved require 2 * max(a, after.played - 1 - a) < @best_of
   claim @opener_leads_to(a, after.played - 1 - a, opener, result)
 
-  set = @set.get(opener)
-  won_by_a = @odds_at(after, a + 1)
-  won_by_b = @odds_at(after, a)
+  after_set(@set.get(opener), opener, @odds_at(after, a + 1), @odds_at(after, a))
+}
+
+// Returns the odds of the match, given the outcome of a set that `opener` served first in, and the
+// odds once A or B has won that set. Those have to be out of the same total.
+fn after_set(set: Outcome, opener: Player, won_by_a: ByServer, won_by_b: ByServer) -> Odds {
   after_even = next_opener(opener, :even)
   after_odd = next_opener(opener, :odd)
   by_even_set = set.even.leading_to(won_by_a.get(after_even), won_by_b.get(after_even))
   by_odd_set = set.odd.leading_to(won_by_a.get(after_odd), won_by_b.get(after_odd))
-
-  // The four ways on from this set all have the recurrence's odds, and the same total.
-  spec b = after.played - 1 - a
-  prove @opener_leads_to(a + 1, b, opener, won_by_a.get(after_even))
-  prove @opener_leads_to(a, b + 1, opener, won_by_b.get(after_even))
-  prove @opener_leads_to(a + 1, b, opener.other(), won_by_a.get(after_odd))
-  prove @opener_leads_to(a, b + 1, opener.other(), won_by_b.get(after_odd))
-  prove by_even_set.total_weight() == set.even.total_weight() * @total_from(after.played)
-  prove by_odd_set.total_weight() == set.odd.total_weight() * @total_from(after.played)
-  prove by_even_set.total_weight() + by_odd_set.total_weight() == @total_from(a + b)
   by_even_set.add(by_odd_set)
 }
 
@@ -169,9 +162,10 @@ fn Sets.row_before(self, row: Row) -> Row {
   Row { played, odds, total: row.total.mul(@set.a.odds().total()) }
 }
 
-// Returns the odds of the match for each player who might serve first.
-pub fn Sets.play(self) -> ByServer {
-  claim @leads_to(0, 0, result)
+// Works back from the final set to the row for when this many sets have been played.
+fn Sets.row_after(self, played: Int) -> Row {
+  proved require 0 <= played < @best_of
+  claim @is_solved(result) and result.played == played
 
   var row = Row {
     played: @best_of - 1,
@@ -179,13 +173,29 @@ pub fn Sets.play(self) -> ByServer {
     total: @final_set.a.odds().total(),
   }
 
-  while row.played > 0 {
-    invariant @is_solved(row)  // Each row agrees with the recurrence, so the one for 0-0 does.
+  while row.played > played {
+    invariant @is_solved(row)  // Each row agrees with the recurrence, so the last one does.
 
     row = @row_before(row)
   }
 
-  @odds_at(row, 0)
+  row
+}
+
+// Returns the odds of the match for each player who might serve first.
+pub fn Sets.play(self) -> ByServer {
+  claim @leads_to(0, 0, result)
+
+  @odds_at(@row_after(0), 0)
+}
+
+// Returns the odds of the match at `a`-`b` in sets, given the outcome of the set that's being
+// played, which isn't the final one.
+pub fn Sets.play_during(self, a: Size, b: Size, opener: Player, current: Outcome) -> Odds {
+  proved require a + b < @best_of - 1
+
+  after = @row_after(a + b + 1)
+  after_set(current, opener, @odds_at(after, a + 1), @odds_at(after, a))
 }
 
 // Whether these are a set's exact chances, whoever opens it.
@@ -194,7 +204,7 @@ pub spec fn ByOpener.follows(self, points: ByServer, games: ByServer, rules: Set
 }
 
 // Returns none if the set never ends.
-fn solve_set(points: ByServer, games: ByServer, rules: SetRules) -> ByOpener? {
+pub fn solve_set(points: ByServer, games: ByServer, rules: SetRules) -> ByOpener? {
   claim if points.is_playable() and games.is_playable() and result is some(set) {
     set.follows(points, games, rules) and set.a.total_weight() > 0
   }

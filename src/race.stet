@@ -59,6 +59,14 @@ pub fn Outcome.scaled(self, factor: Nat) -> Outcome {
   Outcome { even: @even.scaled(factor), odd: @odd.scaled(factor) }
 }
 
+// Returns the outcome of a race, given the odds of its next contest and the outcome once A or B has
+// won that.
+pub fn Outcome.after(contest: Odds, won_by_a: Outcome, won_by_b: Outcome) -> Outcome {
+  a = won_by_a.scaled(won_by_b.odds().total())
+  b = won_by_b.scaled(won_by_a.odds().total())
+  Outcome { even: contest.leading_to(a.even, b.even), odd: contest.leading_to(a.odd, b.odd) }
+}
+
 // All that settles a race's outcome. `tie` is its outcome from the tie.
 pub data Setup { race: Race, serving: Serving, tie: Outcome }
 
