@@ -1,8 +1,11 @@
 import cli
 import io
 import system
+import ./board { Board }
 import ./chance { Chance }
+import ./live
 import ./matches
+import ./notation { Mistake }
 import ./odds { Odds, Player }
 import ./race { Count, Race }
 import ./report
@@ -20,16 +23,23 @@ const usual_set = SetRules { games: Race { target: 6, tie_at: 6 }, decider: :tie
 //   6/game     first to 6 games, so one game decides 5-5
 //   tb10       just a tiebreak to 10
 //
+// With --score, --points or --serving, the chances are from that score on. A's number comes first.
+// A tiebreak counts as one game. A game to 4 points takes the calls 0, 15, 30 and 40, and AD-40 or
+// 40-AD if it needs a lead of two. A tiebreak, or any other game, takes plain counts such as 9-8.
+//
 // A player who serves first in a set "opens" it. The arguments are:
 data Options {
   a: Chance,                  // A's chance of winning a point on serve, such as 0.65, 65% or 13/20
   b: Chance,                  // the same for B
-  first: Player = :a,         // who serves first
+  first: Player?,             // who serves first in the match: a, unless --serving settles it
   best_of: BestOf = 3,        // the most sets in the match, an odd number
   set: SetRules = usual_set,  // how a set is won
   final_set: SetRules?,       // how the last possible set is won, if it differs
   game_points: Count = 4,     // the points that win a game
   game_lead: Lead = 2,        // the lead that a game takes: 2, or 1 for no-ad scoring
+  score: Text?,               // each set's games in order, such as 6-4,2-3 (0-0 by default)
+  points: Text?,              // the points in this game or tiebreak, such as 30-40 (0-0 by default)
+  serving: Player?,           // who serves the next point
   places: Size = 4,           // decimal places in each percentage
   fractions: Bool,            // also print A's chances as exact fractions
 }
@@ -39,7 +49,10 @@ Options is cli.Cli {
   b as "B_SERVE",
   first as "--first",
   set as "--set RULES",
-  final_set as "--final-set RULES"
+  final_set as "--final-set RULES",
+  score as "--score SETS",
+  points as "--points POINTS",
+  serving as "--serving"
 }
 
 fn Options.rules(self) -> Rules {
@@ -49,6 +62,25 @@ fn Options.rules(self) -> Rules {
     final_set: @final_set else @set,
     best_of: @best_of,
   }
+}
+
+fn Options.is_live(self) -> Bool {
+  @score is not none or @points is not none or @serving is not none
+}
+
+// Returns where the match stands, and who served first in it.
+fn Options.live_score(self, scoring: Rules) -> (Board, Player) {
+  board = notation.read_board(scoring, @score else "0-0", @points else "0-0")
+  server = @serving else return (board, @first else :a)
+  first = board.first_server(scoring, server)
+  if @first is some(given) and given != first {
+    fail Mistake {
+      message: "--serving {server.name} disagrees with --first {given.name}, "
+        + "by which {server.other().label} serves at this score",
+    }
+  }
+
+  (board, first)
 }
 
 // Whether this is the match that the command line asks about.
@@ -62,7 +94,7 @@ spec fn Options.asks_for(self, points: ByServer, scoring: Rules, first_server: P
     and scoring.set == @set
     and scoring.final_set == (@final_set else @set)
     and scoring.best_of == @best_of
-    and first_server == @first
+    and first_server == (@first else :a)
 }
 
 fn main() -> u8 {
@@ -111,13 +143,32 @@ fn main() -> u8 {
 
   points = ByServer { a: Odds.of(:a, options.a), b: Odds.of(:b, options.b) }
   scoring = options.rules()
-  forecast = matches.forecast(points, scoring, options.first) catch stuck {
-    return io.report(1, "matchodds: {system.unquoted_line(report.refusal(stuck, points))}")
+  if options.is_live() { return answer_live(options, points, scoring) }
+
+  first = options.first else :a
+  forecast = matches.forecast(points, scoring, first) catch stuck { return refuse(stuck, points) }
+  write_report(options, report.describe(scoring, first), report.lines(points, scoring, forecast))
+}
+
+fn answer_live(options: Options, points: ByServer, scoring: Rules) -> u8 {
+  (board, first) = options.live_score(scoring) catch mistake {
+    return report_mistake(system.unquoted_line(mistake.message))
   }
 
-  figures = report.lines(points, scoring, forecast)
-  var output =
-    "{report.describe(scoring, options.first)}\n{report.percentages(figures, options.places)}"
+  forecast = live.forecast(points, scoring, board, first) catch stuck {
+    return refuse(stuck, points)
+  }
+
+  heading = report.describe(scoring, first, board)
+  write_report(options, heading, report.live_lines(scoring, board, forecast))
+}
+
+fn refuse(stuck: matches.Stuck, points: ByServer) -> u8 {
+  io.report(1, "matchodds: {system.unquoted_line(report.refusal(stuck, points))}")
+}
+
+fn write_report(options: Options, heading: Str, figures: [report.Line]) -> u8 {
+  var output = "{heading}\n{report.percentages(figures, options.places)}"
   if options.fractions { output.add("\n{report.fractions(figures)}") }
   write_output(output)
 }

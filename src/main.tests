@@ -98,25 +98,32 @@ test "the report opens with the rules that were used" with scenarios {
   })
 }
 
-table Mistake          | arguments: Str                    | message: Str {
-  one_chance           | "0.6"                             | "too few arguments"
-  percent_without_sign | "65 0.6"                          | "A_SERVE must be a chance from 0 to 1"
-  negative_chance      | "0.6 -0.1"                        | "B_SERVE must be a chance from 0 to 1"
-  even_sets            | "0.6 0.6 --best-of 4"             | "--best-of: must be odd"
-  no_sets              | "0.6 0.6 --best-of -1"            | "--best-of must be at least 1"
-  no_points            | "0.6 0.6 --game-points 0"         | "--game-points must be at least 1"
-  no_lead              | "0.6 0.6 --game-lead 0"           | "--game-lead must be 1 to 2"
-  long_lead            | "0.6 0.6 --game-lead 3"           | "--game-lead must be 1 to 2"
-  negative_places      | "0.6 0.6 --places -1"             | "--places must be at least 0"
-  empty_final_set      | "0.6 0.6 --final-set 0/adv"       | "--final-set must be like 6/tb7"
-  early_tiebreak       | "0.6 0.6 --set 6/tb7@4"           | "--set must be like 6/tb7"
-  third_player         | "0.6 0.6 --first c"               | "--first has to be one of a, b"
-  two_answers          | "0.6 0.6 --first a --first b"     | "--first was given twice"
-  repeated_flag        | "0.6 0.6 --fractions --fractions" | "--fractions was given twice"
+table BadLine          | arguments: Str                               | message: Str {
+  one_chance           | "0.6"                                        | "too few arguments"
+  percent_without_sign | "65 0.6"                                     | "A_SERVE must be a chance from 0 to 1"
+  negative_chance      | "0.6 -0.1"                                   | "B_SERVE must be a chance from 0 to 1"
+  even_sets            | "0.6 0.6 --best-of 4"                        | "--best-of: must be odd"
+  no_sets              | "0.6 0.6 --best-of -1"                       | "--best-of must be at least 1"
+  no_points            | "0.6 0.6 --game-points 0"                    | "--game-points must be at least 1"
+  no_lead              | "0.6 0.6 --game-lead 0"                      | "--game-lead must be 1 to 2"
+  long_lead            | "0.6 0.6 --game-lead 3"                      | "--game-lead must be 1 to 2"
+  negative_places      | "0.6 0.6 --places -1"                        | "--places must be at least 0"
+  empty_final_set      | "0.6 0.6 --final-set 0/adv"                  | "--final-set must be like 6/tb7"
+  early_tiebreak       | "0.6 0.6 --set 6/tb7@4"                      | "--set must be like 6/tb7"
+  third_player         | "0.6 0.6 --first c"                          | "--first has to be one of a, b"
+  two_answers          | "0.6 0.6 --first a --first b"                | "--first was given twice"
+  repeated_flag        | "0.6 0.6 --fractions --fractions"            | "--fractions was given twice"
+  two_scores           | "0.6 0.6 --score 1-0 --score 1-0"            | "--score was given twice"
+  empty_score          | "0.6 0.6 --score="                           | `--score: "" isn't a set's games`
+  impossible_set       | "0.65 0.6 --score 7-4,1-0"                   | `--score: set 1 can't reach "7-4"`
+  match_over           | "1 1 --score 6-4,6-4"                        | "--score: the match is already won"
+  counted_game         | "0.6 0.6 --points 2-1"                       | "--points: this game takes the calls"
+  third_server         | "0.6 0.6 --serving c"                        | "--serving has to be one of a, b"
+  two_servers          | "0.65 0.6 --first a --score 7-6 --serving a" | "--serving a disagrees with --first a"
 }
 
 test "a mistake in the command line is named, and gives no figures" with scenarios {
-  mistake = each(Mistake.all)
+  mistake = each(BadLine.all)
   with_tool(() => {
     answer = run_command(mistake.arguments)
     expect answer.exit_code == 2 and answer.stdout == ""
@@ -175,6 +182,148 @@ test "the chances can be printed as exact fractions too" with scenarios {
     percentages = run_command("2/3 1/2 --set tb1").stdout
     expect run_command("2/3 1/2 --set tb1 --fractions")
       == CommandResult { stdout: percentages + expected }
+  })
+}
+
+test "a live score in a game" with scenarios {
+  expected = """
+    Match:  best of 3 sets, and A serves first
+    Game:   first to 4 points, by 2
+    Set:    first to 6 games, by 2, with a tiebreak to 7 at 6-6
+    Score:  6-4 2-3, 30-40 in points, B to serve
+
+                            A         B
+    Wins this point  40.0000%  60.0000%
+    Wins this game   12.3077%  87.6923%
+    Wins this set    27.0581%  72.9419%
+    Wins the match   75.4547%  24.5453%
+
+    """
+
+  arguments = "0.65 0.6 --score 6-4,2-3 --points 30-40"
+  with_tool(() => {
+    expect run_command(arguments) == CommandResult { stdout: expected }
+  })
+}
+
+test "a live score in a tiebreak, with its server given" with scenarios {
+  expected = """
+    Match:  best of 3 sets, and A serves first
+    Game:   first to 4 points, by 2
+    Set:    first to 6 games, by 2, with a tiebreak to 7 at 6-6
+    Score:  6-7 6-6, 3-2 in points, A to serve
+
+                               A         B
+    Wins this point     68.0000%  32.0000%
+    Wins this tiebreak  73.7104%  26.2896%
+    Wins this set       73.7104%  26.2896%
+    Wins the match      46.2698%  53.7302%
+
+    """
+
+  arguments = "68% 64% --score 6-7,6-6 --points 3-2 --serving a"
+  with_tool(() => {
+    expect run_command(arguments) == CommandResult { stdout: expected }
+  })
+}
+
+test "a live score in a set that's just a tiebreak, with fractions" with scenarios {
+  expected = """
+    Match:      best of 3 sets, and A serves first
+    Game:       first to 4 points, by 1
+    Set:        first to 6 games, by 2, with a tiebreak to 7 at 6-6
+    Final set:  just a tiebreak to 10
+    Score:      7-6 3-6 0-0, 9-8 in points, B to serve
+
+                               A         B
+    Wins this point     40.0000%  60.0000%
+    Wins this tiebreak  74.2857%  25.7143%
+    Wins this set       74.2857%  25.7143%
+    Wins the match      74.2857%  25.7143%
+
+    A's exact chances
+    Wins this point: 2/5
+    Wins this tiebreak: 26/35
+    Wins this set: 26/35
+    Wins the match: 26/35
+
+    """
+
+  arguments = "2/3 3/5 --game-lead 1 --final-set tb10 --score 7-6,3-6 --points 9-8 --fractions"
+  with_tool(() => {
+    expect run_command(arguments) == CommandResult { stdout: expected }
+  })
+}
+
+test "a live score deep in an advantage set" with scenarios {
+  expected = """
+    Match:      best of 5 sets, and A serves first
+    Game:       first to 4 points, by 2
+    Set:        first to 6 games, by 2, with a tiebreak to 7 at 6-6
+    Final set:  first to 6 games, by 2, with no tiebreak
+    Score:      6-4 3-6 6-7 7-6 69-68, AD-40 in points, A to serve
+
+                          A       B
+    Wins this point  76.00%  24.00%
+    Wins this game   97.82%   2.18%
+    Wins this set    98.73%   1.27%
+    Wins the match   98.73%   1.27%
+
+    """
+
+  arguments = "0.76 0.78 --best-of 5 --final-set 6/adv --score 6-4,3-6,6-7,7-6,69-68 --points AD-40 --places 2"
+  with_tool(() => {
+    expect run_command(arguments) == CommandResult { stdout: expected }
+  })
+}
+
+test "an unbeatable server can serve the match out" with scenarios {
+  expected = """
+    Match:  best of 3 sets, and A serves first
+    Game:   first to 4 points, by 2
+    Set:    first to 6 games, by 2, with a tiebreak to 7 at 6-6
+    Score:  6-4 5-3, 0-0 in points, A to serve
+
+                             A        B
+    Wins this point  100.0000%  0.0000%
+    Wins this game   100.0000%  0.0000%
+    Wins this set    100.0000%  0.0000%
+    Wins the match   100.0000%  0.0000%
+
+    """
+
+  arguments = "1 1 --score 6-4,5-3"
+  with_tool(() => {
+    expect run_command(arguments) == CommandResult { stdout: expected }
+  })
+}
+
+test "a refusal from a live score names the deuce that play is at or will reach" with scenarios {
+  with_tool(() => {
+    expect run_command("1 1 --score 6-4,6-6 --points 9-8 --serving b")
+      == refused("set 2, at 6-6 in games, in the tiebreak, from 9-9 in points", "win")
+    expect run_command("0 0 --set 6/adv --score 8-8 --points 40-0")
+      == refused("set 1, at 8-8 in games, with no tiebreak", "lose")
+    expect run_command("1 1 --score 5-3")
+      == refused("set 2, at 6-6 in games, in the tiebreak, from 6-6 in points", "win")
+  })
+}
+
+test "any one of the three options gives a live report" with scenarios {
+  (option, first) = each(("--score 0-0", "A"), ("--points 0-0", "A"), ("--serving b", "B"))
+  with_tool(() => {
+    lines = run_command("0.65 0.6 {option}").stdout.lines().map(line => copy line)
+    expect lines[0] == "Match:  best of 3 sets, and {first} serves first"
+    expect lines[3] == "Score:  0-0, 0-0 in points, {first} to serve"
+    expect lines[9] == "Wins the match   73.6502%  26.3498%"
+  })
+}
+
+test "--first and --serving can both be given if they agree" with scenarios {
+  with_tool(() => {
+    answer = run_command("0.65 0.6 --score 7-6 --first b --serving a")
+    expect answer.stdout.starts_with("Match:  best of 3 sets, and B serves first\n")
+    expect answer == run_command("0.65 0.6 --score 7-6 {each("--first b", "--serving a")}")
   })
 }
 

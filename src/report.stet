@@ -1,6 +1,9 @@
 // The words and figures that the command prints.
 import unicode
+import ./board { Board }
+import ./live
 import ./matches { ByOpener, Forecast, Stuck, next_opener }
+import ./notation
 import ./odds { Odds, Player }
 import ./rules { Rules, SetRules }
 import ./serving { ByServer }
@@ -31,6 +34,16 @@ pub fn lines(points: ByServer, rules: Rules, forecast: Forecast) -> List<Line> {
 
   found.push(Line { label: "Wins the match", odds: forecast.whole_match })
   found
+}
+
+// Returns the figures from a live score.
+pub fn live_lines(rules: Rules, board: Board, forecast: live.Forecast) -> List<Line> {
+  [
+    Line { label: "Wins this point", odds: forecast.point },
+    Line { label: "Wins this {notation.contest_name(board, rules)}", odds: forecast.game },
+    Line { label: "Wins this set", odds: forecast.set },
+    Line { label: "Wins the match", odds: forecast.whole_match },
+  ]
 }
 
 fn for_each_player(line: fn(Player) -> Line) -> List<Line> { Player.all.map(line) }
@@ -82,8 +95,8 @@ pub fn fractions(figures: [Line]) -> Text {
   text
 }
 
-// Returns the rules in words, so that a reader can check what was worked out.
-pub fn describe(rules: Rules, first_server: Player) -> Text {
+// Returns the rules and any live score in words, so that a reader can check what was worked out.
+pub fn describe(rules: Rules, first_server: Player, live_score: Board? = none) -> Text {
   var rows: List<List<Text>> = [
     [
       "Match:",
@@ -95,6 +108,11 @@ pub fn describe(rules: Rules, first_server: Player) -> Text {
 
   if rules.best_of > 1 and rules.final_set != rules.set {
     rows.push(["Final set:", describe_set(rules.final_set)])
+  }
+
+  if live_score is some(board) {
+    server = board.server(rules, first_server)
+    rows.push(["Score:", "{notation.describe(board, rules)}, {server.label} to serve"])
   }
 
   unicode.format_table(rows, [])

@@ -15,6 +15,7 @@ grep -q '^Wins the match  *73.6502%  26.3498%$' out
 
 expect_exit 0 --help
 grep -q '^usage' out
+for option in --score --points --serving; do grep -q "^  $option " out; done
 
 expect_exit 1 1 1
 [ ! -s out ]
@@ -33,5 +34,6 @@ expect_lost_output() {
 
 if [ -w /dev/full ]; then
   expect_lost_output 0.65 0.6 > /dev/full
+  expect_lost_output 0.65 0.6 --score 6-4 > /dev/full
   expect_lost_output --help > /dev/full
 fi
