@@ -1,8 +1,10 @@
 // These tests run the real main on a simulated machine.
 import big { Nat }
+import random
 import server/scenarios { CommandResult, run_command }
+import ./helpers
 import ./residues { Residue }
-import ./umpire { Format, OnServe, SetFormat }
+import ./umpire { Card, Format, OnServe, SetFormat, start_of_set }
 
 fn with_tool(scene: fn()) { scenarios.run(main, autostart: false, scene) }
 
@@ -361,12 +363,15 @@ fn umpires_lines(format: Format, on_serve: OnServe, first: Player) -> List<(Text
   for (what, verb, played, question, sets_each) in asked {
     for server, name in ["A", "B"] {
       lines.push(
-        ("{what} that {name} {verb}", played.chance(on_serve, question, server, sets_each))
+        (
+          "{what} that {name} {verb}",
+          played.chance(on_serve, question, start_of_set(server, sets_each)),
+        )
       )
     }
   }
 
-  lines.push(("Wins the match", format.chance(on_serve, :wins_match, Int(first))))
+  lines.push(("Wins the match", format.chance(on_serve, :wins_match, start_of_set(Int(first)))))
   lines
 }
 
@@ -412,28 +417,39 @@ fn in_words(place: umpire.Place) -> Text {
   }
 }
 
-// Runs the command, and compares every figure that it prints, or its refusal, with the model's.
-fn compare_with_umpire(format: Format, on_serve: OnServe, first: Player) {
+fn match_arguments(format: Format, on_serve: OnServe) -> Text {
   [a, b] = on_serve
-  answer = run_command(
-    "{a.0}/{a.1} {b.0}/{b.1} --first {first.name} --best-of {format.best_of}"
-      + " --game-points {format.game_points} --game-lead {format.game_lead}"
-      + " --set {set_argument(format.set)} --final-set {set_argument(format.final_set)}"
-      + " --places 10 --fractions"
-  )
+  "{a.0}/{a.1} {b.0}/{b.1} --best-of {format.best_of}"
+    + " --game-points {format.game_points} --game-lead {format.game_lead}"
+    + " --set {set_argument(format.set)} --final-set {set_argument(format.final_set)}"
+    + " --places 10 --fractions"
+}
 
-  if format.stuck_at(on_serve, Int(first)) is some(place) {
-    expect answer == refused(in_words(place), if a.0 == 0 { "lose" } else { "win" })
-    return
-  }
-
+// Expects a report with just these lines, and returns its heading.
+fn expect_report(answer: CommandResult, expected: [(Text, Residue)]) -> Text {
   expect answer.exit_code == 0 and answer.stderr == ""
-  [_, percentages, fractions] = answer.stdout.split_text("\n\n") else panic("it has three parts")
+  [heading, percentages, fractions] =
+    answer.stdout.split_text("\n\n") else panic("it has three parts")
   (percent_rows, fraction_rows) = (percentages.lines(), fractions.lines())
-  expected = umpires_lines(format, on_serve, first)
   expect percent_rows.size == expected.size + 1 and fraction_rows.size == expected.size + 1
   for at, (label, chance) in expected {
     expect_line(label, chance, percent_rows[at + 1], fraction_rows[at + 1])
+  }
+
+  heading
+}
+
+fn refused_at(place: umpire.Place, on_serve: OnServe) -> CommandResult {
+  refused(in_words(place), if on_serve[0].0 == 0 { "lose" } else { "win" })
+}
+
+// Runs the command, and compares every figure that it prints, or its refusal, with the model's.
+fn compare_with_umpire(format: Format, on_serve: OnServe, first: Player) {
+  answer = run_command("{match_arguments(format, on_serve)} --first {first.name}")
+  if format.stuck_at(on_serve, start_of_set(Int(first))) is some(place) {
+    expect answer == refused_at(place, on_serve)
+  } else {
+    _ = expect_report(answer, umpires_lines(format, on_serve, first))
   }
 }
 
@@ -525,4 +541,135 @@ test "a full five-set match agrees with an umpire's model" with scenarios {
   }
 
   with_tool(() => compare_with_umpire(format, [(2, 4), (1, 4)], :a))
+}
+
+// Returns the card after up to `length` points. The player who's behind is favored, so ties run
+// long.
+fn play_at_random(format: Format, first: Player, seed: u64, length: Int) -> Card {
+  var card = Card { board: start_of_set(Int(first)) }, rng = random.new(seed)
+  for _ in 0..length {
+    board = card.board
+    score = if board.points[0] == board.points[1] { board.games } else { board.points }
+    lead = (score[0] - score[1]).sign()
+    card = format.marked(card, if rng.below(6) < 3 + lead { 1 } else { 0 }) else continue
+  }
+
+  card
+}
+
+fn called_points(format: Format, board: umpire.Board) -> Text {
+  [a, b] = board.points
+  if format.game_points != 4 or format.tiebreak_at(board) is not none { return "{a}-{b}" }
+  calls = ["0", "15", "30", "40"]
+  if min(a, b) < 3 { "{calls[a]}-{calls[b]}" } else { ["40-AD", "40-40", "AD-40"][a - b + 1] }
+}
+
+// Runs the command from the card's score, and compares all that it prints with the model's answers.
+fn compare_live_with_umpire(format: Format, on_serve: OnServe, first: Player, card: Card) {
+  board = card.board
+  sets = (card.finished + [board.games]).map(games => "{games[0]}-{games[1]}")
+  points = called_points(format, board)
+  server = Player.all[board.server]
+  arguments = "{match_arguments(format, on_serve)} --score {sets.join(",")} --points {points}"
+  answer = run_command("{arguments} --serving {server.name}")
+  expect run_command("{arguments} --first {first.name}") == answer
+  expect run_command("{arguments} --first {first.other().name} --serving {server.name}").exit_code
+    == 2
+
+  if format.stuck_at(on_serve, board) is some(place) {
+    expect answer == refused_at(place, on_serve)
+    return
+  }
+
+  contest = if format.tiebreak_at(board) is none { "game" } else { "tiebreak" }
+  heading = expect_report(answer, [
+    ("Wins this point", format.chance(on_serve, :wins_point, board)),
+    ("Wins this {contest}", format.chance(on_serve, :wins_game, board)),
+    ("Wins this set", format.chance(on_serve, :wins_set, board)),
+    ("Wins the match", format.chance(on_serve, :wins_match, board)),
+  ])
+
+  expect heading.contains("and {first.label} serves first\n")
+  expect heading.ends_with("  {sets.join(" ")}, {points} in points, {server.label} to serve")
+}
+
+test "any small match agrees with the model from any score that play comes to" (
+  a: (UpToFour, UpToFour),
+  b: (UpToFour, UpToFour),
+  first: Player,
+  game: (Few, Lead),
+  set: (Few, SmallEnding),
+  final_set: (Few, SmallEnding),
+  best_of: SmallBestOf,
+  seed: u64,
+  length: u8,
+) with scenarios {
+  format = small_format(game, set, final_set, best_of)
+  card = play_at_random(format, first, seed, length)
+  with_tool(() => compare_live_with_umpire(format, [small_chance(a), small_chance(b)], first, card))
+}
+
+test "sure servers are stuck just where the model is, from any score that play comes to" (
+  held: Bool,
+  first: Player,
+  game: (Few, Lead),
+  set: (Few, SmallEnding),
+  final_set: (Few, SmallEnding),
+  best_of: SmallBestOf,
+  seed: u64,
+) with scenarios {
+  format = small_format(game, set, final_set, best_of)
+  on_serve: OnServe = if held { [(1, 1), (3, 3)] } else { [(0, 1), (0, 3)] }
+  with_tool(() => {
+    for length in [3, 10, 30, 100] {
+      compare_live_with_umpire(format, on_serve, first, play_at_random(format, first, seed, length))
+    }
+  })
+}
+
+// Lists every card that play can come to with no number above `most`.
+fn every_card(format: Format, most: Int) -> Set<Card> {
+  var waiting: List<Card> = [Card { board: start_of_set(0) }], found = Set<Card>()
+  while waiting.pop() is some(card) {
+    if card.board.highest() > most or found.has(card) { continue }
+    waiting += [0, 1].filter_map(winner => format.marked(card, winner))
+    found.add(card)
+  }
+
+  found
+}
+
+test "a score is accepted just when the model can come to it" {
+  endings: List<SmallEnding> = [:tiebreak(0, 3), :tiebreak(1, 1), :advantage, :deciding_game]
+  format = small_format((2, each(1, 2)), (2, each(endings)), (1, each(endings)), 3)
+  scoring = helpers.rules_of(3, set_argument(format.set), set_argument(format.final_set))
+  rules = Rules { ..scoring, game: GameRules { points: 2, lead: format.game_lead } }
+
+  var reached = Set<(Text, Text)>()
+  for card in every_card(format, 4) {
+    finished = card.finished.map(games => "{games[0]}-{games[1]}")
+    [a, b] = card.board.games
+    points = called_points(format, card.board)
+    reached.add(((finished + ["{a}-{b}"]).join(","), points))
+    if a + b == 0 and not finished.is_empty() { reached.add((finished.join(","), points)) }
+  }
+
+  // A list of sets is only tried with more after it if it's accepted, or is short.
+  scores = List.filled_by(25, at => "{at / 5}-{at % 5}")
+  var waiting = copy scores
+  while waiting.pop() is some(sets) {
+    is_reached = reached.has((sets, "0-0"))
+    for points in if is_reached { scores[..] } else { scores[..1] } {
+      is_accepted = {
+        _ = notation.read_board(rules, sets, points)
+        true
+      } catch _ {
+        false
+      }
+
+      expect (sets, points, is_accepted) == (sets, points, reached.has((sets, points)))
+    }
+
+    if is_reached or not sets.has(',') { waiting += scores.map(next => "{sets},{next}") }
+  }
 }

@@ -15,7 +15,7 @@ pub data Format {
 }
 
 // Each pair has A's number and then B's, and the players are 0 and 1.
-data Board {
+pub data Board {
   sets: [Int; 2] = [0, 0],
   games: [Int; 2] = [0, 0],
   points: [Int; 2] = [0, 0],
@@ -28,7 +28,7 @@ fn Format.set_at(self, board: Board) -> SetFormat {
 }
 
 // Returns the target of the tiebreak that's being played, if one is.
-fn Format.tiebreak_at(self, board: Board) -> Int? {
+pub fn Format.tiebreak_at(self, board: Board) -> Int? {
   if @set_at(board).ending is :tiebreak(at, points) and board.games == [at, at] {
     points
   } else {
@@ -41,11 +41,12 @@ fn has_won(score: [Int; 2], player: Int, target: Int, lead: Int) -> Bool {
 }
 
 // Takes two off each side of a long tie, so that there are only so many scores.
-fn wind_back(edit score: [Int; 2], target: Int) {
-  if score == [target + 2, target + 2] { score = [target, target] }
+fn wind_back(edit score: [Int; 2], floor: Int) {
+  if score == [floor + 2, floor + 2] { score = [floor, floor] }
 }
 
-fn Format.after_point(self, before: Board, winner: Int) -> Board {
+// No tie is wound back to less than its target, or than `floor`.
+fn Format.after_point(self, before: Board, winner: Int, floor: Int) -> Board {
   set = @set_at(before)
   tiebreak = @tiebreak_at(before)
   target = tiebreak else @game_points
@@ -53,7 +54,7 @@ fn Format.after_point(self, before: Board, winner: Int) -> Board {
   board.points[winner] += 1
   if not has_won(board.points, winner, target, if tiebreak is none { @game_lead } else { 2 }) {
     if tiebreak is not none and board.points.sum() % 2 == 1 { board.server = 1 - board.server }
-    wind_back(edit board.points, target)
+    wind_back(edit board.points, max(target, floor))
     return board
   }
 
@@ -66,24 +67,41 @@ fn Format.after_point(self, before: Board, winner: Int) -> Board {
     board.games = [0, 0]
     board.sets[winner] += 1
   } else if set.ending is :advantage {
-    wind_back(edit board.games, set.games)
+    wind_back(edit board.games, max(set.games, floor))
   }
 
   board
 }
 
+// A match so far, with the games of each set that's finished.
+pub data Card { finished: List<[Int; 2]> = [], board: Board }
+
+// Returns the card after one more point, with no tie wound back, or none if that ends the match.
+pub fn Format.marked(self, card: Card, winner: Int) -> Card? {
+  board = @after_point(card.board, winner, card.board.highest())
+  if board.sets == card.board.sets { return Card { ..card, board } }
+  if 2 * board.sets[winner] > @best_of { return none }
+  var games = card.board.games
+  games[winner] += 1
+  Card { finished: card.finished + [games], board }
+}
+
+pub fn Board.highest(self) -> Int { max(max(@games[0], @games[1]), max(@points[0], @points[1])) }
+
 // Each player's chance of winning a point on serve, as a part and a whole.
 pub type OnServe = [(Int, Int); 2]
 
-// What a line of the report asks about play from the start of a set. Its answer is a player.
+// What a line of the report asks about play from some score. Its answer is a player.
 pub type Question = wins_point | wins_game | wins_set | opens_next_set | wins_match
 
 // Returns the answer, if play has gone far enough from `start` to give one.
 fn Format.answer(self, question: Question, start: Board, board: Board) -> Int? {
   set_winner = [0, 1].find_where(player => board.sets[player] > start.sets[player])
-  game_winner = set_winner else board.games.find(1)
+  game_winner =
+    set_winner else [0, 1].find_where(player => board.games[player] > start.games[player])
   match question {
-    :wins_point => game_winner else board.points.find(1)
+    :wins_point =>
+      game_winner else [0, 1].find_where(player => board.points[player] > start.points[player])
     :wins_game => game_winner
     :wins_set => set_winner
     :opens_next_set => set_winner.map(_ => board.server)
@@ -109,7 +127,7 @@ fn Format.reachable_scores(
       (held, whole) = on_serve[board.server]
       for (winner, part) in [(board.server, held), (1 - board.server, whole - held)] {
         if part == 0 { continue }
-        after = @after_point(board, winner)
+        after = @after_point(board, winner, start.highest())
         place = copy places.get_or_insert(after, scores.size)
         if place == scores.size { scores.push(Score { board: after }) }
         scores[at].next[place] = Residue.of(part).over(Residue.of(whole))
@@ -122,26 +140,19 @@ fn Format.reachable_scores(
   scores
 }
 
-fn start_of_set(server: Int, sets_each: Int) -> Board {
+pub fn start_of_set(server: Int, sets_each: Int = 0) -> Board {
   Board { sets: [sets_each, sets_each], server, first_server_of_game: server }
 }
 
 // A score's chance is `known`, plus a multiple of the chance of each score in `terms`.
 data Equation { known: Residue, terms: Map<Int, Residue> }
 
-// Returns the chance that the answer is A, if `server` starts a set when both have `sets_each`.
-pub fn Format.chance(
-  self,
-  on_serve: OnServe,
-  question: Question,
-  server: Int,
-  sets_each: Int = 0,
-) -> Residue {
-  var equations = @reachable_scores(on_serve, question, start_of_set(server, sets_each))
-    .map(score => Equation {
-      known: Residue.of(if score.answer == 0 { 1 } else { 0 }),
-      terms: score.next,
-    })
+// Returns the chance that the answer is A.
+pub fn Format.chance(self, on_serve: OnServe, question: Question, start: Board) -> Residue {
+  var equations = @reachable_scores(on_serve, question, start).map(score => Equation {
+    known: Residue.of(if score.answer == 0 { 1 } else { 0 }),
+    terms: score.next,
+  })
 
   // Rewrite each equation so that it only has earlier scores. The first then has none.
   for at in reverse 0..equations.size {
@@ -166,7 +177,8 @@ pub fn Format.chance(
   equations[0].known
 }
 
-// The first deuce, in games or in a tiebreak's points, of the set that never ends.
+// The first deuce that play is at or reaches, in games or in a tiebreak's points, of the set that
+// never ends.
 pub data Place { set_number: Int, games: [Int; 2], tiebreak_points: [Int; 2]? }
 
 // Whether the score is level, and only the lead is still needed: if one were enough, the next would
@@ -176,8 +188,8 @@ fn is_deuce(score: [Int; 2], target: Int) -> Bool {
 }
 
 // Returns where play gets stuck, if it can reach a score from which nobody can win.
-pub fn Format.stuck_at(self, on_serve: OnServe, first: Int) -> Place? {
-  scores = @reachable_scores(on_serve, :wins_match, start_of_set(first, 0))
+pub fn Format.stuck_at(self, on_serve: OnServe, start: Board) -> Place? {
+  scores = @reachable_scores(on_serve, :wins_match, start)
   var can_end = scores.map(score => score.answer is not none), has_grown = true
   while has_grown {
     has_grown = false

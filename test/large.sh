@@ -19,3 +19,13 @@ expect_half "$nearly_sure" "$nearly_sure" --best-of 5 --final-set 6/adv
 
 "$PROGRAM" 2/3 1/2 --places 10000 > out
 [ "$(grep '^Wins a point that A serves' out | tr -cd 6 | wc -c)" -eq 10001 ]
+
+# A tie of any depth has the first deuce's chances, and takes no longer.
+deep=1$(printf '%01000d' 0)
+expect_half 0.65 0.65 --final-set 6/adv --score "6-0,0-6,$deep-$deep"
+expect_half 0.65 0.65 --score 6-0,0-6,6-6 --points "$deep-$deep"
+"$PROGRAM" 1 1 --set 6/adv --score "${deep}1-${deep}0" 2>&1 | grep -q "at ${deep}1-${deep}1 in games"
+
+# Play that's already over isn't worked out.
+expect_half 0.65 0.65 --best-of 1 --set 6/tb7@1000000000 --score 999999999-999999999
+expect_half 0.65 0.65 --best-of 10001 --score "$(printf '6-0,0-6,%.0s' $(seq 4990))0-0"
