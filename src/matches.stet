@@ -103,6 +103,34 @@ pub spec fn Sets.opener_leads_to(self, a: Int, b: Int, opener: Player, odds: Odd
     and odds.weight(:b) == @weight_from(:b, a, b, opener)
 }
 
+// A player's chance at `a`-`b` in sets, if the set that `opener` began has this outcome.
+pub spec fn Sets.weight_during(
+  self,
+  winner: Player,
+  a: Int,
+  b: Int,
+  opener: Player,
+  set: Outcome,
+) -> Int {
+  set.weight(:a, :even) * @weight_from(winner, a + 1, b, opener)
+    + set.weight(:b, :even) * @weight_from(winner, a, b + 1, opener)
+    + set.weight(:a, :odd) * @weight_from(winner, a + 1, b, opener.other())
+    + set.weight(:b, :odd) * @weight_from(winner, a, b + 1, opener.other())
+}
+
+pub spec fn Sets.set_leads_to(
+  self,
+  a: Int,
+  b: Int,
+  opener: Player,
+  set: Outcome,
+  odds: Odds,
+) -> Bool {
+  odds.total_weight() == set.total_weight() * @total_from(a + b + 1)
+    and odds.weight(:a) == @weight_during(:a, a, b, opener, set)
+    and odds.weight(:b) == @weight_during(:b, a, b, opener, set)
+}
+
 // The odds of the match from each score that's open after `played` sets, from A's highest score
 // down. Each is out of `total`.
 type Row { played: Int, odds: List<ByServer>, total: Nat }
@@ -132,16 +160,29 @@ fn Sets.odds_before(self, after: Row, a: Int, opener: Player) -> Odds {
   proved require 2 * max(a, after.played - 1 - a) < @best_of
   claim @opener_leads_to(a, after.played - 1 - a, opener, result)
 
-  after_set(@set.get(opener), opener, @odds_at(after, a + 1), @odds_at(after, a))
+  @odds_during(after, a, opener, @set.get(opener))
 }
 
-// Returns the odds of the match, given the outcome of a set that `opener` served first in, and the
-// odds once A or B has won that set. Those have to be out of the same total.
-fn after_set(set: Outcome, opener: Player, won_by_a: ByServer, won_by_b: ByServer) -> Odds {
+// The same from any stage of that set, given its outcome from there.
+fn Sets.odds_during(self, after: Row, a: Int, opener: Player, set: Outcome) -> Odds {
+  proved require @is_solved(after) and 0 <= a < after.played
+  claim @set_leads_to(a, after.played - 1 - a, opener, set, result)
+
+  won_by_a = @odds_at(after, a + 1)
+  won_by_b = @odds_at(after, a)
   after_even = next_opener(opener, :even)
   after_odd = next_opener(opener, :odd)
   by_even_set = set.even.leading_to(won_by_a.get(after_even), won_by_b.get(after_even))
   by_odd_set = set.odd.leading_to(won_by_a.get(after_odd), won_by_b.get(after_odd))
+
+  // The four ways on from this set all have the recurrence's odds, and the same total.
+  spec b = after.played - 1 - a
+  prove @opener_leads_to(a + 1, b, opener, won_by_a.get(after_even))
+  prove @opener_leads_to(a, b + 1, opener, won_by_b.get(after_even))
+  prove @opener_leads_to(a + 1, b, opener.other(), won_by_a.get(after_odd))
+  prove @opener_leads_to(a, b + 1, opener.other(), won_by_b.get(after_odd))
+  prove by_even_set.total_weight() == set.even.total_weight() * @total_from(after.played)
+  prove by_odd_set.total_weight() == set.odd.total_weight() * @total_from(after.played)
   by_even_set.add(by_odd_set)
 }
 
@@ -192,15 +233,16 @@ pub fn Sets.play(self) -> ByServer {
 // Returns the odds of the match at `a`-`b` in sets, given the outcome of the set that's being
 // played, which isn't the final one.
 pub fn Sets.play_during(self, a: Size, b: Size, opener: Player, current: Outcome) -> Odds {
-  proved require a + b < @best_of - 1
+  require a + b < @best_of - 1
+  claim @set_leads_to(a, b, opener, current, result)
 
-  after = @row_after(a + b + 1)
-  after_set(current, opener, @odds_at(after, a + 1), @odds_at(after, a))
+  @odds_during(@row_after(a + b + 1), a, opener, current)
 }
 
 // Whether these are a set's exact chances, whoever opens it.
 pub spec fn ByOpener.follows(self, points: ByServer, games: ByServer, rules: SetRules) -> Bool {
-  rulebook.is_set(points, games, rules, :a, @a) and rulebook.is_set(points, games, rules, :b, @b)
+  rulebook.is_set(points, games, rules, :a, @a, (0, 0))
+    and rulebook.is_set(points, games, rules, :b, @b, (0, 0))
 }
 
 // Returns none if the set never ends.

@@ -1,6 +1,6 @@
 // A game, a tiebreak, a set and a match are all races to a target. This solves one by working back
 // from the tie that decides it to the score that play starts from.
-part proofs/race, proofs/ties, proofs/deuce
+part proofs/race, proofs/ties, proofs/deuce, proofs/long_ties
 
 import big { Nat }
 import ./odds { Odds, Player, win_by_two }
@@ -179,8 +179,8 @@ pub fn Setup.play(self, a: Size, b: Size) -> Outcome {
       result.gives_chance(player) == @has_chance_in_contest(player)
     }
   } by {
-    chance_carries_through(self, :a)
-    chance_carries_through(self, :b)
+    chance_carries_through(self, :a, a, b)
+    chance_carries_through(self, :b, b, a)
   }
 
   var row = Row { played: 2 * @race.tie_at, outcomes: [@tie], total: @tie.odds().total() }
@@ -205,6 +205,7 @@ pub fn Race.play_with_decider(
     lead: 2,
     serving,
     tiebreak: Tiebreak { at: @tie_at, odds: decider },
+    from: from.value(),
   }
 
   claim if serving.contests.is_playable() and decider.total_weight() > 0 {
@@ -212,7 +213,7 @@ pub fn Race.play_with_decider(
   }
 
   // If the decider is just the next contest, and comes one short of the target, any lead wins.
-  spec by_one = Scoring { target: @target, lead: 1, serving }
+  spec by_one = Scoring { target: @target, lead: 1, serving, from: from.value() }
   claim if serving.contests.is_playable()
       and @tie_at == @target - 1
       and decider == serving.umpires_odds(2 * @tie_at) {
@@ -231,6 +232,10 @@ pub fn Race.play_with_decider(
 // deuce. Past the first deuce, only the lead and the serve order matter, and that repeats every
 // four contests. So a short race stands in for a tie of any length.
 fn Race.shortened(self, from: Score) -> (Race, Size, Size) {
+  require from.within(@tie_at) is not none or from.is_close()
+  claim (result.0 == self and result.1 == from.a.value() and result.2 == from.b.value())
+    or (result.0.target == 1 and is_wound_back(@target, from.value(), (result.1, result.2)))
+
   if from.within(@tie_at) is some((a, b)) { return (self, a, b) }
   level: Size = if from.low().is_odd() { 1 } else { 0 }
   short = Race { target: 1, tie_at: 2 }
@@ -245,13 +250,15 @@ fn Race.shortened(self, from: Score) -> (Race, Size, Size) {
 // ever can from there. In every rotation, each pair of contests from a tie has the same two
 // servers.
 pub fn Race.play_with_deuce(self, serving: Serving, from: Score = love_all) -> Outcome? {
-  spec by_two = Scoring { target: @target, lead: 2, serving }
+  spec by_two = Scoring { target: @target, lead: 2, serving, from: from.value() }
   claim if serving.contests.is_playable() and result is some(outcome) { by_two.gives(outcome) }
 
   (race, a, b) = @shortened(from)
   deuce = try win_by_two(serving.odds(2 * race.tie_at), serving.odds(2 * race.tie_at + 1))
   setup = Setup { race, serving, tie: Outcome.of(deuce, :even) }
   outcome = setup.play(a, b)
-  proof deuce_is_exact(setup, by_two, outcome)
+  spec short = Scoring { target: race.target, lead: 2, serving, from: (a, b) }
+  proof deuce_is_exact(setup, short, outcome)
+  proof wound_back_is_exact(by_two, short, outcome)
   outcome
 }

@@ -8,30 +8,43 @@ import ./scoring { Scoring, Tiebreak }
 import ./serving { ByServer, Rotation, Serving }
 
 // One player serves every point of a game.
-pub spec fn game(points: ByServer, rules: GameRules, server: Player) -> Scoring {
+pub spec fn game(points: ByServer, rules: GameRules, server: Player, from: (Int, Int)) -> Scoring {
   Scoring {
     target: rules.points,
     lead: rules.lead,
     serving: Serving { first: server, rotation: :same_server, contests: points },
+    from,
   }
 }
 
 // Whether these are the exact odds of a game on each player's serve.
 pub spec fn are_games(points: ByServer, rules: GameRules, games: ByServer) -> Bool {
-  game(points, rules, :a).gives_odds(games.a) and game(points, rules, :b).gives_odds(games.b)
+  game(points, rules, :a, (0, 0)).gives_odds(games.a)
+    and game(points, rules, :b, (0, 0)).gives_odds(games.b)
 }
 
 // A tiebreak takes a lead of two, and serve changes after its first point and then every two.
-pub spec fn tiebreak(points: ByServer, target: Int, first: Player) -> Scoring {
-  Scoring { target, lead: 2, serving: Serving { first, rotation: :tiebreak, contests: points } }
+pub spec fn tiebreak(points: ByServer, target: Int, first: Player, from: (Int, Int)) -> Scoring {
+  Scoring {
+    target,
+    lead: 2,
+    serving: Serving { first, rotation: :tiebreak, contests: points },
+    from,
+  }
 }
 
 // The games of a set, without its tiebreak. The server alternates by game.
-pub spec fn games_of_set(games: ByServer, rules: SetRules, opener: Player) -> Scoring {
+pub spec fn games_of_set(
+  games: ByServer,
+  rules: SetRules,
+  opener: Player,
+  from: (Int, Int),
+) -> Scoring {
   Scoring {
     target: rules.games.target,
     lead: if rules.decider is :deciding_game { 1 } else { 2 },
     serving: Serving { first: opener, rotation: :alternate, contests: games },
+    from,
   }
 }
 
@@ -47,11 +60,12 @@ pub spec fn is_set(
   rules: SetRules,
   opener: Player,
   outcome: Outcome,
+  from: (Int, Int),
 ) -> Bool {
-  set = games_of_set(games, rules, opener)
+  set = games_of_set(games, rules, opener, from)
   :tiebreak(target) = rules.decider else return set.gives(outcome)
   any odds: Odds {
-    tiebreak(points, target, tiebreak_server(rules, opener)).gives_odds(odds)
+    tiebreak(points, target, tiebreak_server(rules, opener), (0, 0)).gives_odds(odds)
       and Scoring { ..set, tiebreak: Tiebreak { at: rules.games.tie_at, odds } }.gives(outcome)
   }
 }
@@ -64,13 +78,13 @@ pub spec fn sticks_at(
   opener: Player,
   stuck: Stuck,
 ) -> Bool {
-  set = games_of_set(games, rules, opener)
+  set = games_of_set(games, rules, opener, (0, 0))
   :tiebreak(target) =
     rules.decider else return stuck.tiebreak_points is none and set.sticks_at(stuck.games.value())
   stuck.games.value() == rules.games.tie_at
     and set.is_sure_to_reach(stuck.games.value())
     and stuck.tiebreak_points is some(tie)
-    and tiebreak(points, target, tiebreak_server(rules, opener)).sticks_at(tie.value())
+    and tiebreak(points, target, tiebreak_server(rules, opener), (0, 0)).sticks_at(tie.value())
 }
 
 // Whether a match at `a`-`b` in sets is sure to go on to the set that's named, and to stick there.
@@ -92,7 +106,7 @@ pub spec fn gets_stuck(
   // This set is sure to end one way, with no tiebreak, and the match goes on from there.
   set.decider is not :tiebreak(_) and any winner: Player {
     any length: Parity {
-      games_of_set(games, set, opener).is_sure_to_give(winner, length)
+      games_of_set(games, set, opener, (0, 0)).is_sure_to_give(winner, length)
         and gets_stuck(
           points,
           games,

@@ -7,7 +7,12 @@ const one = Nat.from_u64(1)
 
 pub data Score { a: Nat, b: Nat }
 
+// Gives the score as numbers, for claims.
+pub spec fn Score.value(self) -> (Int, Int) { (@a.value(), @b.value()) }
+
 pub fn Score.of(a: Size, b: Size) -> Score {
+  claim result.a.value() == a and result.b.value() == b
+
   Score { a: Nat.from_u64(u64(a)), b: Nat.from_u64(u64(b)) }
 }
 
@@ -37,19 +42,28 @@ pub fn Score.low(self) -> read Nat {
 
 // Returns none if the score is level.
 pub fn Score.leader(self) -> Player? {
+  claim (result == :a) == (@a.value() > @b.value()) and (result == :b) == (@b.value() > @a.value())
+
   order = @a.compare(@b)
   if order > 0 { :a } else if order < 0 { :b } else { none }
 }
 
 // Returns the two numbers, if neither is above `most`.
 pub fn Score.within(self, most: Size) -> (Size, Size)? {
+  claim (result is none) == (max(@a.value(), @b.value()) > most)
+  claim if result is some((a, b)) { a == @a.value() and b == @b.value() }
+
   a = try @a.to_u64()
   b = try @b.to_u64()
   if max(a, b) <= most { (Size(a), Size(b)) } else { none }
 }
 
 // Whether neither player leads by two.
-pub fn Score.is_close(self) -> Bool { @high().compare(@low().add(one)) <= 0 }
+pub fn Score.is_close(self) -> Bool {
+  claim result == ((@a.value() - @b.value()).abs() <= 1)
+
+  @high().compare(@low().add(one)) <= 0
+}
 
 // Returns the score once this player has won the next contest.
 pub fn Score.after(self, winner: Player) -> Score {
@@ -64,10 +78,14 @@ pub fn Score.before(self, winner: Player) -> Score {
 
 // Returns the number of contests played, modulo 4. Every serve order repeats after that many.
 pub fn Score.turn(self) -> Size {
+  claim result == (@a.value() + @b.value()) % 4
+
   Size(@a.add(@b).low_bits(2).to_u64() else panic("it has two bits"))
 }
 
 // Returns what each player has at the first tie from this score on, leaving out ties below `least`.
 pub fn Score.next_tie(self, least: Size) -> Nat {
+  claim result.value() == max(least, max(@a.value(), @b.value()))
+
   if @within(least) is none { @high() } else { Nat.from_u64(u64(least)) }
 }

@@ -12,7 +12,14 @@ pub spec data Number { value: Int }
 pub spec data Tiebreak { at: Int, odds: Odds }
 
 // The winner is the first to have `target` contests and this lead, or else the tiebreak's winner.
-pub spec data Scoring { target: Int, lead: Int, serving: Serving, tiebreak: Tiebreak? = none }
+// The chances are for play from the score `from`, though the serve order is counted from 0-0.
+pub spec data Scoring {
+  target: Int,
+  lead: Int,
+  serving: Serving,
+  tiebreak: Tiebreak? = none,
+  from: (Int, Int) = (0, 0),
+}
 
 pub spec fn Scoring.is_over(self, a: Int, b: Int) -> Bool {
   (max(a, b) >= @target and (a - b).abs() >= @lead)
@@ -87,7 +94,8 @@ pub spec fn Scoring.has_at_most(
   part: Int,
   whole: Int,
 ) -> Bool {
-  is_at_most(@weight(standing, 0, 0, limit), @total(0, limit), part, whole)
+  (a, b) = @from
+  is_at_most(@weight(standing, a, b, limit), @total(a + b, limit), part, whole)
 }
 
 // Whether play is over, but for one chance in `many`, after enough contests.
@@ -134,20 +142,24 @@ pub spec fn Scoring.gives_odds(self, odds: Odds) -> Bool {
 
 // Whether things are certain to stand this way after `limit` contests.
 pub spec fn Scoring.is_sure(self, standing: Standing, limit: Int) -> Bool {
-  @weight(standing, 0, 0, limit) == @total(0, limit) and @total(0, limit) > 0
+  (a, b) = @from
+  @weight(standing, a, b, limit) == @total(a + b, limit) and @total(a + b, limit) > 0
 }
 
 pub spec fn Scoring.is_sure_to_give(self, winner: Player, length: Parity) -> Bool {
   any limit: Number { @is_sure(:won(winner, length), limit.value) }
 }
 
+// What each player has at the first deuce that play is at, or can come to.
+pub spec fn Scoring.next_deuce(self) -> Int { max(@target - 1, max(@from.0, @from.1)) }
+
 // Whether the score is sure to come to `tie`-`tie`. From one short of the target, that's the only
 // score of its length that leaves play open.
 pub spec fn Scoring.is_sure_to_reach(self, tie: Int) -> Bool {
-  tie >= @target - 1 and @is_sure(:open, 2 * tie)
+  tie >= @next_deuce() and @is_sure(:open, 2 * tie)
 }
 
 // Whether this is the first deuce, and play is sure to reach it and to go on forever.
 pub spec fn Scoring.sticks_at(self, tie: Int) -> Bool {
-  tie == @target - 1 and every limit: Number { @is_sure(:open, limit.value) }
+  tie == @next_deuce() and every limit: Number { @is_sure(:open, limit.value) }
 }

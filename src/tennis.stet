@@ -8,7 +8,9 @@ import ./serving { ByServer, Serving }
 
 // Returns the odds of a game that this player serves.
 pub fn game(points: ByServer, rules: GameRules, server: Player, from: Score = love_all) -> Odds {
-  claim if points.is_playable() { rulebook.game(points, rules, server).gives_odds(result) }
+  claim if points.is_playable() {
+    rulebook.game(points, rules, server, from.value()).gives_odds(result)
+  }
 
   // A player has some chance in a game just if they have some in each of its points.
   claim every player: Player {
@@ -30,7 +32,7 @@ pub fn game(points: ByServer, rules: GameRules, server: Player, from: Score = lo
 pub fn tiebreak(points: ByServer, target: Count, first: Player, from: Score = love_all) -> Odds? {
   claim if points.is_playable() { (result is none) == points.is_deadlock() }
   claim if points.is_playable() and result is some(odds) {
-    rulebook.tiebreak(points, target, first).gives_odds(odds)
+    rulebook.tiebreak(points, target, first, from.value()).gives_odds(odds)
   }
 
   serving = Serving { first, rotation: :tiebreak, contests: points }
@@ -55,7 +57,7 @@ pub fn set(
   }
 
   claim if points.is_playable() and games.is_playable() and result is some(outcome) {
-    rulebook.is_set(points, games, rules, opener, outcome)
+    rulebook.is_set(points, games, rules, opener, outcome, from.value())
   }
 
   serving = Serving { first: opener, rotation: :alternate, contests: games }

@@ -133,12 +133,13 @@ spec fn Setup.has_deuce_of(self, rules: Scoring) -> Bool {
 }
 
 proof fn deuce_is_exact(setup: Setup, rules: Scoring, outcome: Outcome) {
-  require setup.leads_to(0, 0, outcome)
+  require setup.leads_to(rules.from.0, rules.from.1, outcome), setup.starts_by_tie(rules)
   claim if setup.is_start_of(rules) and setup.has_deuce_of(rules) { rules.gives(outcome) }
 
   if setup.is_start_of(rules) and setup.has_deuce_of(rules) {
     tie = setup.race.tie_at
-    total_stays_positive(setup, 0)
+    (a, b) = rules.from
+    total_stays_positive(setup, a + b)
     pairs_are_alike(rules, tie)
     prove every many: Number { rules.ends_but_for_one_in(many.value) } by {
       total = pair_total(rules, 0)
@@ -161,7 +162,7 @@ proof fn deuce_is_exact(setup: Setup, rules: Scoring, outcome: Outcome) {
       }
     } by {
       sweeps_cover(rules, winner, length, tie, limit.value)
-      covers_earlier(setup, rules, winner, length, 0, 0, limit.value)
+      covers_earlier(setup, rules, winner, length, a, b, limit.value)
     }
   }
 }

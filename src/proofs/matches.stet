@@ -19,8 +19,8 @@ proof fn scaled_is_exact(rules: Scoring, outcome: Outcome, scaled: Outcome, fact
     }
   } by {
     fractions.scaled_bound(
-      rules.weight(:won(winner, length), 0, 0, limit.value),
-      rules.total(0, limit.value),
+      rules.weight(:won(winner, length), rules.from.0, rules.from.1, limit.value),
+      rules.total(rules.from.0 + rules.from.1, limit.value),
       outcome.weight(winner, length),
       outcome.total_weight(),
       factor,
@@ -37,9 +37,9 @@ proof fn scaled_set_is_exact(
   scaled: Outcome,
   factor: Int,
 ) {
-  claim if rulebook.is_set(points, games, rules, opener, outcome)
+  claim if rulebook.is_set(points, games, rules, opener, outcome, (0, 0))
       and is_multiple(scaled, outcome, factor) {
-    rulebook.is_set(points, games, rules, opener, scaled)
+    rulebook.is_set(points, games, rules, opener, scaled, (0, 0))
   }
 
   if is_multiple(scaled, outcome, factor) {

@@ -6,40 +6,43 @@ spec fn Setup.won_from(self, player: Player, own: Int, other: Int) -> Int {
   @weight_from(player, :even, a, b) + @weight_from(player, :odd, a, b)
 }
 
-proof fn chance_carries_through(setup: Setup, player: Player) {
+proof fn chance_carries_through(setup: Setup, player: Player, own: Int, other: Int) {
+  require own >= 0, other >= 0, max(own, other) <= setup.race.highest_open(own + other)
   claim if setup.serving.rotation == :same_server
       and setup.has_chance_in_contest(player) == setup.tie.gives_chance(player) {
-    (setup.won_from(player, 0, 0) > 0) == setup.has_chance_in_contest(player)
+    (setup.won_from(player, own, other) > 0) == setup.has_chance_in_contest(player)
   }
 
   if setup.serving.rotation == :same_server {
     if setup.has_chance_in_contest(player) and setup.tie.gives_chance(player) {
-      may_win_every_contest(setup, player, 0)
+      may_win_every_contest(setup, player, own, other)
     }
 
     if not setup.has_chance_in_contest(player) and not setup.tie.gives_chance(player) {
-      loses_every_contest(setup, player, 0)
+      loses_every_contest(setup, player, own, other)
     }
   }
 }
 
-proof fn may_win_every_contest(setup: Setup, player: Player, own: Int) {
-  require setup.serving.rotation == :same_server, own >= 0
+proof fn may_win_every_contest(setup: Setup, player: Player, own: Int, other: Int) {
+  require setup.serving.rotation == :same_server, own >= 0, other >= 0
+  require other < setup.race.target or other <= own + 1
   require setup.has_chance_in_contest(player), setup.tie.gives_chance(player)
-  claim setup.won_from(player, own, 0) > 0
-  decreases 2 * setup.race.tie_at - own
+  claim setup.won_from(player, own, other) > 0
+  decreases 2 * setup.race.tie_at - own - other
 
-  total_is_positive(setup, own)
-  if own < 2 * setup.race.tie_at { may_win_every_contest(setup, player, own + 1) }
+  total_is_positive(setup, own + other)
+  if own + other < 2 * setup.race.tie_at { may_win_every_contest(setup, player, own + 1, other) }
 }
 
-proof fn loses_every_contest(setup: Setup, player: Player, other: Int) {
-  require setup.serving.rotation == :same_server, other >= 0
+proof fn loses_every_contest(setup: Setup, player: Player, own: Int, other: Int) {
+  require setup.serving.rotation == :same_server, own >= 0, other >= 0
+  require own < setup.race.target or own <= other + 1
   require not setup.has_chance_in_contest(player), not setup.tie.gives_chance(player)
-  claim setup.won_from(player, 0, other) == 0
-  decreases 2 * setup.race.tie_at - other
+  claim setup.won_from(player, own, other) == 0
+  decreases 2 * setup.race.tie_at - own - other
 
-  if other < 2 * setup.race.tie_at { loses_every_contest(setup, player, other + 1) }
+  if own + other < 2 * setup.race.tie_at { loses_every_contest(setup, player, own, other + 1) }
 }
 
 proof fn total_is_positive(setup: Setup, played: Int) {

@@ -49,7 +49,7 @@ proof fn meets_its_fate(rules: Scoring, standing: Standing, a: Int, b: Int, limi
 }
 
 proof fn never_ends(rules: Scoring) {
-  require is_deadlocked(rules), rules.lead == 2
+  require is_deadlocked(rules), rules.lead == 2, rules.from == (0, 0)
   claim rules.sticks_at(rules.target - 1)
 
   prove every limit: Number { rules.is_sure(:open, limit.value) } by {
@@ -72,10 +72,10 @@ proof fn set_sticks(
   require are_deadlocked(points, games), rules.decider is not :deciding_game
   claim rulebook.sticks_at(points, games, rules, opener, Stuck.in_set(set_number, rules))
 
-  set = rulebook.games_of_set(games, rules, opener)
+  set = rulebook.games_of_set(games, rules, opener, (0, 0))
   if rules.decider is :tiebreak(target) {
     meets_its_fate(set, :open, 0, 0, 2 * rules.games.tie_at)
-    never_ends(rulebook.tiebreak(points, target, rulebook.tiebreak_server(rules, opener)))
+    never_ends(rulebook.tiebreak(points, target, rulebook.tiebreak_server(rules, opener), (0, 0)))
   } else {
     never_ends(set)
   }
@@ -85,7 +85,7 @@ proof fn set_sticks(
 proof fn set_is_decided(points: ByServer, games: ByServer, rules: SetRules, opener: Player) {
   require are_deadlocked(points, games), rules.decider is :deciding_game
 
-  spec set = rulebook.games_of_set(games, rules, opener)
+  spec set = rulebook.games_of_set(games, rules, opener, (0, 0))
   claim set.is_sure_to_give(sure_winner(games, opener), :odd)
 
   limit = Number { value: 2 * rules.games.target - 1 }

@@ -11,6 +11,10 @@ spec fn Setup.is_start_of(self, rules: Scoring) -> Bool {
       or (rules.tiebreak is some(tiebreak) and tiebreak.at == @race.tie_at))
 }
 
+spec fn Setup.starts_by_tie(self, rules: Scoring) -> Bool {
+  rules.from.0 + rules.from.1 <= 2 * @race.tie_at
+}
+
 spec fn Setup.covers(
   self,
   rules: Scoring,
@@ -123,12 +127,13 @@ proof fn decider_is_covered(
 }
 
 proof fn decider_is_exact(setup: Setup, rules: Scoring, outcome: Outcome) {
-  require setup.leads_to(0, 0, outcome)
+  require setup.leads_to(rules.from.0, rules.from.1, outcome), setup.starts_by_tie(rules)
   claim if setup.is_start_of(rules) and setup.has_decider_of(rules) { rules.gives(outcome) }
 
   if setup.is_start_of(rules) and setup.has_decider_of(rules) {
     tie = setup.race.tie_at
-    total_stays_positive(setup, 0)
+    (a, b) = rules.from
+    total_stays_positive(setup, a + b)
     prove every many: Number { rules.ends_but_for_one_in(many.value) } by {
       ends_from_tie(setup, rules, Number { value: 2 * tie + 1 }, many.value)
     }
@@ -139,15 +144,15 @@ proof fn decider_is_exact(setup: Setup, rules: Scoring, outcome: Outcome) {
       }
     } by {
       decider_is_covered(setup, rules, winner, length, limit.value)
-      covers_earlier(setup, rules, winner, length, 0, 0, limit.value)
+      covers_earlier(setup, rules, winner, length, a, b, limit.value)
     }
   }
 }
 
 proof fn ends_from_tie(setup: Setup, rules: Scoring, limit: Number, many: Int) {
-  require setup.is_start_of(rules), 2 * setup.race.tie_at <= limit.value
+  require setup.is_start_of(rules), setup.starts_by_tie(rules), 2 * setup.race.tie_at <= limit.value
   require is_rarely_open(rules, setup.race.tie_at, setup.race.tie_at, limit.value, many)
   claim rules.ends_but_for_one_in(many)
 
-  rarely_open_earlier(setup, rules, 0, 0, limit.value, many)
+  rarely_open_earlier(setup, rules, rules.from.0, rules.from.1, limit.value, many)
 }
