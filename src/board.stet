@@ -1,9 +1,13 @@
 // Where a match stands, whether its rules can get it there, and who serves next.
+part proofs/board
+
 import ./matches { next_opener }
 import ./odds { Player }
 import ./race { Count, Parity, Race }
+import ./rulebook
 import ./rules { Rules, SetRules }
 import ./score { Score, love_all }
+import ./scoring { Finish }
 import ./serving { Rotation }
 
 // The games of each finished set and of the current one, and the points of its game or tiebreak.
@@ -21,11 +25,22 @@ fn is_open(race: Race, has_deuce: Bool, score: Score) -> Bool {
 }
 
 fn is_open_set(rules: SetRules, games: Score) -> Bool {
+  claim result == rulebook.set_finish(rules).can_be_open_at(games.value())
+
+  proof reaches_what_is_open(rulebook.set_finish(rules), games.a.value(), games.b.value())
   is_open(rules.games, rules.decider is :advantage, games)
 }
 
 // Returns none unless a set can end with this score. Its winner has won its last game.
 pub fn set_winner(rules: SetRules, games: Score) -> Player? {
+  claim (result is not none) == rulebook.set_finish(rules).can_end_at(games.value())
+  claim if result is some(winner) { (winner == :a) == (games.a.value() > games.b.value()) }
+  claim if result is not none { games.a.value() != games.b.value() }
+
+  spec (a, b) = games.value()
+  proof reaches_what_is_open(rulebook.set_finish(rules), a, b)
+  proof reaches_what_is_open(rulebook.set_finish(rules), a - 1, b)
+  proof reaches_what_is_open(rulebook.set_finish(rules), a, b - 1)
   leader = try games.leader()
   if is_open_set(rules, games.before(leader)) and not is_open_set(rules, games) {
     leader
@@ -36,8 +51,23 @@ pub fn set_winner(rules: SetRules, games: Score) -> Player? {
 
 // Returns the board after these sets, at 0-0 in points. The last one needn't be finished.
 pub fn Board.of_sets(rules: Rules, sets: [Score]) -> Board {
+  // The sets are accepted just if play can reach them, and the match isn't over.
+  claim succeeds
+    == (rulebook.can_go_on_after(rules, sets)
+      or (sets.size > 0
+        and rulebook.can_be_in_set(rules, sets[..sets.size - 1], sets[sets.size - 1])))
+  claim if succeeds { rulebook.can_be_in_set(rules, result.finished, result.games) }
+  claim if succeeds {
+    result.finished + [result.games] == sets
+      or (result.finished == sets and result.games == love_all)
+  }
+
   var won_by_a = 0, won_by_b = 0
   for at, games in sets {
+    invariant won_by_a == rulebook.sets_won(sets[..at], :a)
+    invariant won_by_b == rulebook.sets_won(sets[..at], :b)
+    invariant rulebook.can_go_on_after(rules, sets[..at])
+
     set = rules.of_set(at)
     if is_open_set(set, games) {
       if at < sets.size - 1 { fail BadSet { at, fault: :unfinished } }
@@ -54,6 +84,10 @@ pub fn Board.of_sets(rules: Rules, sets: [Score]) -> Board {
 
 // Returns the board at these points, or none unless its game or tiebreak can be open there.
 pub fn Board.with_points(self, rules: Rules, points: Score) -> Board? {
+  claim (result is not none) == rulebook.game_finish(rules, self).can_be_open_at(points.value())
+  claim if result is some(board) { board == Board { ..self, points } }
+
+  proof reaches_what_is_open(rulebook.game_finish(rules, self), points.a.value(), points.b.value())
   is_possible = if @tiebreak(rules) is some(target) {
     is_open(Race.to(target), true, points)
   } else {
@@ -64,6 +98,8 @@ pub fn Board.with_points(self, rules: Rules, points: Score) -> Board? {
 }
 
 pub fn Board.sets_won(self, player: Player) -> Size {
+  claim result == rulebook.sets_won(@finished, player)
+
   @finished.count(games => games.leader() == player)
 }
 
@@ -72,28 +108,40 @@ pub fn Board.set(self, rules: Rules) -> SetRules { rules.of_set(@finished.size) 
 
 // Returns the target of the tiebreak that's being played, if one is.
 pub fn Board.tiebreak(self, rules: Rules) -> Count? {
+  claim result == rulebook.tiebreak_target(rules, self)
+
   set = @set(rules)
-  if set.decider is :tiebreak(target) and @games == Score.of(set.games.tie_at, set.games.tie_at) {
-    target
-  } else {
-    none
-  }
+  tie = set.games.tie_at
+  if set.decider is :tiebreak(target) and @games.within(tie) == (tie, tie) { target } else { none }
 }
 
 // Returns who served first in the current set.
 pub fn Board.opener(self, first_server: Player) -> Player {
+  claim result == rulebook.current_opener(self, first_server)
+
   var opener = first_server
-  for games in @finished { opener = next_opener(opener, Parity.of(games.turn())) }
+  for at, games in @finished {
+    invariant (opener == first_server) == (rulebook.games_in(@finished[..at]) % 2 == 0)
+
+    opener = next_opener(opener, Parity.of(games.turn()))
+  }
+
   opener
 }
 
 // Returns who serves the next point.
 pub fn Board.server(self, rules: Rules, first_server: Player) -> Player {
+  claim result == rulebook.next_server(rules, self, first_server)
+
   starter = Rotation.alternate.server(@opener(first_server), @games.turn())
   if @tiebreak(rules) is none { starter } else { Rotation.tiebreak.server(starter, @points.turn()) }
 }
 
 // Returns who must have served first in the match, if this player serves the next point.
 pub fn Board.first_server(self, rules: Rules, server: Player) -> Player {
+  claim every first: Player {
+    (rulebook.next_server(rules, self, first) == server) == (first == result)
+  }
+
   if @server(rules, :a) == server { :a } else { :b }
 }

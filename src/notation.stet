@@ -1,5 +1,6 @@
 // How a live score is written, on the command line and in the report.
 import ./board { BadSet, Board }
+import ./rulebook
 import ./rules { Rules }
 import ./score { Score }
 
@@ -8,6 +9,8 @@ pub data Mistake { message: Text }
 
 // Reads --score and --points.
 pub fn read_board(rules: Rules, sets: Str, points: Str) -> Board {
+  claim if succeeds { rulebook.is_live(rules, result) }
+
   written = sets.split(',').list()
   games = parse_sets(written)
   board = Board.of_sets(rules, games) catch bad {

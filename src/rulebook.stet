@@ -1,10 +1,12 @@
 // The rules of tennis, in the spec's words, for claims. Points make games, and games make sets.
 // None of this runs, and the code that it judges mustn't share it.
+import ./board { Board }
 import ./matches { Stuck }
 import ./odds { Odds, Player }
 import ./race { Outcome, Parity }
 import ./rules { GameRules, Rules, SetRules }
-import ./scoring { Scoring, Tiebreak }
+import ./score { Score }
+import ./scoring { Finish, Scoring, Tiebreak }
 import ./serving { ByServer, Rotation, Serving }
 
 // One player serves every point of a game.
@@ -87,6 +89,11 @@ pub spec fn sticks_at(
     and tiebreak(points, target, tiebreak_server(rules, opener), (0, 0)).sticks_at(tie.value())
 }
 
+// The final set is the last one that could be played.
+pub spec fn set_after(rules: Rules, earlier: Int) -> SetRules {
+  if earlier == rules.best_of - 1 { rules.final_set } else { rules.set }
+}
+
 // Whether a match at `a`-`b` in sets is sure to go on to the set that's named, and to stick there.
 pub spec fn gets_stuck(
   points: ByServer,
@@ -100,7 +107,7 @@ pub spec fn gets_stuck(
   decreases stuck.set_number - a - b
 
   if 2 * max(a, b) > rules.best_of or a + b >= stuck.set_number { return false }
-  set = if a + b == rules.best_of - 1 { rules.final_set } else { rules.set }
+  set = set_after(rules, a + b)
   if a + b + 1 == stuck.set_number { return sticks_at(points, games, set, opener, stuck) }
 
   // This set is sure to end one way, with no tiebreak, and the match goes on from there.
@@ -118,4 +125,65 @@ pub spec fn gets_stuck(
         )
     }
   }
+}
+
+pub spec fn set_finish(rules: SetRules) -> Finish {
+  Finish {
+    target: rules.games.target,
+    lead: if rules.decider is :deciding_game { 1 } else { 2 },
+    tiebreak_at: if rules.decider is :tiebreak(_) { rules.games.tie_at } else { none },
+  }
+}
+
+pub spec fn sets_won(sets: [Score], player: Player) -> Int {
+  if player == :a {
+    sets.count(games => games.a.value() > games.b.value())
+  } else {
+    sets.count(games => games.b.value() > games.a.value())
+  }
+}
+
+// Whether a match can begin with these finished sets, and still go on.
+pub spec fn can_go_on_after(rules: Rules, sets: [Score]) -> Bool {
+  2 * max(sets_won(sets, :a), sets_won(sets, :b)) < rules.best_of
+    and every at, games in sets { set_finish(set_after(rules, at)).can_end_at(games.value()) }
+}
+
+// Whether it can go on to these games in its next set, and that set isn't over.
+pub spec fn can_be_in_set(rules: Rules, finished: [Score], games: Score) -> Bool {
+  can_go_on_after(rules, finished)
+    and set_finish(set_after(rules, finished.size)).can_be_open_at(games.value())
+}
+
+// The target of the tiebreak that's being played, if one is.
+pub spec fn tiebreak_target(rules: Rules, board: Board) -> Int? {
+  set = set_after(rules, board.finished.size)
+  :tiebreak(target) = set.decider else return none
+  if board.games.value() == (set.games.tie_at, set.games.tie_at) { target } else { none }
+}
+
+// The finish of the game or the tiebreak that's being played.
+pub spec fn game_finish(rules: Rules, board: Board) -> Finish {
+  if tiebreak_target(rules, board) is some(target) { return Finish { target, lead: 2 } }
+  Finish { target: rules.game.points, lead: rules.game.lead }
+}
+
+// Whether play can reach this board, and the match isn't over there.
+pub spec fn is_live(rules: Rules, board: Board) -> Bool {
+  can_be_in_set(rules, board.finished, board.games)
+    and game_finish(rules, board).can_be_open_at(board.points.value())
+}
+
+pub spec fn games_in(sets: [Score]) -> Int { sets.sum(games => games.a.value() + games.b.value()) }
+
+// The server alternates by game from the start of the match, and a tiebreak counts as one game.
+pub spec fn current_opener(board: Board, first_server: Player) -> Player {
+  Rotation.alternate.umpires_server(first_server, games_in(board.finished))
+}
+
+pub spec fn next_server(rules: Rules, board: Board, first_server: Player) -> Player {
+  games = games_in(board.finished) + board.games.a.value() + board.games.b.value()
+  starter = Rotation.alternate.umpires_server(first_server, games)
+  if tiebreak_target(rules, board) is none { return starter }
+  Rotation.tiebreak.umpires_server(starter, board.points.a.value() + board.points.b.value())
 }

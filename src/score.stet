@@ -67,11 +67,17 @@ pub fn Score.is_close(self) -> Bool {
 
 // Returns the score once this player has won the next contest.
 pub fn Score.after(self, winner: Player) -> Score {
+  claim result.value()
+    == if winner == :a { (@a.value() + 1, @b.value()) } else { (@a.value(), @b.value() + 1) }
+
   if winner == :a { Score { a: @a.add(one), b: @b } } else { Score { a: @a, b: @b.add(one) } }
 }
 
 // Returns the score before this player won the last contest.
 pub fn Score.before(self, winner: Player) -> Score {
+  claim result.value()
+    == if winner == :a { (@a.value() - 1, @b.value()) } else { (@a.value(), @b.value() - 1) }
+
   earlier = (if winner == :a { @a } else { @b }).checked_sub(one) else panic("a winner has a score")
   if winner == :a { Score { a: earlier, b: @b } } else { Score { a: @a, b: earlier } }
 }

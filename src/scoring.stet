@@ -12,6 +12,31 @@ pub spec data Number { value: Int }
 pub spec data Tiebreak { at: Int, odds: Odds }
 
 // The winner is the first to have `target` contests and this lead, or else the tiebreak's winner.
+pub spec data Finish { target: Int, lead: Int, tiebreak_at: Int? = none }
+
+pub spec fn Finish.is_over(self, a: Int, b: Int) -> Bool {
+  (max(a, b) >= @target and (a - b).abs() >= @lead) or (@tiebreak_at is some(at) and a + b > 2 * at)
+}
+
+// Whether some run of contests leads from 0-0 to this score, whatever their chances.
+pub spec fn Finish.can_reach(self, a: Int, b: Int) -> Bool {
+  decreases a + b
+
+  if a < 0 or b < 0 { return false }
+  if a + b == 0 { return true }
+  (@can_reach(a - 1, b) and not @is_over(a - 1, b))
+    or (@can_reach(a, b - 1) and not @is_over(a, b - 1))
+}
+
+pub spec fn Finish.can_be_open_at(self, score: (Int, Int)) -> Bool {
+  @can_reach(score.0, score.1) and not @is_over(score.0, score.1)
+}
+
+pub spec fn Finish.can_end_at(self, score: (Int, Int)) -> Bool {
+  @can_reach(score.0, score.1) and @is_over(score.0, score.1)
+}
+
+// A finish, with the odds of each contest on the way to it.
 // The chances are for play from the score `from`, though the serve order is counted from 0-0.
 pub spec data Scoring {
   target: Int,
@@ -22,8 +47,8 @@ pub spec data Scoring {
 }
 
 pub spec fn Scoring.is_over(self, a: Int, b: Int) -> Bool {
-  (max(a, b) >= @target and (a - b).abs() >= @lead)
-    or (@tiebreak is some(tiebreak) and a + b > 2 * tiebreak.at)
+  tiebreak_at: Int? = if @tiebreak is some(tiebreak) { tiebreak.at } else { none }
+  Finish { target: @target, lead: @lead, tiebreak_at }.is_over(a, b)
 }
 
 // The odds of the next contest. A tiebreak is one contest, as any other game is.
