@@ -4,12 +4,16 @@
 // Nothing is left to chance. Counting from 0-0, each pair of contests has both servers, and so is
 // split. Whoever leads once the current pair is over therefore wins, and if nobody does, play comes
 // to its tie.
+part proofs/deadlock
+
 import ./board { Board }
-import ./matches { Stuck }
+import ./matches { Stuck, are_deadlocked, stays_close, sure_winner }
 import ./odds { Player }
 import ./race { Parity }
+import ./rulebook
 import ./rules { Rules }
-import ./score { Score }
+import ./score { Score, love_all }
+import ./scoring { Number, Scoring }
 import ./serving { ByServer, Rotation, Serving }
 
 fn winner_on_serve(contests: ByServer, server: Player) -> Player {
@@ -35,6 +39,17 @@ pub fn finish_set(
   board: Board,
   opener: Player,
 ) -> (Player, Parity) {
+  spec applies = are_deadlocked(points, games) and rulebook.is_live(rules, board)
+  claim if applies and succeeds {
+    rulebook.is_sure_to_finish(points, games, rules, board, opener, result.0, result.1)
+  }
+
+  claim if applies and fails Stuck(stuck) {
+    rulebook.current_set_sticks(points, games, rules, board, opener, stuck)
+  }
+
+  proof tiebreak_has_fate(points, games, rules, board, opener)
+  proof set_has_fate(points, games, rules, board, opener)
   set = board.set(rules)
   set_number = board.finished.size + 1
   if board.tiebreak(rules) is not none {
@@ -58,6 +73,22 @@ pub fn finish_set(
 // Returns who wins the match from `a`-`b` in sets, when `opener` is next to serve. Fails with Stuck
 // if it never ends.
 pub fn finish_match(games: ByServer, rules: Rules, a: Size, b: Size, opener: Player) -> Player {
+  claim every points: ByServer {
+    if are_deadlocked(points, games) and succeeds {
+      rulebook.is_sure_to_win(games, rules, result, a, b, opener)
+    }
+  } by {
+    match_has_fate(points, games, rules, a, b, opener)
+  }
+
+  claim every points: ByServer {
+    if are_deadlocked(points, games) and fails Stuck(stuck) {
+      rulebook.gets_stuck(points, games, rules, stuck, a, b, opener)
+    }
+  } by {
+    match_has_fate(points, games, rules, a, b, opener)
+  }
+
   if 2 * max(a, b) > rules.best_of {
     return if a > b { :a } else { :b }
   }

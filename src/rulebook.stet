@@ -79,8 +79,9 @@ pub spec fn sticks_at(
   rules: SetRules,
   opener: Player,
   stuck: Stuck,
+  from: (Int, Int),
 ) -> Bool {
-  set = games_of_set(games, rules, opener, (0, 0))
+  set = games_of_set(games, rules, opener, from)
   :tiebreak(target) =
     rules.decider else return stuck.tiebreak_points is none and set.sticks_at(stuck.games.value())
   stuck.games.value() == rules.games.tie_at
@@ -108,7 +109,7 @@ pub spec fn gets_stuck(
 
   if 2 * max(a, b) > rules.best_of or a + b >= stuck.set_number { return false }
   set = set_after(rules, a + b)
-  if a + b + 1 == stuck.set_number { return sticks_at(points, games, set, opener, stuck) }
+  if a + b + 1 == stuck.set_number { return sticks_at(points, games, set, opener, stuck, (0, 0)) }
 
   // This set is sure to end one way, with no tiebreak, and the match goes on from there.
   set.decider is not :tiebreak(_) and any winner: Player {
@@ -119,6 +120,34 @@ pub spec fn gets_stuck(
           games,
           rules,
           stuck,
+          if winner == :a { a + 1 } else { a },
+          if winner == :b { b + 1 } else { b },
+          if length == :even { opener } else { opener.other() },
+        )
+    }
+  }
+}
+
+// Whether a match at `a`-`b` in sets is sure to end, with this champion.
+pub spec fn is_sure_to_win(
+  games: ByServer,
+  rules: Rules,
+  champion: Player,
+  a: Int,
+  b: Int,
+  opener: Player,
+) -> Bool {
+  decreases rules.best_of - a - b
+
+  if 2 * max(a, b) > rules.best_of { return (champion == :a) == (a > b) }
+  set = set_after(rules, a + b)
+  set.decider is not :tiebreak(_) and any winner: Player {
+    any length: Parity {
+      games_of_set(games, set, opener, (0, 0)).is_sure_to_give(winner, length)
+        and is_sure_to_win(
+          games,
+          rules,
+          champion,
           if winner == :a { a + 1 } else { a },
           if winner == :b { b + 1 } else { b },
           if length == :even { opener } else { opener.other() },
@@ -186,4 +215,49 @@ pub spec fn next_server(rules: Rules, board: Board, first_server: Player) -> Pla
   starter = Rotation.alternate.umpires_server(first_server, games)
   if tiebreak_target(rules, board) is none { return starter }
   Rotation.tiebreak.umpires_server(starter, board.points.a.value() + board.points.b.value())
+}
+
+// Whether the current set is sure to end this way, if a game that's under way goes as a new one
+// would.
+pub spec fn is_sure_to_finish(
+  points: ByServer,
+  games: ByServer,
+  rules: Rules,
+  board: Board,
+  opener: Player,
+  winner: Player,
+  length: Parity,
+) -> Bool {
+  set = set_after(rules, board.finished.size)
+  if tiebreak_target(rules, board) is some(target) {
+    rest = tiebreak(points, target, tiebreak_server(set, opener), board.points.value())
+    return length == :odd
+      and (rest.is_sure_to_give(winner, :even) or rest.is_sure_to_give(winner, :odd))
+  }
+
+  rest = games_of_set(games, set, opener, board.games.value())
+  if set.decider is :tiebreak(_) {
+    rest.is_sure(:won(winner, length), 2 * set.games.tie_at)
+  } else {
+    rest.is_sure_to_give(winner, length)
+  }
+}
+
+// Whether it's sure to stick at this tie, on the same condition.
+pub spec fn current_set_sticks(
+  points: ByServer,
+  games: ByServer,
+  rules: Rules,
+  board: Board,
+  opener: Player,
+  stuck: Stuck,
+) -> Bool {
+  set = set_after(rules, board.finished.size)
+  if stuck.set_number != board.finished.size + 1 { return false }
+  target = tiebreak_target(rules, board)
+    else return sticks_at(points, games, set, opener, stuck, board.games.value())
+  stuck.games.value() == set.games.tie_at
+    and stuck.tiebreak_points is some(tie)
+    and tiebreak(points, target, tiebreak_server(set, opener), board.points.value())
+      .sticks_at(tie.value())
 }

@@ -2,7 +2,7 @@
 // contests is then split, so the score keeps coming back to level.
 part of matches
 
-spec fn is_deadlocked(rules: Scoring) -> Bool {
+pub spec fn is_deadlocked(rules: Scoring) -> Bool {
   rules.serving.contests.is_playable()
     and rules.serving.contests.is_deadlock()
     and rules.serving.rotation != :same_server
@@ -10,12 +10,12 @@ spec fn is_deadlocked(rules: Scoring) -> Bool {
     and rules.target >= 1
 }
 
-spec fn sure_winner(contests: ByServer, server: Player) -> Player {
+pub spec fn sure_winner(contests: ByServer, server: Player) -> Player {
   if contests.a.is_certain(:a) { server } else { server.other() }
 }
 
 // Whether the score is level, or is sure to be after the next contest.
-spec fn stays_close(rules: Scoring, a: Int, b: Int) -> Bool {
+pub spec fn stays_close(rules: Scoring, a: Int, b: Int) -> Bool {
   a >= 0
     and b >= 0
     and (a == b
@@ -48,33 +48,47 @@ proof fn meets_its_fate(rules: Scoring, standing: Standing, a: Int, b: Int, limi
   }
 }
 
-proof fn never_ends(rules: Scoring) {
-  require is_deadlocked(rules), rules.lead == 2, rules.from == (0, 0)
-  claim rules.sticks_at(rules.target - 1)
+pub proof fn never_ends(rules: Scoring) {
+  require is_deadlocked(rules), rules.lead == 2, stays_close(rules, rules.from.0, rules.from.1)
+  claim rules.sticks_at(rules.next_deuce())
 
   prove every limit: Number { rules.is_sure(:open, limit.value) } by {
-    meets_its_fate(rules, :open, 0, 0, limit.value)
+    meets_its_fate(rules, :open, rules.from.0, rules.from.1, limit.value)
   }
 }
 
-spec fn are_deadlocked(points: ByServer, games: ByServer) -> Bool {
+pub spec fn are_deadlocked(points: ByServer, games: ByServer) -> Bool {
   points.is_playable() and points.is_deadlock() and games.is_playable() and games.is_deadlock()
 }
 
 // A set that takes a lead of two gets stuck at its tie.
-proof fn set_sticks(
+pub proof fn set_sticks(
   points: ByServer,
   games: ByServer,
   rules: SetRules,
   opener: Player,
   set_number: Size,
+  from: Score,
 ) {
   require are_deadlocked(points, games), rules.decider is not :deciding_game
-  claim rulebook.sticks_at(points, games, rules, opener, Stuck.in_set(set_number, rules))
+  require stays_close(
+    rulebook.games_of_set(games, rules, opener, from.value()),
+    from.a.value(),
+    from.b.value(),
+  )
+  require rules.decider is :advantage or max(from.a.value(), from.b.value()) <= rules.games.tie_at
+  claim rulebook.sticks_at(
+    points,
+    games,
+    rules,
+    opener,
+    Stuck.in_set(set_number, rules, from),
+    from.value(),
+  )
 
-  set = rulebook.games_of_set(games, rules, opener, (0, 0))
+  set = rulebook.games_of_set(games, rules, opener, from.value())
   if rules.decider is :tiebreak(target) {
-    meets_its_fate(set, :open, 0, 0, 2 * rules.games.tie_at)
+    meets_its_fate(set, :open, from.a.value(), from.b.value(), 2 * rules.games.tie_at)
     never_ends(rulebook.tiebreak(points, target, rulebook.tiebreak_server(rules, opener), (0, 0)))
   } else {
     never_ends(set)
@@ -82,18 +96,26 @@ proof fn set_sticks(
 }
 
 // One that doesn't goes to the deciding game, which its opener serves.
-proof fn set_is_decided(points: ByServer, games: ByServer, rules: SetRules, opener: Player) {
+pub proof fn set_is_decided(
+  points: ByServer,
+  games: ByServer,
+  rules: SetRules,
+  opener: Player,
+  from: (Int, Int),
+) {
   require are_deadlocked(points, games), rules.decider is :deciding_game
+  require stays_close(rulebook.games_of_set(games, rules, opener, from), from.0, from.1)
+  require max(from.0, from.1) < rules.games.target
 
-  spec set = rulebook.games_of_set(games, rules, opener, (0, 0))
+  spec set = rulebook.games_of_set(games, rules, opener, from)
   claim set.is_sure_to_give(sure_winner(games, opener), :odd)
 
   limit = Number { value: 2 * rules.games.target - 1 }
-  meets_its_fate(set, :won(sure_winner(games, opener), :odd), 0, 0, limit.value)
+  meets_its_fate(set, :won(sure_winner(games, opener), :odd), from.0, from.1, limit.value)
 }
 
 // The players open those sets in turn, and so they win them in turn, up to the final set.
-proof fn final_set_sticks(
+pub proof fn final_set_sticks(
   points: ByServer,
   games: ByServer,
   rules: Rules,
@@ -102,7 +124,7 @@ proof fn final_set_sticks(
   opener: Player,
 ) {
   require are_deadlocked(points, games), rules.final_set.decider is not :deciding_game
-  require rules.best_of == 1 or rules.set.decider is :deciding_game
+  require a + b == rules.best_of - 1 or rules.set.decider is :deciding_game
   require a >= 0, b >= 0, a + b < rules.best_of
   require a == b or (if sure_winner(games, opener) == :a { b == a + 1 } else { a == b + 1 })
 
@@ -112,9 +134,9 @@ proof fn final_set_sticks(
   decreases rules.best_of - a - b
 
   if a + b == rules.best_of - 1 {
-    set_sticks(points, games, rules.final_set, opener, rules.best_of)
+    set_sticks(points, games, rules.final_set, opener, rules.best_of, love_all)
   } else {
-    set_is_decided(points, games, rules.set, opener)
+    set_is_decided(points, games, rules.set, opener, (0, 0))
     if sure_winner(games, opener) == :a {
       final_set_sticks(points, games, rules, a + 1, b, opener.other())
     } else {
@@ -145,7 +167,7 @@ proof fn deadlock_gets_stuck(points: ByServer, games: ByServer, rules: Rules, fi
 
   if are_deadlocked(points, games) {
     if sticks_at_once {
-      set_sticks(points, games, rules.set, first, 1)
+      set_sticks(points, games, rules.set, first, 1, love_all)
     } else if rules.final_set.decider is not :deciding_game {
       final_set_sticks(points, games, rules, 0, 0, first)
     }
