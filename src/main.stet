@@ -9,6 +9,7 @@ import ./notation { Mistake }
 import ./odds { Odds, Player }
 import ./race { Count, Race }
 import ./report
+import ./rulebook
 import ./rules { BestOf, GameRules, Lead, Rules, SetRules }
 import ./serving { ByServer }
 
@@ -70,6 +71,25 @@ fn Options.is_live(self) -> Bool {
 
 // Returns where the match stands, and who served first in it.
 fn Options.live_score(self, scoring: Rules) -> (Board, Player) {
+  claim before notation.read_board(given, sets, points) {
+    given == scoring and sets == (@score else "0-0") and points == (@points else "0-0")
+  }
+
+  claim if succeeds {
+    any notation.read_board(_, _, _) returned board { board == result.0 }
+  }
+
+  claim if succeeds {
+    rulebook.is_live(scoring, result.0) and @allows_first(scoring, result.0, result.1)
+  }
+
+  // A score that can be read is only refused if no first server fits the options.
+  claim if fails {
+    notation.read_board failed _ or any notation.read_board(_, _, _) returned board {
+      not @allows_first(scoring, board, :a) and not @allows_first(scoring, board, :b)
+    }
+  }
+
   board = notation.read_board(scoring, @score else "0-0", @points else "0-0")
   server = @serving else return (board, @first else :a)
   first = board.first_server(scoring, server)
@@ -84,7 +104,7 @@ fn Options.live_score(self, scoring: Rules) -> (Board, Player) {
 }
 
 // Whether this is the match that the command line asks about.
-spec fn Options.asks_for(self, points: ByServer, scoring: Rules, first_server: Player) -> Bool {
+spec fn Options.asks_for(self, points: ByServer, scoring: Rules) -> Bool {
   points.a.weight(:a) == @a.part.value()
     and points.a.total_weight() == @a.whole.value()
     and points.b.weight(:b) == @b.part.value()
@@ -94,14 +114,29 @@ spec fn Options.asks_for(self, points: ByServer, scoring: Rules, first_server: P
     and scoring.set == @set
     and scoring.final_set == (@final_set else @set)
     and scoring.best_of == @best_of
-    and first_server == (@first else :a)
+}
+
+// Whether this first server fits --first and --serving, or is A if neither is given.
+spec fn Options.allows_first(self, scoring: Rules, board: Board, first: Player) -> Bool {
+  server = @serving else return first == (@first else :a)
+  rulebook.next_server(scoring, board, first) == server and first == (@first else first)
 }
 
 fn main() -> u8 {
   // The forecast is for the user's match, with the real odds that its claims suppose.
   claim before matches.forecast(points, scoring, first_server) {
     points.is_playable() and any cli.read<Options>(_, _, _, _, _) returned options {
-      options.asks_for(points, scoring, first_server)
+      options.asks_for(points, scoring)
+        and first_server == (options.first else :a)
+        and not options.is_live()
+    }
+  }
+
+  claim before live.forecast(points, scoring, board, first_server) {
+    any cli.read<Options>(_, _, _, _, _) returned options {
+      options.asks_for(points, scoring)
+        and options.is_live()
+        and Options.live_score(options, scoring) returned (board, first_server)
     }
   }
 
@@ -110,20 +145,36 @@ fn main() -> u8 {
     matches.forecast(points, scoring, _) returned forecast
   }
 
+  claim before report.live_lines(scoring, board, forecast) {
+    live.forecast(_, scoring, board, _) returned forecast
+  }
+
   claim before io.write_stdout(_) {
     matches.forecast returned _
+      or live.forecast returned _
       or (matches.forecast never called
+        and live.forecast never called
         and cli.read<Options> failed cli.Error { reason: :help, .. })
   }
 
   // A match is called endless just if its forecast failed, and the message is given that tie.
-  claim (result == 1) == (matches.forecast failed _)
-  claim before report.refusal(stuck, points) { matches.forecast(points, _, _) failed stuck }
+  claim (result == 1) == (matches.forecast failed _ or live.forecast failed _)
+  claim before report.refusal(stuck, points) {
+    matches.forecast(points, _, _) failed stuck or live.forecast(points, _, _, _) failed stuck
+  }
 
   // Every command line that has no mistake gets its answer.
-  claim cli.read<Options> failed _ or repeats_fractions returned true or matches.forecast called
+  claim cli.read<Options> failed _
+    or repeats_fractions returned true
+    or Options.live_score failed _
+    or matches.forecast called
+    or live.forecast called
+  claim matches.forecast.calls.size + live.forecast.calls.size <= 1
   claim after matches.forecast returned _ { io.write_stdout called }
   claim after matches.forecast failed _ { report.refusal called }
+  claim after live.forecast returned _ { io.write_stdout called }
+  claim after live.forecast failed _ { report.refusal called }
+  claim if Options.live_score failed _ { result == 2 }
 
   // All output goes through one call, and the exit code says how that went.
   claim never uses Stdout except [io.write_stdout, cli.read]
@@ -151,6 +202,8 @@ fn main() -> u8 {
 }
 
 fn answer_live(options: Options, points: ByServer, scoring: Rules) -> u8 {
+  proved require points.is_playable()
+
   (board, first) = options.live_score(scoring) catch mistake {
     return report_mistake(system.unquoted_line(mistake.message))
   }

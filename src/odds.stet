@@ -16,13 +16,17 @@ pub fn Player.other(self) -> Player {
 // The odds are `a` to `b` that A wins, so A's chance is a / (a + b).
 pub data Odds { a: Nat, b: Nat }
 
-// These three give the odds as numbers, for claims.
+// These give the odds as numbers, for claims.
 pub spec fn Odds.weight(self, winner: Player) -> Int {
   if winner == :a { @a.value() } else { @b.value() }
 }
 
 pub spec fn Odds.total_weight(self) -> Int { @a.value() + @b.value() }
 pub spec fn Odds.is_certain(self, winner: Player) -> Bool { @weight(winner.other()) == 0 }
+
+pub spec fn Odds.is_all_for(self, winner: Player) -> Bool {
+  @is_certain(winner) and @weight(winner) > 0
+}
 
 pub fn Odds.zero() -> Odds { Odds { a: Nat.zero(), b: Nat.zero() } }
 

@@ -56,15 +56,41 @@ pub fn Outcome.of(take odds: Odds, length: Parity) -> Outcome {
 pub fn Outcome.odds(self) -> Odds { @even.add(@odd) }
 
 pub fn Outcome.scaled(self, factor: Nat) -> Outcome {
+  claim result.total_weight() == @total_weight() * factor.value()
+  claim every winner: Player {
+    every length: Parity {
+      result.weight(winner, length) == @weight(winner, length) * factor.value()
+    }
+  }
+
   Outcome { even: @even.scaled(factor), odd: @odd.scaled(factor) }
+}
+
+// Whether each chance here is the average of those in two outcomes, at the odds of `contest`.
+pub spec fn Outcome.is_average(self, contest: Odds, won_by_a: Outcome, won_by_b: Outcome) -> Bool {
+  @total_weight() == contest.total_weight() * won_by_a.total_weight() * won_by_b.total_weight()
+    and every winner: Player {
+      every length: Parity {
+        @weight(winner, length)
+          == won_by_a.weight(winner, length) * (contest.weight(:a) * won_by_b.total_weight())
+            + won_by_b.weight(winner, length) * (contest.weight(:b) * won_by_a.total_weight())
+      }
+    }
 }
 
 // Returns the outcome of a race, given the odds of its next contest and the outcome once A or B has
 // won that.
 pub fn Outcome.after(contest: Odds, won_by_a: Outcome, won_by_b: Outcome) -> Outcome {
-  a = won_by_a.scaled(won_by_b.odds().total())
-  b = won_by_b.scaled(won_by_a.odds().total())
-  Outcome { even: contest.leading_to(a.even, b.even), odd: contest.leading_to(a.odd, b.odd) }
+  claim result.is_average(contest, won_by_a, won_by_b)
+  claim if contest.total_weight() > 0
+      and won_by_a.total_weight() > 0
+      and won_by_b.total_weight() > 0 {
+    result.total_weight() > 0
+  }
+
+  by_a = won_by_a.scaled(contest.a.mul(won_by_b.odds().total()))
+  by_b = won_by_b.scaled(contest.b.mul(won_by_a.odds().total()))
+  Outcome { even: by_a.even.add(by_b.even), odd: by_a.odd.add(by_b.odd) }
 }
 
 // All that settles a race's outcome. `tie` is its outcome from the tie.

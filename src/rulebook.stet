@@ -1,7 +1,7 @@
 // The rules of tennis, in the spec's words, for claims. Points make games, and games make sets.
 // None of this runs, and the code that it judges mustn't share it.
 import ./board { Board }
-import ./matches { Stuck }
+import ./matches { Sets, Stuck }
 import ./odds { Odds, Player }
 import ./race { Outcome, Parity }
 import ./rules { GameRules, Rules, SetRules }
@@ -260,4 +260,133 @@ pub spec fn current_set_sticks(
     and stuck.tiebreak_points is some(tie)
     and tiebreak(points, target, tiebreak_server(set, opener), board.points.value())
       .sticks_at(tie.value())
+}
+
+// The game or the tiebreak that's being played, from its points.
+pub spec fn current_game(
+  points: ByServer,
+  rules: Rules,
+  board: Board,
+  first_server: Player,
+) -> Scoring {
+  if tiebreak_target(rules, board) is some(target) {
+    set = set_after(rules, board.finished.size)
+    tiebreak(
+      points,
+      target,
+      tiebreak_server(set, current_opener(board, first_server)),
+      board.points.value(),
+    )
+  } else {
+    game(points, rules.game, next_server(rules, board, first_server), board.points.value())
+  }
+}
+
+// Whether these are the current game's exact odds, and it's sure to go as a new one would.
+pub spec fn goes_as_new(
+  points: ByServer,
+  games: ByServer,
+  rules: Rules,
+  board: Board,
+  first_server: Player,
+  odds: Odds,
+) -> Bool {
+  new_game = if next_server(rules, board, first_server) == :a { games.a } else { games.b }
+  current_game(points, rules, board, first_server).gives_odds(odds)
+    and ((odds.is_all_for(:a) and new_game.is_all_for(:a))
+      or (odds.is_all_for(:b) and new_game.is_all_for(:b)))
+}
+
+// The score in sets once this player has won the current one.
+pub spec fn sets_after(board: Board, winner: Player) -> (Int, Int) {
+  (a, b) = (sets_won(board.finished, :a), sets_won(board.finished, :b))
+  if winner == :a { (a + 1, b) } else { (a, b + 1) }
+}
+
+// Whether a match is sure to go on from this board to the tie that's named, and to stick there.
+pub spec fn gets_stuck_from(
+  points: ByServer,
+  games: ByServer,
+  rules: Rules,
+  board: Board,
+  first_server: Player,
+  stuck: Stuck,
+) -> Bool {
+  opener = current_opener(board, first_server)
+  (tiebreak_target(rules, board) is not none
+      or any odds: Odds { goes_as_new(points, games, rules, board, first_server, odds) })
+    and (current_set_sticks(points, games, rules, board, opener, stuck) or any winner: Player {
+      any length: Parity {
+        (a, b) = sets_after(board, winner)
+        next = if length == :even { opener } else { opener.other() }
+        is_sure_to_finish(points, games, rules, board, opener, winner, length)
+          and gets_stuck(points, games, rules, stuck, a, b, next)
+      }
+    })
+}
+
+// Whether these are the exact chances of a set from the end of a game, which may have finished it.
+pub spec fn is_rest_of_set(
+  points: ByServer,
+  games: ByServer,
+  rules: SetRules,
+  opener: Player,
+  outcome: Outcome,
+  from: (Int, Int),
+) -> Bool {
+  if not set_finish(rules).can_end_at(from) {
+    return is_set(points, games, rules, opener, outcome, from)
+  }
+
+  winner: Player = if from.0 > from.1 { :a } else { :b }
+  length: Parity = if (from.0 + from.1) % 2 == 0 { :even } else { :odd }
+  outcome.total_weight() > 0 and outcome.weight(winner, length) == outcome.total_weight()
+}
+
+// Whether these are the exact chances of the current set, given the odds of its current game.
+pub spec fn is_current_set(
+  points: ByServer,
+  games: ByServer,
+  rules: Rules,
+  board: Board,
+  opener: Player,
+  this_game: Odds,
+  outcome: Outcome,
+) -> Bool {
+  set = set_after(rules, board.finished.size)
+  (a, b) = board.games.value()
+  any won_by_a: Outcome {
+    any won_by_b: Outcome {
+      is_rest_of_set(points, games, set, opener, won_by_a, (a + 1, b))
+        and is_rest_of_set(points, games, set, opener, won_by_b, (a, b + 1))
+        and outcome.is_average(this_game, won_by_a, won_by_b)
+    }
+  }
+}
+
+// Whether these are the odds of winning, at either length.
+pub spec fn adds_up_to(outcome: Outcome, odds: Odds) -> Bool {
+  odds.total_weight() > 0
+    and odds.weight(:a) == outcome.weight(:a, :even) + outcome.weight(:a, :odd)
+    and odds.weight(:b) == outcome.weight(:b, :even) + outcome.weight(:b, :odd)
+}
+
+// Whether these are the exact odds of the match, given the chances of its current set.
+pub spec fn is_current_match(
+  points: ByServer,
+  games: ByServer,
+  rules: Rules,
+  board: Board,
+  opener: Player,
+  this_set: Outcome,
+  odds: Odds,
+) -> Bool {
+  if board.finished.size == rules.best_of - 1 { return adds_up_to(this_set, odds) }
+  (a, b) = (sets_won(board.finished, :a), sets_won(board.finished, :b))
+  odds.total_weight() > 0 and any sets: Sets {
+    sets.best_of == rules.best_of
+      and sets.set.follows(points, games, rules.set)
+      and sets.final_set.follows(points, games, rules.final_set)
+      and sets.set_leads_to(a, b, opener, this_set, odds)
+  }
 }
