@@ -37,10 +37,6 @@ pub fn set_winner(rules: SetRules, games: Score) -> Player? {
   claim if result is some(winner) { (winner == :a) == (games.a.value() > games.b.value()) }
   claim if result is not none { games.a.value() != games.b.value() }
 
-  spec (a, b) = games.value()
-  proof reaches_what_is_open(rulebook.set_finish(rules), a, b)
-  proof reaches_what_is_open(rulebook.set_finish(rules), a - 1, b)
-  proof reaches_what_is_open(rulebook.set_finish(rules), a, b - 1)
   leader = try games.leader()
   if is_open_set(rules, games.before(leader)) and not is_open_set(rules, games) {
     leader

@@ -55,8 +55,6 @@ proof fn stays_ahead(rules: Scoring, winner: Player, a: Int, b: Int, tie: Int) {
 
   decreases 2 * tie - a - b
 
-  prove a + b < 2 * tie
-
   (next_a, next_b) = if rules.odds(a + b).is_certain(:a) { (a + 1, b) } else { (a, b + 1) }
   prove lead_in(rules, next_a, next_b) == lead_in(rules, a, b)
   total_is_positive(rules, a + b + 1, 2 * tie)
@@ -81,12 +79,6 @@ proof fn follows_sure_contest(
   }
 }
 
-proof fn is_sure_by(rules: Scoring, winner: Player, length: Parity, limit: Number) {
-  claim if is_sure_from(rules, winner, length, rules.from.0, rules.from.1, limit.value) {
-    rules.is_sure_to_give(winner, length)
-  }
-}
-
 proof fn tiebreak_has_fate(
   points: ByServer,
   games: ByServer,
@@ -106,8 +98,6 @@ proof fn tiebreak_has_fate(
   if applies and lead == 0 { matches.never_ends(rest) }
   if applies and lead != 0 {
     stays_ahead(rest, favorite(lead), rest.from.0, rest.from.1, rest.next_deuce())
-    is_sure_by(rest, favorite(lead), :even, Number { value: 2 * rest.next_deuce() })
-    is_sure_by(rest, favorite(lead), :odd, Number { value: 2 * rest.next_deuce() })
   }
 }
 
@@ -162,7 +152,6 @@ proof fn set_has_fate(
   if applies and lead != 0 {
     tie = if set.decider is :tiebreak(_) { set.games.tie_at } else { rest.next_deuce() }
     stays_ahead(rest, favorite(lead), rest.from.0, rest.from.1, tie)
-    is_sure_by(rest, favorite(lead), sure_length(rest, favorite(lead)), Number { value: 2 * tie })
   } else if applies and set.decider is :deciding_game {
     matches.set_is_decided(points, games, set, opener, rest.from)
   } else if applies {

@@ -83,7 +83,6 @@ proof fn wound_back_is_exact(long: Scoring, short: Scoring, outcome: Outcome) {
         }
       } by {
         bounds_repeat(long, short, :open, limit.value, 1, many.value)
-        ends_by(long, Number { value: limit.value + skipped }, many.value)
       }
     }
 
@@ -93,7 +92,6 @@ proof fn wound_back_is_exact(long: Scoring, short: Scoring, outcome: Outcome) {
       }
     } by {
       earlier = Number { value: limit.value - skipped }
-      is_within_by(short, outcome, winner, length, earlier)
       bounds_repeat(
         long,
         short,
@@ -104,20 +102,4 @@ proof fn wound_back_is_exact(long: Scoring, short: Scoring, outcome: Outcome) {
       )
     }
   }
-}
-
-proof fn ends_by(rules: Scoring, limit: Number, many: Int) {
-  require rules.has_at_most(:open, limit.value, 1, many)
-  claim rules.ends_but_for_one_in(many)
-}
-
-proof fn is_within_by(
-  rules: Scoring,
-  outcome: Outcome,
-  winner: Player,
-  length: Parity,
-  limit: Number,
-) {
-  require rules.gives(outcome)
-  claim rules.is_within(outcome, winner, length, limit.value)
 }

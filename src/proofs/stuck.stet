@@ -91,7 +91,7 @@ pub proof fn set_sticks(
     meets_its_fate(set, :open, from.a.value(), from.b.value(), 2 * rules.games.tie_at)
     never_ends(rulebook.tiebreak(points, target, rulebook.tiebreak_server(rules, opener), (0, 0)))
   } else {
-    never_ends(set)
+    never_ends(set)  // With no tiebreak, it's the games that go on forever.
   }
 }
 
