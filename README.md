@@ -26,12 +26,15 @@ A chance can be written as `0.65`, `65%` or `13/20`. A player *opens* a set by s
 
 | Option | Default | Meaning |
 |-|-|-|
-| `--first a` or `b` | `a` | who serves first |
+| `--first a` or `b` | `a` | who serves first in the match |
 | `--best-of N` | 3 | the most sets in the match, an odd number |
 | `--set RULES` | `6/tb7` | how a set is won |
 | `--final-set RULES` | the same | how the last possible set is won |
 | `--game-points N` | 4 | the points that win a game |
 | `--game-lead N` | 2 | the lead that a game takes: 2, or 1 for no-ad scoring |
+| `--score SETS` | `0-0` | each set's games so far, such as `6-4,2-3` |
+| `--points POINTS` | `0-0` | the points in the current game or tiebreak, such as `30-40` |
+| `--serving a` or `b` | by `--first` | who serves the next point |
 | `--places N` | 4 | decimal places in each percentage |
 | `--fractions` | | also print A's chances as exact fractions |
 
@@ -61,6 +64,32 @@ Real formats take milliseconds. Larger ones aren't refused, but their time grows
 of a target, and with the digits in the chances. A game to 1,000 points or a best of 301 sets takes a
 few seconds with chances of two digits. With 16 digits, they take about 20 seconds and 3 minutes.
 
+## From a live score
+With `--score`, `--points` or `--serving`, you get the chances from that score on:
+
+    $ out/matchodds 0.65 0.6 --score 6-4,2-3 --points 30-40
+    Match:  best of 3 sets, and A serves first
+    Game:   first to 4 points, by 2
+    Set:    first to 6 games, by 2, with a tiebreak to 7 at 6-6
+    Score:  6-4 2-3, 30-40 in points, B to serve
+
+                            A         B
+    Wins this point  40.0000%  60.0000%
+    Wins this game   12.3077%  87.6923%
+    Wins this set    27.0581%  72.9419%
+    Wins the match   75.4547%  24.5453%
+
+- A's number always comes first. Every set but the last has to be finished, and if the last is too,
+  the next stands at 0-0. A tiebreak counts as one game, so a set that's just a tiebreak is `0-0`
+  until it's `1-0` or `0-1`.
+- A game to 4 points takes the calls 0, 15, 30 and 40, and `AD-40` or `40-AD` if it needs a lead of
+  two. A tiebreak, or a game to any other target, takes plain counts, such as `9-8`.
+- `--serving` settles who served first. You can give `--first` as well, if the two agree.
+- A score that the rules can't reach is a mistake, and so is a match that's already won. The message
+  names the option, and quotes the set or the points at fault.
+- Endless play is judged from the score. `1 1 --score 6-4,5-3` gets figures, since A serves it out.
+- A score deep in a tie, such as 69-68, is as quick as any other.
+
 ## What's proved
 These hold for every run that finishes. They don't say that one will, or how soon.
 
@@ -69,8 +98,15 @@ which defines a chance by playing those rules out for any number of points or ga
 are in src/serving.stet, and the match's recurrence is in src/matches.stet. Read those to check what
 "exact" means below.
 
-- **It works out your match.** Once the command line has been accepted, both chances, the rules and
-  the first server reach the calculation unchanged, and you get a report or a refusal.
+- **It works out your match.** Once the command line has been accepted, both chances, the rules, the
+  first server and any score that was read reach the calculation unchanged, and you get a report or a
+  refusal.
+- **A score is accepted just when play can reach it and the match isn't over.** That's for its
+  numbers, once they've been read from the text.
+- **The next server is the umpire's,** counting every game from the match's start. With `--serving`,
+  the first server is the only one that leads to it, and `--first` is refused just if it's the other.
+- **From a live score, the four chances are exact,** however deep in a tie it is. The current set's
+  follow from its current game's, and the match's from that set's and the set-by-set recurrence.
 - **A game's, a tiebreak's and a set's chances are exact for your rules,** however long deuce goes
   on, and no share goes missing. So is the chance that the same player opens the next set.
 - **The match's chances are exactly those of the set-by-set recurrence,** from the first server that
@@ -81,9 +117,9 @@ are in src/serving.stet, and the match's recurrence is in src/matches.stet. Read
 - **You only get figures if there's no chance of playing forever.** Every game, tiebreak and set
   that they rest on is sure to end. A match that's refused gets no report, and exits with 1.
 - **A match is only refused as endless if it would never end.** It's sure to reach the set and the
-  score that were found for the message, and never to finish that set. This happens just when both
-  players win every point on serve, or both lose every one, and a set that's played takes a lead of
-  two.
+  score that were found for the message, and never to finish that set. That holds from a live score
+  too. It only happens when both players win every point on serve, or both lose every one. From 0-0,
+  it then happens just if a set that's played takes a lead of two.
 - **Rounding** goes to the nearest step, or to the even one at a tie, and gives 0% or 100% only for
   a chance that's exactly that. A chance and its opposite round to a total of 100%, or else to a
   pair such as `<1%` and `>99%`.
@@ -96,14 +132,18 @@ assume the claims of Stet's own libraries, such as its big numbers.
 
 ## What's only tested
 - **Reading the command line.** The readers of chances and of a set's rules are compared with simple
-  models, on every short text that's made from a few digits and the forms' other pieces.
+  models, on every short text that's made from a few digits and the forms' other pieces. So is the
+  reader of a game's calls. For small formats, the scores that are accepted, as text, are compared
+  with those that a point-by-point model comes to.
 - **The words and digits.** That's turning a rounded chance into digits, reducing a fraction,
-  putting each figure in its line and column, describing the rules, and wording a refusal.
+  putting each figure in its line and column, describing the rules and the score, and wording a
+  refusal or a mistake.
 - **The whole command.** It's compared with a separate model, which scores a match point by point,
   on small formats that are drawn at random and on one of full size. Each printed fraction has to be
   the model's, modulo a prime of 19 digits, each percentage has to be that fraction rounded, and a
-  refusal has to match word for word.
+  refusal has to match word for word. The same is done from scores that the model plays its way to.
+- **That a live score of 0-0 gives the usual report's chance of the match,** or its refusal.
 
 ## What's checked on every run
-That each chance which is read or printed lies from 0 to 1, and that a set's tie comes where its rules
-allow one.
+That each chance which is read or printed lies from 0 to 1, that a set's tie comes where its rules
+allow one, and that the recurrences start from a score that's open.
