@@ -66,6 +66,8 @@ fn Options.rules(self) -> Rules {
 }
 
 fn Options.is_live(self) -> Bool {
+  claim result == not (@score is none and @points is none and @serving is none)
+
   @score is not none or @points is not none or @serving is not none
 }
 

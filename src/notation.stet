@@ -11,6 +11,23 @@ pub data Mistake { message: Text }
 pub fn read_board(rules: Rules, sets: Str, points: Str) -> Board {
   claim if succeeds { rulebook.is_live(rules, result) }
 
+  // The numbers that were read are checked as they are, and nothing else refuses them.
+  claim before Board.of_sets(given, games) { given == rules and parse_sets returned games }
+  claim before Board.with_points(board, given, counts) {
+    given == rules and Board.of_sets returned board and parse_points returned some(counts)
+  }
+
+  claim if succeeds {
+    any Board.with_points(_, _, _) returned found { found == result }
+  }
+
+  claim if fails {
+    parse_sets failed _
+      or Board.of_sets failed _
+      or parse_points returned none
+      or Board.with_points returned none
+  }
+
   written = sets.split(',').list()
   games = parse_sets(written)
   board = Board.of_sets(rules, games) catch bad {
