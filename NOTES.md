@@ -1,7 +1,10 @@
 # Notes
 
 ## Open questions
-None.
+- **What should `--stakes` show if the point that it supposes leads to endless play?** In
+  `1 1 --score 6-4,5-4 --points 40-AD`, A is sure to serve the match out. But if B won the point, play
+  would stick in the tiebreak, and asking again from 5-5 gives a refusal and no chance. Rule 3 forbids
+  refusing a match that's sure to end, so the report is given, with no figures in that one line.
 
 ## Rules that must always hold
 1. Every chance is the exact one that the scoring rules give. Nothing is sampled or cut short, and no
@@ -17,6 +20,10 @@ None.
    scoring rules decide that, so a break of serve is accepted even if the server's chance is 1.
 7. From a score, the server and the chances are exactly those of the same match played on from it.
    At 0-0, the match's chance is the usual report's.
+8. Each figure that `--stakes` adds is the match's chance that I'd get by asking again from the score
+   after that point, with the same first server, however unlikely the point is. If the point ends the
+   match, its winner has 100%.
+9. `--stakes` changes no other figure, and no refusal or mistake. With no score, it's at 0-0.
 
 ## Other rules
 - A game or a set takes a lead of two or of one, and a tiebreak always takes two. There are no other
@@ -41,3 +48,6 @@ None.
   `40-40`. A tiebreak takes plain counts even if it's to 4.
 - If a score has several mistakes, one is named. The sets are checked before the points, and those
   before the server.
+- If a point that `--stakes` supposes leads to endless play, its line says `endless` in place of each
+  percentage and of its fraction. A note below the table says where play would get stuck, and the
+  command exits with 0.
