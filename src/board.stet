@@ -93,6 +93,15 @@ pub fn Board.with_points(self, rules: Rules, points: Score) -> Board? {
   if is_possible { Board { ..self, points } } else { none }
 }
 
+// Returns the board once this player has won the next point, or none if that wins them the match.
+pub fn Board.after_point(self, rules: Rules, winner: Player) -> Board? {
+  if @with_points(rules, @points.after(winner)) is some(board) { return board }
+  games = @games.after(winner)
+  if is_open_set(@set(rules), games) { return Board { ..self, games, points: love_all } }
+  if 2 * (@sets_won(winner) + 1) > rules.best_of { return none }
+  Board { finished: @finished + [games], games: love_all, points: love_all }
+}
+
 pub fn Board.sets_won(self, player: Player) -> Size {
   claim result == rulebook.sets_won(@finished, player)
 

@@ -64,3 +64,25 @@ test "the serve carries on through sets, games and a tiebreak's points" {
   expect boards.map(board => board.server(rules, :a).label).join("") == "BAABBA"
   expect boards.map(board => board.first_server(rules, :a).label).join("") == "BAABBA"
 }
+
+test "a point can end a game, a tiebreak, a set or the match" {
+  rules = rules_of(3, "6/tb7", "6/adv")
+  break_point = board_of(rules, [(4, 6), (6, 5)], (2, 3))
+  expect break_point.after_point(rules, :a) == board_of(rules, [(4, 6), (6, 5)], (3, 3))
+  expect break_point.after_point(rules, :b) == board_of(rules, [(4, 6), (6, 6)])
+
+  tiebreak = board_of(rules, [(4, 6), (6, 6)], (7, 6))
+  expect tiebreak.after_point(rules, :a) == board_of(rules, [(4, 6), (7, 6)])
+  expect tiebreak.after_point(rules, :b) == board_of(rules, [(4, 6), (6, 6)], (7, 7))
+
+  final_tie = board_of(rules, [(4, 6), (7, 6), (6, 6)], (0, 3))
+  expect final_tie.after_point(rules, :b) == board_of(rules, [(4, 6), (7, 6), (6, 7)])
+  expect board_of(rules, [(4, 6), (7, 6), (6, 7)], (0, 3)).after_point(rules, :b) is none
+}
+
+test "one point can settle a set either way" {
+  rules = rules_of(3, "4/game", "tb10", lead: 1)
+  deciding_point = board_of(rules, [(4, 0), (3, 3)], (3, 3))
+  expect deciding_point.after_point(rules, :a) is none
+  expect deciding_point.after_point(rules, :b) == board_of(rules, [(4, 0), (3, 4)])
+}
