@@ -60,7 +60,7 @@ pub spec fn Forecast.is_sure(
   }
 }
 
-fn sure_win(winner: Player) -> Odds {
+pub fn sure_win(winner: Player) -> Odds {
   claim result.is_all_for(winner)
 
   Odds.certain(winner, Nat.from_u64(1))
