@@ -2,7 +2,7 @@
 
 ## Open questions
 - **What should `--stakes` show if the point that it supposes leads to endless play?** In
-  `1 1 --score 6-4,5-4 --points 40-AD`, A is sure to serve the match out. But if B won the point, play
+  `1 1 --score 6-3,5-4 --points 40-AD`, A is sure to serve the match out. But if B won the point, play
   would stick in the tiebreak, and asking again from 5-5 gives a refusal and no chance. Rule 3 forbids
   refusing a match that's sure to end, so the report is given, with no figures in that one line.
 

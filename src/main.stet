@@ -3,7 +3,6 @@ import io
 import system
 import ./board { Board }
 import ./chance { Chance }
-import ./live
 import ./matches
 import ./notation { Mistake }
 import ./odds { Odds, Player }
@@ -12,6 +11,7 @@ import ./report
 import ./rulebook
 import ./rules { BestOf, GameRules, Lead, Rules, SetRules }
 import ./serving { ByServer }
+import ./stakes
 
 const usual_set = SetRules { games: Race { target: 6, tie_at: 6 }, decider: :tiebreak(7) }
 
@@ -28,6 +28,9 @@ const usual_set = SetRules { games: Race { target: 6, tie_at: 6 }, decider: :tie
 // A tiebreak counts as one game. A game to 4 points takes the calls 0, 15, 30 and 40, and AD-40 or
 // 40-AD if it needs a lead of two. A tiebreak, or any other game, takes plain counts such as 9-8.
 //
+// --stakes adds the match's chances if A wins the next point, and if B does, however unlikely that
+// is. With no score, it's for the match's first point.
+//
 // A player who serves first in a set "opens" it. The arguments are:
 data Options {
   a: Chance,                  // A's chance of winning a point on serve, such as 0.65, 65% or 13/20
@@ -41,6 +44,7 @@ data Options {
   score: Text?,               // each set's games in order, such as 6-4,2-3 (0-0 by default)
   points: Text?,              // the points in this game or tiebreak, such as 30-40 (0-0 by default)
   serving: Player?,           // who serves the next point
+  stakes: Bool,               // also print the match's chances if each player wins the next point
   places: Size = 4,           // decimal places in each percentage
   fractions: Bool,            // also print A's chances as exact fractions
 }
@@ -66,9 +70,9 @@ fn Options.rules(self) -> Rules {
 }
 
 fn Options.is_live(self) -> Bool {
-  claim result == not (@score is none and @points is none and @serving is none)
+  claim result == not (@score is none and @points is none and @serving is none and not @stakes)
 
-  @score is not none or @points is not none or @serving is not none
+  @score is not none or @points is not none or @serving is not none or @stakes
 }
 
 // Returns where the match stands, and who served first in it.
@@ -134,10 +138,11 @@ fn main() -> u8 {
     }
   }
 
-  claim before live.forecast(points, scoring, board, first_server) {
+  claim before stakes.analyze(points, scoring, board, first_server, with_stakes) {
     any cli.read<Options>(_, _, _, _, _) returned options {
       options.asks_for(points, scoring)
         and options.is_live()
+        and with_stakes == options.stakes
         and Options.live_score(options, scoring) returned (board, first_server)
     }
   }
@@ -147,35 +152,35 @@ fn main() -> u8 {
     matches.forecast(points, scoring, _) returned forecast
   }
 
-  claim before report.live_lines(scoring, board, forecast) {
-    live.forecast(_, scoring, board, _) returned forecast
+  claim before report.live_lines(scoring, board, analysis) {
+    stakes.analyze(_, scoring, board, _, _) returned analysis
   }
 
   claim before io.write_stdout(_) {
     matches.forecast returned _
-      or live.forecast returned _
+      or stakes.analyze returned _
       or (matches.forecast never called
-        and live.forecast never called
+        and stakes.analyze never called
         and cli.read<Options> failed cli.Error { reason: :help, .. })
   }
 
   // A match is called endless just if its forecast failed, and the message is given that tie.
-  claim (result == 1) == (matches.forecast failed _ or live.forecast failed _)
+  claim (result == 1) == (matches.forecast failed _ or stakes.analyze failed _)
   claim before report.refusal(stuck, points) {
-    matches.forecast(points, _, _) failed stuck or live.forecast(points, _, _, _) failed stuck
+    matches.forecast(points, _, _) failed stuck or stakes.analyze(points, _, _, _, _) failed stuck
   }
 
   // Every command line that has no mistake gets its answer.
   claim cli.read<Options> failed _
-    or repeats_fractions returned true
+    or repeated_flag returned some(_)
     or Options.live_score failed _
     or matches.forecast called
-    or live.forecast called
-  claim matches.forecast.calls.size + live.forecast.calls.size <= 1
+    or stakes.analyze called
+  claim matches.forecast.calls.size + stakes.analyze.calls.size <= 1
   claim after matches.forecast returned _ { io.write_stdout called }
   claim after matches.forecast failed _ { report.refusal called }
-  claim after live.forecast returned _ { io.write_stdout called }
-  claim after live.forecast failed _ { report.refusal called }
+  claim after stakes.analyze returned _ { io.write_stdout called }
+  claim after stakes.analyze failed _ { report.refusal called }
   claim if Options.live_score failed _ { result == 2 }
 
   // All output goes through one call, and the exit code says how that went.
@@ -192,7 +197,9 @@ fn main() -> u8 {
     return report_mistake(e.text())
   }
 
-  if repeats_fractions() { return report_mistake("--fractions was given twice") }
+  if repeated_flag() is some(flag) {
+    return report_mistake("{system.unquoted_line(flag)} was given twice")
+  }
 
   points = ByServer { a: Odds.of(:a, options.a), b: Odds.of(:b, options.b) }
   scoring = options.rules()
@@ -210,26 +217,30 @@ fn answer_live(options: Options, points: ByServer, scoring: Rules) -> u8 {
     return report_mistake(system.unquoted_line(mistake.message))
   }
 
-  forecast = live.forecast(points, scoring, board, first) catch stuck {
+  analysis = stakes.analyze(points, scoring, board, first, options.stakes) catch stuck {
     return refuse(stuck, points)
   }
 
   heading = report.describe(scoring, first, board)
-  write_report(options, heading, report.live_lines(scoring, board, forecast))
+  figures = report.live_lines(scoring, board, analysis)
+  write_report(options, heading, figures, report.endless_notes(analysis, points))
 }
 
 fn refuse(stuck: matches.Stuck, points: ByServer) -> u8 {
   io.report(1, "matchodds: {system.unquoted_line(report.refusal(stuck, points))}")
 }
 
-fn write_report(options: Options, heading: Str, figures: [report.Line]) -> u8 {
-  var output = "{heading}\n{report.percentages(figures, options.places)}"
+fn write_report(options: Options, heading: Str, figures: [report.Line], notes: Str = "") -> u8 {
+  var output = "{heading}\n{report.percentages(figures, options.places)}{notes}"
   if options.fractions { output.add("\n{report.fractions(figures)}") }
   write_output(output)
 }
 
 // cli's `reject_repeats` only covers the options that take a value.
-fn repeats_fractions() -> Bool { Env.args().count(argument => argument == "--fractions") > 1 }
+fn repeated_flag() -> Text? {
+  flags: List<Text> = ["--fractions", "--stakes"]
+  flags.first_where(flag => Env.args().count(argument => argument == flag) > 1)
+}
 
 fn report_mistake(mistake: LogLine) -> u8 { io.report(2, "matchodds: {mistake} (see --help)") }
 

@@ -115,6 +115,8 @@ table BadLine          | arguments: Str                               | message:
   third_player         | "0.6 0.6 --first c"                          | "--first has to be one of a, b"
   two_answers          | "0.6 0.6 --first a --first b"                | "--first was given twice"
   repeated_flag        | "0.6 0.6 --fractions --fractions"            | "--fractions was given twice"
+  repeated_stakes      | "0.6 0.6 --stakes --stakes"                  | "--stakes was given twice"
+  stakes_with_value    | "0.6 0.6 --stakes=a"                         | "--stakes "
   two_scores           | "0.6 0.6 --score 1-0 --score 1-0"            | "--score was given twice"
   empty_score          | "0.6 0.6 --score="                           | `--score: "" isn't a set's games`
   impossible_set       | "0.65 0.6 --score 7-4,1-0"                   | `--score: set 1 can't reach "7-4"`
@@ -326,6 +328,228 @@ test "--first and --serving can both be given if they agree" with scenarios {
     answer = run_command("0.65 0.6 --score 7-6 --first b --serving a")
     expect answer.stdout.starts_with("Match:  best of 3 sets, and B serves first\n")
     expect answer == run_command("0.65 0.6 --score 7-6 {each("--first b", "--serving a")}")
+  })
+}
+
+test "the stakes at a break point" with scenarios {
+  expected = """
+    Match:  best of 3 sets, and A serves first
+    Game:   first to 4 points, by 2
+    Set:    first to 6 games, by 2, with a tiebreak to 7 at 6-6
+    Score:  6-4 2-3, 30-40 in points, B to serve
+
+                                                A         B
+    Wins this point                      40.0000%  60.0000%
+    Wins this game                       12.3077%  87.6923%
+    Wins this set                        27.0581%  72.9419%
+    Wins the match                       75.4547%  24.5453%
+    Wins the match if A wins this point  77.9754%  22.0246%
+    Wins the match if B wins this point  73.7741%  26.2259%
+
+    """
+
+  arguments = "0.65 0.6 --score 6-4,2-3 --points 30-40 --stakes"
+  with_tool(() => {
+    expect run_command(arguments) == CommandResult { stdout: expected }
+  })
+}
+
+test "--stakes by itself gives the live report at 0-0" with scenarios {
+  expected = """
+    Match:  best of 5 sets, and B serves first
+    Game:   first to 4 points, by 2
+    Set:    first to 6 games, by 2, with a tiebreak to 7 at 6-6
+    Score:  0-0, 0-0 in points, B to serve
+
+                                                A         B
+    Wins this point                      36.0000%  64.0000%
+    Wins this game                       18.7385%  81.2615%
+    Wins this set                        62.7724%  37.2276%
+    Wins the match                       72.9268%  27.0732%
+    Wins the match if A wins this point  74.2596%  25.7404%
+    Wins the match if B wins this point  72.1771%  27.8229%
+
+    """
+
+  arguments = "68% 64% --first b --best-of 5 --stakes"
+  with_tool(() => {
+    expect run_command(arguments) == CommandResult { stdout: expected }
+  })
+}
+
+test "the stakes at a match point in a tiebreak, with fractions" with scenarios {
+  expected = """
+    Match:      best of 3 sets, and A serves first
+    Game:       first to 4 points, by 1
+    Set:        first to 6 games, by 2, with a tiebreak to 7 at 6-6
+    Final set:  just a tiebreak to 10
+    Score:      7-6 3-6 0-0, 9-8 in points, B to serve
+
+                                                 A         B
+    Wins this point                       40.0000%  60.0000%
+    Wins this tiebreak                    74.2857%  25.7143%
+    Wins this set                         74.2857%  25.7143%
+    Wins the match                        74.2857%  25.7143%
+    Wins the match if A wins this point  100.0000%   0.0000%
+    Wins the match if B wins this point   57.1429%  42.8571%
+
+    A's exact chances
+    Wins this point: 2/5
+    Wins this tiebreak: 26/35
+    Wins this set: 26/35
+    Wins the match: 26/35
+    Wins the match if A wins this point: 1
+    Wins the match if B wins this point: 4/7
+
+    """
+
+  arguments =
+    "2/3 3/5 --game-lead 1 --final-set tb10 --score 7-6,3-6 --points 9-8 --stakes --fractions"
+  with_tool(() => {
+    expect run_command(arguments) == CommandResult { stdout: expected }
+  })
+}
+
+test "the stakes on a point that settles the set either way" with scenarios {
+  expected = """
+    Match:  best of 3 sets, and B serves first
+    Game:   first to 4 points, by 1
+    Set:    first to 4 games, by 1
+    Score:  3-3, 40-40 in points, B to serve
+
+                                                A         B
+    Wins this point                      38.0000%  62.0000%
+    Wins this game                       38.0000%  62.0000%
+    Wins this set                        38.0000%  62.0000%
+    Wins the match                       64.7221%  35.2779%
+    Wins the match if A wins this point  93.9111%   6.0889%
+    Wins the match if B wins this point  46.8321%  53.1679%
+
+    """
+
+  arguments = "0.7 0.62 --set 4/game --game-lead 1 --score 3-3 --points 40-40 --serving b --stakes"
+  with_tool(() => {
+    expect run_command(arguments) == CommandResult { stdout: expected }
+  })
+}
+
+test "the stakes on a point that can bring a tiebreak" with scenarios {
+  expected = """
+    Match:  best of 3 sets, and A serves first
+    Game:   first to 4 points, by 2
+    Set:    first to 6 games, by 2, with a tiebreak to 7 at 6-6
+    Score:  4-6 6-5, 30-40 in points, B to serve
+
+                                              A       B
+    Wins this point                      40.00%  60.00%
+    Wins this game                       12.31%  87.69%
+    Wins this set                        63.31%  36.69%
+    Wins the match                       42.01%  57.99%
+    Wins the match if A wins this point  47.13%  52.87%
+    Wins the match if B wins this point  38.59%  61.41%
+
+    """
+
+  arguments = "0.65 0.6 --score 4-6,6-5 --points 30-40 --stakes --places 2"
+  with_tool(() => {
+    expect run_command(arguments) == CommandResult { stdout: expected }
+  })
+}
+
+test "the stakes deep in an advantage set" with scenarios {
+  expected = """
+    Match:      best of 5 sets, and A serves first
+    Game:       first to 4 points, by 2
+    Set:        first to 6 games, by 2, with a tiebreak to 7 at 6-6
+    Final set:  first to 6 games, by 2, with no tiebreak
+    Score:      6-4 3-6 6-7 7-6 68-69, 40-AD in points, A to serve
+
+                                                A          B
+    Wins this point                      76.0000%   24.0000%
+    Wins this game                       69.1083%   30.8917%
+    Wins this set                        28.7041%   71.2959%
+    Wins the match                       28.7041%   71.2959%
+    Wins the match if A wins this point  37.7685%   62.2315%
+    Wins the match if B wins this point   0.0000%  100.0000%
+
+    """
+
+  arguments =
+    "0.76 0.78 --best-of 5 --final-set 6/adv --score 6-4,3-6,6-7,7-6,68-69 --points 40-AD --stakes"
+  with_tool(() => {
+    expect run_command(arguments) == CommandResult { stdout: expected }
+  })
+}
+
+test "the stakes on a point that the server can't lose" with scenarios {
+  expected = """
+    Match:  best of 1 set, and A serves first
+    Game:   first to 4 points, by 2
+    Set:    first to 6 games, by 2, with a tiebreak to 7 at 6-6
+    Score:  4-4, 0-40 in points, A to serve
+
+                                                 A         B
+    Wins this point                      100.0000%   0.0000%
+    Wins this game                       100.0000%   0.0000%
+    Wins this set                        100.0000%   0.0000%
+    Wins the match                       100.0000%   0.0000%
+    Wins the match if A wins this point  100.0000%   0.0000%
+    Wins the match if B wins this point   26.4271%  73.5729%
+
+    """
+
+  arguments = "1 0.6 --best-of 1 --score 4-4 --points 0-40 --stakes"
+  with_tool(() => {
+    expect run_command(arguments) == CommandResult { stdout: expected }
+  })
+}
+
+test "a match that's sure to end isn't refused for a point that can't happen" with scenarios {
+  expected = """
+    Match:  best of 3 sets, and B serves first
+    Game:   first to 4 points, by 2
+    Set:    first to 6 games, by 2, with a tiebreak to 7 at 6-6
+    Score:  6-4 5-4, 40-AD in points, A to serve
+
+                                                 A        B
+    Wins this point                      100.0000%  0.0000%
+    Wins this game                       100.0000%  0.0000%
+    Wins this set                        100.0000%  0.0000%
+    Wins the match                       100.0000%  0.0000%
+    Wins the match if A wins this point  100.0000%  0.0000%
+    Wins the match if B wins this point    endless  endless
+
+    If B wins this point, the match never ends. Play gets stuck in set 2, at 6-6 in games, in the tiebreak, from 6-6 in points. Both players win every point that they serve, so neither can ever lead by two.
+
+    A's exact chances
+    Wins this point: 1
+    Wins this game: 1
+    Wins this set: 1
+    Wins the match: 1
+    Wins the match if A wins this point: 1
+    Wins the match if B wins this point: endless
+
+    """
+
+  arguments = "1 1 --score 6-4,5-4 --points 40-AD --serving a --stakes --fractions"
+  with_tool(() => {
+    expect run_command(arguments) == CommandResult { stdout: expected }
+  })
+}
+
+test "--stakes leaves a refusal or a mistake as it was" with scenarios {
+  (arguments, exit_code, words) = each(
+    ("0.65 0.6 --score 6-4,6-3", 2, "6-3"),
+    ("0.65 0.6 --points 2-1", 2, "2-1"),
+    ("0.65 0.6 --first a --serving b", 2, "disagrees"),
+    ("1 1", 1, "set 1"),
+    ("1 1 --score 6-4,5-4 --points AD-40", 1, "set 2"),
+  )
+
+  with_tool(() => {
+    answer = run_command("{arguments} --stakes")
+    expect answer.exit_code == exit_code and answer.stdout == "" and answer.stderr.contains(words)
+    expect answer == run_command(arguments)
   })
 }
 

@@ -1,15 +1,18 @@
 // The words and figures that the command prints.
 import unicode
 import ./board { Board }
-import ./live
 import ./matches { ByOpener, Forecast, Stuck, next_opener }
 import ./notation
 import ./odds { Odds, Player }
 import ./rules { Rules, SetRules }
 import ./serving { ByServer }
+import ./stakes { Analysis }
 
-// Something that one of the players will do, and the odds that it's A.
-pub data Line { label: Text, odds: Odds }
+// Something that one of the players will do, and the odds that it's A. There are none if the
+// line supposes a point after which play would never end.
+pub data Line { label: Text, odds: Odds? }
+
+const no_figure = "endless"
 
 // Returns the report's figures, from a point up to the match.
 pub fn lines(points: ByServer, rules: Rules, forecast: Forecast) -> List<Line> {
@@ -37,13 +40,23 @@ pub fn lines(points: ByServer, rules: Rules, forecast: Forecast) -> List<Line> {
 }
 
 // Returns the figures from a live score.
-pub fn live_lines(rules: Rules, board: Board, forecast: live.Forecast) -> List<Line> {
-  [
+pub fn live_lines(rules: Rules, board: Board, analysis: Analysis) -> List<Line> {
+  forecast = analysis.forecast
+  var found: List<Line> = [
     Line { label: "Wins this point", odds: forecast.point },
     Line { label: "Wins this {notation.contest_name(board, rules)}", odds: forecast.game },
     Line { label: "Wins this set", odds: forecast.set },
     Line { label: "Wins the match", odds: forecast.whole_match },
   ]
+
+  if analysis.stakes is some(at_stake) {
+    found += for_each_player(winner => Line {
+      label: "Wins the match if {winner.label} wins this point",
+      odds: if at_stake.get(winner) is :ends(odds) { odds } else { none },
+    })
+  }
+
+  found
 }
 
 fn for_each_player(line: fn(Player) -> Line) -> List<Line> { Player.all.map(line) }
@@ -58,8 +71,8 @@ fn winning_lines(name: Str, set: ByOpener) -> List<Line> {
 fn opening_line(set: ByOpener, opener: Player) -> Line {
   // The opener opens the next set too just if this one has an even number of games.
   spec played = if opener == :a { set.a } else { set.b }
-  claim result.odds.weight(opener) == played.even.total_weight()
-  claim result.odds.weight(opener.other()) == played.odd.total_weight()
+  claim result.odds is some(odds) and odds.weight(opener) == played.even.total_weight()
+  claim result.odds is some(odds) and odds.weight(opener.other()) == played.odd.total_weight()
 
   outcome = set.get(opener)
   after_even = Odds.certain(next_opener(opener, :even), outcome.even.total())
@@ -76,8 +89,8 @@ pub fn percentages(figures: [Line], places: Size) -> Text {
   for line in figures {
     rows.push([
       line.label,
-      line.odds.chance(:a).percent(places),
-      line.odds.chance(:b).percent(places),
+      line.odds.map(odds => odds.chance(:a).percent(places)) else no_figure,
+      line.odds.map(odds => odds.chance(:b).percent(places)) else no_figure,
     ])
   }
 
@@ -89,7 +102,8 @@ pub fn percentages(figures: [Line], places: Size) -> Text {
 pub fn fractions(figures: [Line]) -> Text {
   var text = "A's exact chances\n"
   for line in figures {
-    text.add("{line.label}: {line.odds.chance(:a).fraction()}\n")
+    fraction = line.odds.map(odds => odds.chance(:a).fraction()) else no_figure
+    text.add("{line.label}: {fraction}\n")
   }
 
   text
@@ -128,8 +142,26 @@ fn describe_set(rules: SetRules) -> Text {
   }
 }
 
-// Says which tie never ends, and why.
 pub fn refusal(stuck: Stuck, points: ByServer) -> Text {
+  "this match would never end. {explain(stuck, points)}"
+}
+
+// Returns a paragraph for each line of the stakes that has no figures.
+pub fn endless_notes(analysis: Analysis, points: ByServer) -> Text {
+  at_stake = analysis.stakes else return ""
+  var notes = ""
+  for winner in Player.all {
+    :endless(stuck) = at_stake.get(winner) else continue
+    notes.add(
+      "\nIf {winner.label} wins this point, the match never ends. {explain(stuck, points)}\n"
+    )
+  }
+
+  notes
+}
+
+// Says which tie never ends, and why.
+fn explain(stuck: Stuck, points: ByServer) -> Text {
   games = level(stuck.games)
   place = if stuck.tiebreak_points is some(each_has) {
     "{games} in games, in the tiebreak, from {level(each_has)} in points"
@@ -138,7 +170,7 @@ pub fn refusal(stuck: Stuck, points: ByServer) -> Text {
   }
 
   verb = if points.a.b.is_zero() { "win" } else { "lose" }
-  "this match would never end. Play gets stuck in set {stuck.set_number}, at {place}. "
+  "Play gets stuck in set {stuck.set_number}, at {place}. "
     + "Both players {verb} every point that they serve, so neither can ever lead by two."
 }
 

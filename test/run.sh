@@ -15,7 +15,7 @@ grep -q '^Wins the match  *73.6502%  26.3498%$' out
 
 expect_exit 0 --help
 grep -q '^usage' out
-for option in --score --points --serving; do grep -q "^  $option " out; done
+for option in --score --points --serving --stakes; do grep -q "^  $option " out; done
 
 expect_exit 1 1 1
 [ ! -s out ]
