@@ -618,12 +618,17 @@ fn expect_rounded(printed: Str, part: Nat, whole: Nat) {
   expect (printed == "100.0000000000%") == (part == whole)
 }
 
+fn residue_of(fraction: Str) -> Residue {
+  (top, bottom) = fraction.cut('/')
+  Residue.read(top).over(Residue.read(bottom else "1"))
+}
+
 // Expects a line's fraction to be the model's chance, and its percentages to be that fraction's.
 fn expect_line(label: Str, chance: Residue, percent_row: Str, fraction_row: Str) {
   fraction = fraction_row.strip_prefix("{label}: ") else panic("expected {label}: {fraction_row}")
-  (top, bottom) = fraction.cut('/')
-  expect Residue.read(top).over(Residue.read(bottom else "1")) == chance
+  expect residue_of(fraction) == chance
 
+  (top, bottom) = fraction.cut('/')
   (part, whole) = (number(top), number(bottom else "1"))
   expect part.gcd(whole) == Nat.from_u64(1)
   expect percent_row.starts_with("{label}  ")
@@ -788,13 +793,22 @@ fn called_points(format: Format, board: umpire.Board) -> Text {
   if min(a, b) < 3 { "{calls[a]}-{calls[b]}" } else { ["40-AD", "40-40", "AD-40"][a - b + 1] }
 }
 
+fn written_sets(card: Card) -> List<Text> {
+  (card.finished + [card.board.games]).map(games => "{games[0]}-{games[1]}")
+}
+
+fn live_arguments(format: Format, on_serve: OnServe, card: Card) -> Text {
+  "{match_arguments(format, on_serve)} --score {written_sets(card).join(",")}"
+    + " --points {called_points(format, card.board)}"
+}
+
 // Runs the command from the card's score, and compares all that it prints with the model's answers.
 fn compare_live_with_umpire(format: Format, on_serve: OnServe, first: Player, card: Card) {
   board = card.board
-  sets = (card.finished + [board.games]).map(games => "{games[0]}-{games[1]}")
+  sets = written_sets(card)
   points = called_points(format, board)
   server = Player.all[board.server]
-  arguments = "{match_arguments(format, on_serve)} --score {sets.join(",")} --points {points}"
+  arguments = live_arguments(format, on_serve, card)
   answer = run_command("{arguments} --serving {server.name}")
   expect run_command("{arguments} --first {first.name}") == answer
   expect run_command("{arguments} --first {first.other().name} --serving {server.name}").exit_code
@@ -861,6 +875,80 @@ fn every_card(format: Format, most: Int) -> Set<Card> {
   }
 
   found
+}
+
+// Returns what follows the label, in its line of the table and then of the fractions.
+fn figures_of(answer: CommandResult, label: Str) -> List<Text> {
+  rests = answer.stdout.lines().filter_map(row => {
+    row.strip_prefix("{label}  ") else row.strip_prefix("{label}: ")
+  })
+
+  rests.flat_map(rest => rest.words().map(word => copy word))
+}
+
+// Runs the command with --stakes from the card's score. Compares each new line with asking again
+// from the model's next score, and with the model's own answer there.
+fn compare_stakes(format: Format, on_serve: OnServe, first: Player, card: Card) {
+  arguments = live_arguments(format, on_serve, card)
+  answer = run_command("{arguments} --serving {Player.all[card.board.server].name} --stakes")
+  plain = run_command("{arguments} --first {first.name}")
+  if plain.exit_code != 0 {
+    expect answer == plain
+    return
+  }
+
+  expect answer.exit_code == 0 and answer.stderr == ""
+  var notes = List<Text>()
+  for at, winner in Player.all {
+    figures = figures_of(answer, "Wins the match if {winner.label} wins this point")
+    next = format.marked(card, at) else {
+      (all, nothing) = ("100.0000000000%", "0.0000000000%")
+      expect figures.join(" ") == if at == 0 { "{all} {nothing} 1" } else { "{nothing} {all} 0" }
+      continue
+    }
+
+    again = run_command("{live_arguments(format, on_serve, next)} --first {first.name}")
+    if format.stuck_at(on_serve, next.board) is some(place) {
+      expect again == refused_at(place, on_serve) and figures.join(" ") == "endless endless endless"
+      why = again.stderr.trim_prefix("matchodds: this match would never end. ").trim()
+      notes.push("If {winner.label} wins this point, the match never ends. {why}")
+    } else {
+      expect figures.size == 3 and figures == figures_of(again, "Wins the match")
+      expect residue_of(figures[2]) == format.chance(on_serve, :wins_match, next.board)
+    }
+  }
+
+  // Apart from the widths of the columns, all else is as it is without --stakes.
+  rows = answer.stdout.lines()
+  expect rows.filter(row => row.starts_with("If ")).join("\n") == notes.join("\n")
+  others = rows.filter(row => not row.contains("wins this point")).join("\n")
+  expect others.words().list() == plain.stdout.words().list()
+}
+
+test "the stakes are what asking again gives, from any score that play comes to" (
+  a: (UpToFour, UpToFour),
+  b: (UpToFour, UpToFour),
+  first: Player,
+  game: (Few, Lead),
+  set: (Few, SmallEnding),
+  final_set: (Few, SmallEnding),
+  best_of: SmallBestOf,
+  seed: u64,
+  length: u8,
+) with scenarios {
+  format = small_format(game, set, final_set, best_of)
+  card = play_at_random(format, first, seed, length)
+  with_tool(() => compare_stakes(format, [small_chance(a), small_chance(b)], first, card))
+}
+
+// Scores that are drawn at random seldom have a point that leads sure servers to an endless tie.
+test "the stakes between sure servers are what asking again gives, at every score" with scenarios {
+  endings: List<SmallEnding> = [:tiebreak(1, 1), :advantage, :deciding_game]
+  format = small_format((1, each(1, 2)), (1, each(endings)), (1, each(endings)), 3)
+  held = each(0, 1)
+  with_tool(() => {
+    for card in every_card(format, 2) { compare_stakes(format, [(held, 1), (held, 1)], :a, card) }
+  })
 }
 
 test "a score is accepted just when the model can come to it" {

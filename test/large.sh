@@ -29,3 +29,21 @@ expect_half 0.65 0.65 --score 6-0,0-6,6-6 --points "$deep-$deep"
 # Play that's already over isn't worked out.
 expect_half 0.65 0.65 --best-of 1 --set 6/tb7@1000000000 --score 999999999-999999999
 expect_half 0.65 0.65 --best-of 10001 --score "$(printf '6-0,0-6,%.0s' $(seq 4990))0-0"
+
+# If every point is a toss-up and the score is level, the stakes are the same for both players.
+expect_even_stakes() {
+  "$PROGRAM" "$@" --stakes --places 100 > out
+  if_a=$(awk '/^Wins the match if A/ { print $9, $10 }' out)
+  if_b=$(awk '/^Wins the match if B/ { print $10, $9 }' out)
+  case $if_a in [5-9]?.*) [ "$if_a" = "$if_b" ] && return ;; esac
+  echo "the stakes aren't even: $if_a, and $if_b"
+  exit 1
+}
+
+expect_even_stakes 0.5 0.5 --best-of 101
+expect_even_stakes 0.5 0.5 --game-points 300
+expect_even_stakes 0.5 0.5 --set 100/tb100
+expect_even_stakes 0.5 0.5 --final-set 6/adv --score "6-0,0-6,$deep-$deep"
+expect_even_stakes 0.5 0.5 --score 6-0,0-6,6-6 --points "$deep-$deep"
+"$PROGRAM" 1 1 --best-of 1 --set 6/adv --score "${deep}2-${deep}1" --points 40-AD --serving a --stakes \
+  | grep -q "^If B wins this point.* at ${deep}2-${deep}2 in games"
