@@ -95,6 +95,12 @@ pub fn Board.with_points(self, rules: Rules, points: Score) -> Board? {
 
 // Returns the board once this player has won the next point, or none if that wins them the match.
 pub fn Board.after_point(self, rules: Rules, winner: Player) -> Board? {
+  proved require rulebook.is_live(rules, self)
+  claim rulebook.is_after_point(rules, self, winner, result)
+
+  // It's a score that I could ask about.
+  claim if result is some(next) { rulebook.is_live(rules, next) }
+
   if @with_points(rules, @points.after(winner)) is some(board) { return board }
   games = @games.after(winner)
   if is_open_set(@set(rules), games) { return Board { ..self, games, points: love_all } }

@@ -156,6 +156,10 @@ fn main() -> u8 {
     stakes.analyze(_, scoring, board, _, _) returned analysis
   }
 
+  claim before report.endless_notes(analysis, points) {
+    stakes.analyze(points, _, _, _, _) returned analysis
+  }
+
   claim before io.write_stdout(_) {
     matches.forecast returned _
       or stakes.analyze returned _

@@ -203,6 +203,36 @@ pub spec fn is_live(rules: Rules, board: Board) -> Bool {
     and game_finish(rules, board).can_be_open_at(board.points.value())
 }
 
+pub spec fn plus_one(score: Score, winner: Player) -> (Int, Int) {
+  (a, b) = score.value()
+  if winner == :a { (a + 1, b) } else { (a, b + 1) }
+}
+
+// Whether this is where the match stands once `winner` has won the next point. It's none if that
+// point wins them the match.
+pub spec fn is_after_point(rules: Rules, board: Board, winner: Player, after: Board?) -> Bool {
+  points = plus_one(board.points, winner)
+  games = plus_one(board.games, winner)
+  ends_game = game_finish(rules, board).is_over(points.0, points.1)
+  ends_set =
+    ends_game and set_finish(set_after(rules, board.finished.size)).is_over(games.0, games.1)
+  ends_match = ends_set and 2 * (sets_won(board.finished, winner) + 1) > rules.best_of
+  next = after else return ends_match
+  played = board.finished.size
+  if ends_set {
+    not ends_match
+      and next.finished.size == played + 1
+      and next.finished[..played] == board.finished
+      and next.finished[played].value() == games
+      and next.games.value() == (0, 0)
+      and next.points.value() == (0, 0)
+  } else {
+    next.finished == board.finished
+      and next.games.value() == (if ends_game { games } else { board.games.value() })
+      and next.points.value() == (if ends_game { (0, 0) } else { points })
+  }
+}
+
 pub spec fn games_in(sets: [Score]) -> Int { sets.sum(games => games.a.value() + games.b.value()) }
 
 // The server alternates by game from the start of the match, and a tiebreak counts as one game.

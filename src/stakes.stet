@@ -31,6 +31,24 @@ pub fn analyze(
 ) -> Analysis {
   proved require points.is_playable() and rulebook.is_live(rules, board)
 
+  // With the stakes or without, the forecast or the refusal is the one from this score. So a point
+  // that's only supposed never gets a match refused.
+  claim if succeeds {
+    live.forecast(points, rules, board, first_server) returned result.forecast
+  }
+
+  claim if fails Stuck(stuck) {
+    live.forecast(points, rules, board, first_server) failed stuck
+  }
+
+  // The stakes are worked out just if they're asked for, and each goes with its own player.
+  claim if not with_stakes { live.forecast.calls.size <= 1 }
+  claim if succeeds { (result.stakes is not none) == with_stakes }
+  claim if succeeds and result.stakes is some(found) {
+    prospect(points, rules, board, first_server, :a) returned found.a
+      and prospect(points, rules, board, first_server, :b) returned found.b
+  }
+
   forecast = live.forecast(points, rules, board, first_server)
   if not with_stakes { return Analysis { forecast, stakes: none } }
   a = prospect(points, rules, board, first_server, :a)
@@ -47,6 +65,25 @@ fn prospect(
   winner: Player,
 ) -> Prospect {
   proved require points.is_playable() and rulebook.is_live(rules, board)
+
+  // It's the answer from the rulebook's next score, unless the point wins the match.
+  claim any Board.after_point(_, _, _) returned after {
+    rulebook.is_after_point(rules, board, winner, after)
+      and if after is some(next) {
+        match result {
+          :ends(odds) => any live.forecast(given, scoring, from, first) returned again {
+            (given, scoring, from, first) == (points, rules, next, first_server)
+              and odds == again.whole_match
+          }
+          :endless(stuck) => live.forecast(points, rules, next, first_server) failed stuck
+        }
+      } else {
+        result is :ends(odds) and odds.is_all_for(winner)
+      }
+  }
+
+  // A line only goes without figures between servers who always win, or always lose.
+  claim if result is :endless(_) { points.is_deadlock() }
 
   next = board.after_point(rules, winner) else return :ends(live.sure_win(winner))
   forecast = live.forecast(points, rules, next, first_server) catch stuck { return :endless(stuck) }
