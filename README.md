@@ -35,6 +35,7 @@ A chance can be written as `0.65`, `65%` or `13/20`. A player *opens* a set by s
 | `--score SETS` | `0-0` | each set's games so far, such as `6-4,2-3` |
 | `--points POINTS` | `0-0` | the points in the current game or tiebreak, such as `30-40` |
 | `--serving a` or `b` | by `--first` | who serves the next point |
+| `--stakes` | | also print the match's chances if each player wins the next point |
 | `--places N` | 4 | decimal places in each percentage |
 | `--fractions` | | also print A's chances as exact fractions |
 
@@ -90,6 +91,27 @@ With `--score`, `--points` or `--serving`, you get the chances from that score o
 - Endless play is judged from the score. `1 1 --score 6-4,5-3` gets figures, since A serves it out.
 - A score deep in a tie, such as 69-68, is as quick as any other.
 
+## What's at stake on the next point
+`--stakes` adds two lines to the live table. By itself, it gives the live report at 0-0.
+
+    $ out/matchodds 0.65 0.6 --score 6-4,2-3 --points 30-40 --stakes
+    ...
+                                                A         B
+    Wins this point                      40.0000%  60.0000%
+    Wins this game                       12.3077%  87.6923%
+    Wins this set                        27.0581%  72.9419%
+    Wins the match                       75.4547%  24.5453%
+    Wins the match if A wins this point  77.9754%  22.0246%
+    Wins the match if B wins this point  73.7741%  26.2259%
+
+- Each line supposes that the player named wins the next point, however unlikely that is. Its
+  figures are those you'd get by asking again from the score after it, with the same first server.
+  If the point ends the match, its winner has 100%.
+- A point that can't happen may lead to endless play, in a match that's sure to end. Its line then
+  says `endless`, and a note below the table says where play would get stuck. Try
+  `1 1 --score 6-3,5-4 --points 40-AD --stakes`.
+- It works the match out three times, so a very large format takes about three times as long.
+
 ## What's proved
 These hold for every run that finishes. They don't say that one will, or how soon.
 
@@ -107,6 +129,10 @@ are in src/serving.stet, and the match's recurrence is in src/matches.stet. Read
   the first server is the only one that leads to it, and `--first` is refused just if it's the other.
 - **From a live score, the four chances are exact,** however deep in a tie it is. The current set's
   follow from its current game's, and the match's from that set's and the set-by-set recurrence.
+- **Each figure of the stakes is the match's chance from the score after that point,** with the same
+  first server, or 100% for the point's winner if it ends the match. The next score is the one that
+  the rules give, and play can reach it. A line is only `endless` if the match would be refused from
+  there, and that never gets your own match refused or changes its four chances.
 - **A game's, a tiebreak's and a set's chances are exact for your rules,** however long deuce goes
   on, and no share goes missing. So is the chance that the same player opens the next set.
 - **The match's chances are exactly those of the set-by-set recurrence,** from the first server that
@@ -142,6 +168,9 @@ assume the claims of Stet's own libraries, such as its big numbers.
   on small formats that are drawn at random and on one of full size. Each printed fraction has to be
   the model's, modulo a prime of 19 digits, each percentage has to be that fraction rounded, and a
   refusal has to match word for word. The same is done from scores that the model plays its way to.
+- **That the stakes match a second run to the digit,** where the next score is typed in, and so any
+  deuce is `40-40`. They're compared with that run and with the model, from scores that the model
+  plays its way to, and from every score of some tiny formats between sure servers.
 - **That a live score of 0-0 gives the usual report's chance of the match,** or its refusal.
 
 ## What's checked on every run
