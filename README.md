@@ -115,6 +115,9 @@ With `--score`, `--points` or `--serving`, you get the chances from that score o
 ## What's proved
 These hold for every run that finishes. They don't say that one will, or how soon.
 
+They cover the calculation, from the numbers that were read to the chances that come out. Reading
+your text, and printing those chances in the report, are only tested.
+
 The claims judge the code by src/rulebook.stet, which has the rules of tennis, and src/scoring.stet,
 which defines a chance by playing those rules out for any number of points or games. The serve orders
 are in src/serving.stet, and the match's recurrence is in src/matches.stet. Read those to check what
@@ -123,10 +126,9 @@ are in src/serving.stet, and the match's recurrence is in src/matches.stet. Read
 - **It works out your match.** Once the command line has been accepted, both chances, the rules, the
   first server and any score that was read reach the calculation unchanged, and you get a report or a
   refusal.
-- **A score is accepted just when play can reach it and the match isn't over.** That's for its
-  numbers, once they've been read from the text.
-- **The next server is the umpire's,** counting every game from the match's start. With `--serving`,
-  the first server is the only one that leads to it, and `--first` is refused just if it's the other.
+- **A score is accepted just when play can reach it and the match isn't over.**
+- **From a live score, the right player serves next,** counting every game from the match's start.
+  `--serving` settles who must have served first, and `--first` is refused only if it disagrees.
 - **From a live score, the four chances are exact,** however deep in a tie it is. The current set's
   follow from its current game's, and the match's from that set's and the set-by-set recurrence.
 - **Each figure of the stakes is the match's chance from the score after that point,** with the same
@@ -142,13 +144,14 @@ are in src/serving.stet, and the match's recurrence is in src/matches.stet. Read
   one game, and the other player opens the next set after an odd number of games.
 - **You only get figures if there's no chance of playing forever.** Every game, tiebreak and set
   that they rest on is sure to end. A match that's refused gets no report, and exits with 1.
-- **A match is only refused as endless if it would never end.** It's sure to reach the set and the
-  score that were found for the message, and never to finish that set. That holds from a live score
-  too. It only happens when both players win every point on serve, or both lose every one. From 0-0,
-  it then happens just if a set that's played takes a lead of two.
-- **Rounding** goes to the nearest step, or to the even one at a tie, and gives 0% or 100% only for
-  a chance that's exactly that. A chance and its opposite round to a total of 100%, or else to a
-  pair such as `<1%` and `>99%`.
+- **A match is only refused as endless if it would never end.** Play is sure to reach the tie that
+  was found, and never to finish that set, from a live score too. It only happens when both players
+  win every point on serve, or both lose every one. With no live score, their match is refused unless
+  every set can be won by a lead of one game, as in `6/game`, and has no tiebreak.
+- **Rounding goes to the nearest last digit,** or to the even one from halfway. It gives 0% or 100%
+  only for a chance that's exactly that. A's and B's chances round to a total of 100%, or else to a
+  pair such as `<1%` and `>99%`. That the report uses this rounding, at your `--places`, is only
+  tested.
 - **Lost output is never taken for success.** It only exits with 0 once it has written its output,
   and exits with 3 if that fails.
 
@@ -175,4 +178,4 @@ assume the claims of Stet's own libraries, such as its big numbers.
 
 ## What's checked on every run
 That each chance which is read or printed lies from 0 to 1, that a set's tie comes where its rules
-allow one, and that the recurrences start from a score that's open.
+allow one, and that no game, tiebreak or set is played on from a score at which it's already over.
