@@ -27,3 +27,32 @@ README.md or NOTES.md allows each of these, but they could hurt a user.
 3. **Is exit code 0 right for a report with an `endless` line?** This is NOTES.md's open question.
    `1 1 --score 6-3,5-4 --points 40-AD --stakes` is clear to a reader, but a script that trusts the
    exit code finds a word where it expects a percentage.
+
+## 2027-01-06, a second review, at bad13bc
+No bug was found. This one looked at what the first didn't list.
+
+### What was tried
+- **Every line of the report, in 5,000 random runs,** against another new model in exact fractions.
+  That covers the heading, each game, set, opener and final-set line, the live point, game and set,
+  both columns, and `--fractions` in lowest terms. Options were shuffled around the chances, and
+  some were written as `--name=value`. All agreed. 200 runs had chances of up to 40 digits or over
+  wholes such as 2^64, and the longest line had over 57,000 characters.
+- **About 100 more command lines:** a flag with a value, `--`, empty values, signs, exponents and
+  underscores in numbers, scores as a scoreboard writes them (`7-6(5)`, or `10-8` for a `tb10` set),
+  and one set's rules spelled in two ways. Each was read rightly or refused.
+- **Time, with chances as other programs print them.** With 16 or 53 digits, a best of 5 with
+  `--stakes` and `--fractions` took under 0.1 seconds. `--fractions` added no time to a best of 301,
+  or to a game to 1,000.
+- **The largest numbers:** sure servers in formats of 2^56, a tiebreak at 2^56 games all, and a score
+  that crosses 2^64. Each was answered or refused at once.
+- **Standard error that's full or closed,** which leaves the exit code alone, and an empty
+  environment, another locale and a small `COLUMNS`, which leave the report alone.
+
+### For the owner to decide
+The three questions above are still open. SPEC.md or README.md allows these two as well.
+1. **Should the heading say that a tiebreak takes a lead of two?** It says "by 2" of games and sets,
+   but only "a tiebreak to 5". `--set 4/tb5@3 --game-lead 1` looks like Fast4, whose tiebreak ends
+   with one point at 4-4. With `0.65 0.6` and `--score 3-3 --points 4-4`, A serves that point and
+   would have 65% for the tiebreak, but the report plays on and gives 55.3191%.
+2. **Should trailing zeros cost time?** `0.65 0.6 --best-of 201` took 2 seconds, and the same match
+   as `0.650000000000000 0.600000000000000` took 99. No real format is slowed enough to notice.
