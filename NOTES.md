@@ -1,10 +1,7 @@
 # Notes
 
 ## Open questions
-- **What should `--stakes` show if the point that it supposes leads to endless play?** In
-  `1 1 --score 6-3,5-4 --points 40-AD`, A is sure to serve the match out. But if B won the point, play
-  would stick in the tiebreak, and asking again from 5-5 gives a refusal and no chance. Rule 3 forbids
-  refusing a match that's sure to end, so the report is given, with no figures in that one line.
+None.
 
 ## Rules that must always hold
 1. Every chance is the exact one that the scoring rules give. Nothing is sampled or cut short, and no
@@ -22,7 +19,8 @@
    At 0-0, the match's chance is the usual report's.
 8. Each figure that `--stakes` adds is the match's chance that I'd get by asking again from the score
    after that point, with the same first server, however unlikely the point is. If the point ends the
-   match, its winner has 100%.
+   match, its winner has 100%. If asking again would be refused for endless play, that line says
+   `endless` and has no figures, and I still get the rest of the report.
 9. `--stakes` changes no other figure, and no refusal or mistake. With no score, it's at 0-0.
 
 ## Other rules
