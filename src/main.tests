@@ -100,6 +100,90 @@ test "the report opens with the rules that were used" with scenarios {
   })
 }
 
+test "a tiebreak is said to take a lead of two, even if a game takes one" with scenarios {
+  expected = """
+    Match:  best of 3 sets, and A serves first
+    Game:   first to 4 points, by 1
+    Set:    first to 4 games, by 2, with a tiebreak to 5, by 2, at 3-3
+    Score:  3-3, 4-4 in points, A to serve
+
+                               A         B
+    Wins this point     65.0000%  35.0000%
+    Wins this tiebreak  55.3191%  44.6809%
+    Wins this set       55.3191%  44.6809%
+    Wins the match      64.5009%  35.4991%
+
+    """
+
+  arguments = "0.65 0.6 --set 4/tb5@3 --game-lead 1 --score 3-3 --points 4-4"
+  with_tool(() => {
+    expect run_command(arguments) == CommandResult { stdout: expected }
+  })
+}
+
+test "a late tiebreak and a set that's just a tiebreak are each given their lead" with scenarios {
+  expected = """
+    Match:      best of 3 sets, and A serves first
+    Game:       first to 4 points, by 1
+    Set:        first to 6 games, by 2, with a tiebreak to 7, by 2, at 12-12
+    Final set:  just a tiebreak to 10, by 2
+
+                                                 A         B
+    Wins a point that A serves            62.0000%  38.0000%
+    Wins a point that B serves            42.0000%  58.0000%
+    Wins a game that A serves             74.7895%  25.2105%
+    Wins a game that B serves             32.9412%  67.0588%
+    Wins a set that A opens               62.7054%  37.2946%
+    Wins a set that B opens               62.7054%  37.2946%
+    Opens the set after one that A opens  65.3994%  34.6006%
+    Opens the set after one that B opens  28.7133%  71.2867%
+    Wins a final set that A opens         57.5531%  42.4469%
+    Wins a final set that B opens         57.5531%  42.4469%
+    Wins the match                        66.2381%  33.7619%
+
+    """
+
+  arguments = "0.62 0.58 --game-lead 1 --set 6/tb7@12 --final-set tb10"
+  with_tool(() => {
+    expect run_command(arguments) == CommandResult { stdout: expected }
+  })
+}
+
+test "a set with no tiebreak is given only its own lead" with scenarios {
+  expected = """
+    Match:      best of 5 sets, and A serves first
+    Game:       first to 4 points, by 2
+    Set:        first to 4 games, by 1
+    Final set:  first to 6 games, by 2, with no tiebreak
+
+                                               A       B
+    Wins a point that A serves            70.00%  30.00%
+    Wins a point that B serves            34.00%  66.00%
+    Wins a game that A serves             90.08%   9.92%
+    Wins a game that B serves             15.43%  84.57%
+    Wins a set that A opens               77.61%  22.39%
+    Wins a set that B opens               38.51%  61.49%
+    Opens the set after one that A opens  26.88%  73.12%
+    Opens the set after one that B opens  66.73%  33.27%
+    Wins a final set that A opens         64.19%  35.81%
+    Wins a final set that B opens         64.19%  35.81%
+    Wins the match                        73.83%  26.17%
+
+    """
+
+  arguments = "0.7 0.66 --best-of 5 --set 4/game --final-set 6/adv --places 2"
+  with_tool(() => {
+    expect run_command(arguments) == CommandResult { stdout: expected }
+  })
+}
+
+test "the help says that a tiebreak always takes a lead of two" with scenarios {
+  with_tool(() => {
+    expect run_command("--help").stdout
+      .contains("A tiebreak always takes a lead of two, whatever --game-lead is.")
+  })
+}
+
 table BadLine          | arguments: Str                               | message: Str {
   one_chance           | "0.6"                                        | "too few arguments"
   percent_without_sign | "65 0.6"                                     | "A_SERVE must be a chance from 0 to 1"
