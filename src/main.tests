@@ -752,6 +752,31 @@ fn expect_report(answer: CommandResult, expected: [(Text, Residue)]) -> Text {
   heading
 }
 
+// Lists the target and the lead that the model plays a set's games to, and then its tiebreak.
+fn races_in(set: SetFormat) -> List<Text> {
+  games = "to {set.games} by {set.lead()}"
+  :tiebreak(at, points) = set.ending else return [games]
+  tiebreak = "to {points} by {umpire.tiebreak_lead}"
+  if at == 0 { [tiebreak] } else { [games, tiebreak] }
+}
+
+// Expects the heading to give each target that the model plays to, followed by its lead.
+fn expect_leads(heading: Str, format: Format) {
+  var played: List<Text> = ["to {format.game_points} by {format.game_lead}"]
+  if format.best_of > 1 and format.set != format.final_set { played += races_in(format.set) }
+  played += races_in(format.final_set)
+
+  words = heading.words().map(word => word.trim_suffix(","))
+  var said = List<Text>()
+  for at in 1..words.size {
+    if words[at - 1] is "to" | "by" and words[at].to_int() is some(number) {
+      said.push("{words[at - 1]} {number}")
+    }
+  }
+
+  expect said.join(" ") == played.join(" ")
+}
+
 fn refused_at(place: umpire.Place, on_serve: OnServe) -> CommandResult {
   refused(in_words(place), if on_serve[0].0 == 0 { "lose" } else { "win" })
 }
@@ -762,7 +787,7 @@ fn compare_with_umpire(format: Format, on_serve: OnServe, first: Player) {
   if format.stuck_at(on_serve, start_of_set(Int(first))) is some(place) {
     expect answer == refused_at(place, on_serve)
   } else {
-    _ = expect_report(answer, umpires_lines(format, on_serve, first))
+    expect_leads(expect_report(answer, umpires_lines(format, on_serve, first)), format)
   }
 }
 
@@ -911,6 +936,7 @@ fn compare_live_with_umpire(format: Format, on_serve: OnServe, first: Player, ca
     ("Wins the match", format.chance(on_serve, :wins_match, board)),
   ])
 
+  expect_leads(heading, format)
   expect heading.contains("and {first.label} serves first\n")
   expect heading.ends_with("  {sets.join(" ")}, {points} in points, {server.label} to serve")
 }

@@ -6,6 +6,12 @@ import ./residues { Residue }
 pub type Ending = tiebreak(at: Int, points: Int) | advantage | deciding_game
 pub data SetFormat { games: Int, ending: Ending }
 
+pub const tiebreak_lead = 2
+
+pub fn SetFormat.lead(self) -> Int {
+  if @ending is :deciding_game { 1 } else { 2 }
+}
+
 pub data Format {
   game_points: Int,
   game_lead: Int,
@@ -52,7 +58,8 @@ fn Format.after_point(self, before: Board, winner: Int, floor: Int) -> Board {
   target = tiebreak else @game_points
   var board = before
   board.points[winner] += 1
-  if not has_won(board.points, winner, target, if tiebreak is none { @game_lead } else { 2 }) {
+  lead = if tiebreak is none { @game_lead } else { tiebreak_lead }
+  if not has_won(board.points, winner, target, lead) {
     if tiebreak is not none and board.points.sum() % 2 == 1 { board.server = 1 - board.server }
     wind_back(edit board.points, max(target, floor))
     return board
@@ -62,8 +69,7 @@ fn Format.after_point(self, before: Board, winner: Int, floor: Int) -> Board {
   board.games[winner] += 1
   board.server = 1 - board.first_server_of_game
   board.first_server_of_game = board.server
-  lead = if set.ending is :deciding_game { 1 } else { 2 }
-  if tiebreak is not none or has_won(board.games, winner, set.games, lead) {
+  if tiebreak is not none or has_won(board.games, winner, set.games, set.lead()) {
     board.games = [0, 0]
     board.sets[winner] += 1
   } else if set.ending is :advantage {
