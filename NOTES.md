@@ -22,10 +22,10 @@ None.
    match, its winner has 100%. If asking again would be refused for endless play, that line says
    `endless` and has no figures, and I still get the rest of the report.
 9. `--stakes` changes no other figure, and no refusal or mistake. With no score, it's at 0-0.
+10. The heading gives the lead that each game, set and tiebreak is really played to.
 
 ## Other rules
-- A game or a set takes a lead of two or of one, and a tiebreak always takes two. There are no other
-  leads.
+- A game or a set takes a lead of two or of one. There are no other leads.
 - There are no size limits. A slip such as `--game-points 100000` or `--places 4294967296` runs with
   no message until it's stopped. A score in a tie can have any number of digits.
 - A one-set match uses `--final-set` if it's given, and `--set` then has no effect.

@@ -9,7 +9,7 @@ Build it with `stet release -o out/matchodds`, and give it player A's chance and
     $ out/matchodds 0.65 0.6
     Match:  best of 3 sets, and A serves first
     Game:   first to 4 points, by 2
-    Set:    first to 6 games, by 2, with a tiebreak to 7 at 6-6
+    Set:    first to 6 games, by 2, with a tiebreak to 7, by 2, at 6-6
 
                                                  A         B
     Wins a point that A serves            65.0000%  35.0000%
@@ -47,8 +47,11 @@ A chance can be written as `0.65`, `65%` or `13/20`. A player *opens* a set by s
 | `6/game` | first to 6 games, so one game decides 5-5 |
 | `tb10` | just a tiebreak to 10 |
 
-Any of those numbers can be changed. Here are a five-set match with a longer final tiebreak, and a
-no-ad match with a tiebreak in place of its third set:
+A tiebreak always takes a lead of two, whatever `--game-lead` is. So a tiebreak with a deciding point,
+as in Fast4, can't be entered.
+
+Any number in a set's RULES can be changed. Here are a five-set match with a longer final tiebreak,
+and a no-ad match with a tiebreak in place of its third set:
 
     $ out/matchodds 68% 64% --first b --best-of 5 --final-set 6/tb10
     $ out/matchodds 2/3 3/5 --game-lead 1 --final-set tb10 --fractions
@@ -71,7 +74,7 @@ With `--score`, `--points` or `--serving`, you get the chances from that score o
     $ out/matchodds 0.65 0.6 --score 6-4,2-3 --points 30-40
     Match:  best of 3 sets, and A serves first
     Game:   first to 4 points, by 2
-    Set:    first to 6 games, by 2, with a tiebreak to 7 at 6-6
+    Set:    first to 6 games, by 2, with a tiebreak to 7, by 2, at 6-6
     Score:  6-4 2-3, 30-40 in points, B to serve
 
                             A         B
@@ -170,7 +173,8 @@ assume the claims of Stet's own libraries, such as its big numbers.
 - **The whole command.** It's compared with a separate model, which scores a match point by point,
   on small formats that are drawn at random and on one of full size. Each printed fraction has to be
   the model's, modulo a prime of 19 digits, each percentage has to be that fraction rounded, and a
-  refusal has to match word for word. The same is done from scores that the model plays its way to.
+  refusal has to match word for word. The heading has to give the target and the lead that the model
+  plays each game, set and tiebreak to. The same is done from scores that the model plays its way to.
 - **That the stakes match a second run to the digit,** where the next score is typed in, and so any
   deuce is `40-40`. They're compared with that run and with the model, from scores that the model
   plays its way to, and from every score of some tiny formats between sure servers.

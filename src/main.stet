@@ -24,6 +24,8 @@ const usual_set = SetRules { games: Race { target: 6, tie_at: 6 }, decider: :tie
 //   6/game     first to 6 games, so one game decides 5-5
 //   tb10       just a tiebreak to 10
 //
+// A tiebreak always takes a lead of two, whatever --game-lead is.
+//
 // With --score, --points or --serving, the chances are from that score on. A's number comes first.
 // A tiebreak counts as one game. A game to 4 points takes the calls 0, 15, 30 and 40, and AD-40 or
 // 40-AD if it needs a lead of two. A tiebreak, or any other game, takes plain counts such as 9-8.

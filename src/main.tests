@@ -12,7 +12,7 @@ test "the usual rules" with scenarios {
   expected = """
     Match:  best of 3 sets, and A serves first
     Game:   first to 4 points, by 2
-    Set:    first to 6 games, by 2, with a tiebreak to 7 at 6-6
+    Set:    first to 6 games, by 2, with a tiebreak to 7, by 2, at 6-6
 
                                                  A         B
     Wins a point that A serves            65.0000%  35.0000%
@@ -67,7 +67,7 @@ test "a one-set match is its own final set" with scenarios {
   expected = """
     Match:  best of 1 set, and A serves first
     Game:   first to 4 points, by 2
-    Set:    just a tiebreak to 10
+    Set:    just a tiebreak to 10, by 2
 
                                   A    B
     Wins a point that A serves  65%  35%
@@ -90,8 +90,8 @@ test "the report opens with the rules that were used" with scenarios {
   expected = """
     Match:      best of 5 sets, and B serves first
     Game:       first to 3 points, by 1
-    Set:        first to 4 games, by 2, with a tiebreak to 5 at 3-3
-    Final set:  first to 6 games, by 2, with a tiebreak to 10 at 12-12
+    Set:        first to 4 games, by 2, with a tiebreak to 5, by 2, at 3-3
+    Final set:  first to 6 games, by 2, with a tiebreak to 10, by 2, at 12-12
     """
 
   options = "--best-of 5 --game-points 3 --game-lead 1 --set 4/tb5@3 --final-set 6/tb10@12"
@@ -277,7 +277,7 @@ test "a live score in a game" with scenarios {
   expected = """
     Match:  best of 3 sets, and A serves first
     Game:   first to 4 points, by 2
-    Set:    first to 6 games, by 2, with a tiebreak to 7 at 6-6
+    Set:    first to 6 games, by 2, with a tiebreak to 7, by 2, at 6-6
     Score:  6-4 2-3, 30-40 in points, B to serve
 
                             A         B
@@ -298,7 +298,7 @@ test "a live score in a tiebreak, with its server given" with scenarios {
   expected = """
     Match:  best of 3 sets, and A serves first
     Game:   first to 4 points, by 2
-    Set:    first to 6 games, by 2, with a tiebreak to 7 at 6-6
+    Set:    first to 6 games, by 2, with a tiebreak to 7, by 2, at 6-6
     Score:  6-7 6-6, 3-2 in points, A to serve
 
                                A         B
@@ -319,8 +319,8 @@ test "a live score in a set that's just a tiebreak, with fractions" with scenari
   expected = """
     Match:      best of 3 sets, and A serves first
     Game:       first to 4 points, by 1
-    Set:        first to 6 games, by 2, with a tiebreak to 7 at 6-6
-    Final set:  just a tiebreak to 10
+    Set:        first to 6 games, by 2, with a tiebreak to 7, by 2, at 6-6
+    Final set:  just a tiebreak to 10, by 2
     Score:      7-6 3-6 0-0, 9-8 in points, B to serve
 
                                A         B
@@ -347,7 +347,7 @@ test "a live score deep in an advantage set" with scenarios {
   expected = """
     Match:      best of 5 sets, and A serves first
     Game:       first to 4 points, by 2
-    Set:        first to 6 games, by 2, with a tiebreak to 7 at 6-6
+    Set:        first to 6 games, by 2, with a tiebreak to 7, by 2, at 6-6
     Final set:  first to 6 games, by 2, with no tiebreak
     Score:      6-4 3-6 6-7 7-6 69-68, AD-40 in points, A to serve
 
@@ -369,7 +369,7 @@ test "an unbeatable server can serve the match out" with scenarios {
   expected = """
     Match:  best of 3 sets, and A serves first
     Game:   first to 4 points, by 2
-    Set:    first to 6 games, by 2, with a tiebreak to 7 at 6-6
+    Set:    first to 6 games, by 2, with a tiebreak to 7, by 2, at 6-6
     Score:  6-4 5-3, 0-0 in points, A to serve
 
                              A        B
@@ -419,7 +419,7 @@ test "the stakes at a break point" with scenarios {
   expected = """
     Match:  best of 3 sets, and A serves first
     Game:   first to 4 points, by 2
-    Set:    first to 6 games, by 2, with a tiebreak to 7 at 6-6
+    Set:    first to 6 games, by 2, with a tiebreak to 7, by 2, at 6-6
     Score:  6-4 2-3, 30-40 in points, B to serve
 
                                                 A         B
@@ -442,7 +442,7 @@ test "--stakes by itself gives the live report at 0-0" with scenarios {
   expected = """
     Match:  best of 5 sets, and B serves first
     Game:   first to 4 points, by 2
-    Set:    first to 6 games, by 2, with a tiebreak to 7 at 6-6
+    Set:    first to 6 games, by 2, with a tiebreak to 7, by 2, at 6-6
     Score:  0-0, 0-0 in points, B to serve
 
                                                 A         B
@@ -465,8 +465,8 @@ test "the stakes at a match point in a tiebreak, with fractions" with scenarios 
   expected = """
     Match:      best of 3 sets, and A serves first
     Game:       first to 4 points, by 1
-    Set:        first to 6 games, by 2, with a tiebreak to 7 at 6-6
-    Final set:  just a tiebreak to 10
+    Set:        first to 6 games, by 2, with a tiebreak to 7, by 2, at 6-6
+    Final set:  just a tiebreak to 10, by 2
     Score:      7-6 3-6 0-0, 9-8 in points, B to serve
 
                                                  A         B
@@ -521,7 +521,7 @@ test "the stakes on a point that can bring a tiebreak" with scenarios {
   expected = """
     Match:  best of 3 sets, and A serves first
     Game:   first to 4 points, by 2
-    Set:    first to 6 games, by 2, with a tiebreak to 7 at 6-6
+    Set:    first to 6 games, by 2, with a tiebreak to 7, by 2, at 6-6
     Score:  4-6 6-5, 30-40 in points, B to serve
 
                                               A       B
@@ -544,7 +544,7 @@ test "the stakes deep in an advantage set" with scenarios {
   expected = """
     Match:      best of 5 sets, and A serves first
     Game:       first to 4 points, by 2
-    Set:        first to 6 games, by 2, with a tiebreak to 7 at 6-6
+    Set:        first to 6 games, by 2, with a tiebreak to 7, by 2, at 6-6
     Final set:  first to 6 games, by 2, with no tiebreak
     Score:      6-4 3-6 6-7 7-6 68-69, 40-AD in points, A to serve
 
@@ -569,7 +569,7 @@ test "the stakes on a point that the server can't lose" with scenarios {
   expected = """
     Match:  best of 1 set, and A serves first
     Game:   first to 4 points, by 2
-    Set:    first to 6 games, by 2, with a tiebreak to 7 at 6-6
+    Set:    first to 6 games, by 2, with a tiebreak to 7, by 2, at 6-6
     Score:  4-4, 0-40 in points, A to serve
 
                                                  A         B
@@ -592,7 +592,7 @@ test "a match that's sure to end isn't refused for a point that can't happen" wi
   expected = """
     Match:  best of 3 sets, and B serves first
     Game:   first to 4 points, by 2
-    Set:    first to 6 games, by 2, with a tiebreak to 7 at 6-6
+    Set:    first to 6 games, by 2, with a tiebreak to 7, by 2, at 6-6
     Score:  6-4 5-4, 40-AD in points, A to serve
 
                                                  A        B

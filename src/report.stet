@@ -135,8 +135,9 @@ pub fn describe(rules: Rules, first_server: Player, live_score: Board? = none) -
 fn describe_set(rules: SetRules) -> Text {
   race = "first to {rules.games.target.with_noun("game", "games")}"
   match rules.decider {
-    :tiebreak(points) if rules.games.tie_at == 0 => "just a tiebreak to {points}"
-    :tiebreak(points) => "{race}, by 2, with a tiebreak to {points} at {level(rules.games.tie_at)}"
+    :tiebreak(points) if rules.games.tie_at == 0 => "just a tiebreak to {points}, by 2"
+    :tiebreak(points) =>
+      "{race}, by 2, with a tiebreak to {points}, by 2, at {level(rules.games.tie_at)}"
     :advantage => "{race}, by 2, with no tiebreak"
     :deciding_game => "{race}, by 1"
   }
