@@ -233,6 +233,8 @@ test "a match that would never end is refused, with the place where it gets stuc
       == refused("set 1, at 6-6 in games, in the tiebreak, from 6-6 in points", "win")
     expect run_command("0 0% --set 4/tb5@3")
       == refused("set 1, at 3-3 in games, in the tiebreak, from 4-4 in points", "lose")
+    expect run_command("0.000 0/250")
+      == refused("set 1, at 6-6 in games, in the tiebreak, from 6-6 in points", "lose")
     expect run_command("1 1 --set 6/adv")
       == refused("set 1, at 5-5 in games, with no tiebreak", "win")
     expect run_command("1 1 --best-of 5 --set 6/game --final-set tb10")
@@ -270,6 +272,38 @@ test "the chances can be printed as exact fractions too" with scenarios {
     percentages = run_command("2/3 1/2 --set tb1").stdout
     expect run_command("2/3 1/2 --set tb1 --fractions")
       == CommandResult { stdout: percentages + expected }
+  })
+}
+
+test "a chance that only comes close to 0.65 isn't taken for it" with scenarios {
+  expected = """
+    Match:  best of 1 set, and A serves first
+    Game:   first to 4 points, by 2
+    Set:    just a tiebreak to 1, by 2
+
+                                                         A                           B
+    Wins a point that A serves  65.0000000000000000001000%  34.9999999999999999999000%
+    Wins a point that B serves  40.0000000000000000000000%  60.0000000000000000000000%
+    Wins a game that A serves   82.9644644495412844038354%  17.0355355504587155961646%
+    Wins a game that B serves   26.4270769230769230769231%  73.5729230769230769230769%
+    Wins a set that A opens     55.3191489361702127660661%  44.6808510638297872339339%
+    Wins a set that B opens     55.3191489361702127660661%  44.6808510638297872339339%
+    Wins the match              55.3191489361702127660661%  44.6808510638297872339339%
+
+    A's exact chances
+    Wins a point that A serves: 650000000000000000001/1000000000000000000000
+    Wins a point that B serves: 2/5
+    Wins a game that A serves: 56519541406250000000175107765625000000000016530312499999999999894781250000000000000631875000000000000000527499999999999999998949999999999999999999/68125000000000000000075000000000000000000250000000000000000000000000000000000000000000000000000000000000000000000000000000000000000000000000000000
+    Wins a game that B serves: 10736/40625
+    Wins a set that A opens: 433333333333333333334/783333333333333333333
+    Wins a set that B opens: 433333333333333333334/783333333333333333333
+    Wins the match: 433333333333333333334/783333333333333333333
+
+    """
+
+  arguments = "0.650000000000000000001000 0.600 --best-of 1 --set tb1 --places 22 --fractions"
+  with_tool(() => {
+    expect run_command(arguments) == CommandResult { stdout: expected }
   })
 }
 
@@ -616,6 +650,31 @@ test "a match that's sure to end isn't refused for a point that can't happen" wi
     """
 
   arguments = "1 1 --score 6-4,5-4 --points 40-AD --serving a --stakes --fractions"
+  with_tool(() => {
+    expect run_command(arguments) == CommandResult { stdout: expected }
+  })
+}
+
+test "sure servers whose chances are padded can have an endless line in the stakes" with scenarios {
+  expected = """
+    Match:  best of 3 sets, and A serves first
+    Game:   first to 4 points, by 2
+    Set:    first to 6 games, by 2, with a tiebreak to 7, by 2, at 6-6
+    Score:  6-3 5-4, 40-AD in points, A to serve
+
+                                                 A        B
+    Wins this point                      100.0000%  0.0000%
+    Wins this game                       100.0000%  0.0000%
+    Wins this set                        100.0000%  0.0000%
+    Wins the match                       100.0000%  0.0000%
+    Wins the match if A wins this point  100.0000%  0.0000%
+    Wins the match if B wins this point    endless  endless
+
+    If B wins this point, the match never ends. Play gets stuck in set 2, at 6-6 in games, in the tiebreak, from 6-6 in points. Both players win every point that they serve, so neither can ever lead by two.
+
+    """
+
+  arguments = "1.000 100.00% --score 6-3,5-4 --points 40-AD --stakes"
   with_tool(() => {
     expect run_command(arguments) == CommandResult { stdout: expected }
   })
