@@ -16,7 +16,7 @@ test "what isn't a chance is refused" {
   expect parse(each("nan", "1e-3", "0,5", " 0.5", "+0.5", "0.5/1", "½")) is none
 }
 
-// Reads a part and a whole a character at a time, as a person would.
+// Reads a part and a whole a character at a time, and cancels them down, as a person would.
 fn read_by_hand(text: Str) -> (Int, Int)? {
   var top: Int? = none, bottom: Int? = none, scale = 1, marks = ""
   for char in text.chars {
@@ -42,7 +42,12 @@ fn read_by_hand(text: Str) -> (Int, Int)? {
   }
 
   part = try top
-  if whole == 0 or part > whole { none } else { (part, whole) }
+  if whole == 0 or part > whole { none } else { cancel_down(part, whole) }
+}
+
+fn cancel_down(part: Int, whole: Int) -> (Int, Int) {
+  common = part.gcd(whole)
+  (part / common, whole / common)
 }
 
 test "every short text is read just as it would be by hand, or refused" {
@@ -50,6 +55,38 @@ test "every short text is read just as it would be by hand, or refused" {
     expect (text, parse(text).map(read => "{read.part} of {read.whole}"))
       == (text, read_by_hand(text).map(((part, whole)) => "{part} of {whole}"))
   }
+}
+
+// The recurrences see only the part and the whole, and their time grows with those numbers' digits.
+fn expect_read_as(text: Str, part: Int, whole: Int) {
+  (top, bottom) = cancel_down(part, whole)
+  chance = of(text)
+  expect (text, "{chance.part} of {chance.whole}") == (text, "{top} of {bottom}")
+}
+
+type Millionths = Int where 0 <= it <= 1_000_000
+
+test "a decimal or a percentage is read in its lowest terms, however it's padded" (
+  millionths: Millionths,
+  padding: u8,
+) {
+  zeros = "0".repeat(padding)
+  decimal = "{millionths / 1_000_000}.{(millionths % 1_000_000).zero_pad(6)}"
+  percentage = "{millionths / 10_000}.{(millionths % 10_000).zero_pad(4)}"
+  expect_read_as("{zeros}{decimal}{zeros}", millionths, 1_000_000)
+  expect_read_as("{zeros}{percentage}{zeros}%", millionths, 1_000_000)
+}
+
+test "a fraction is read in its lowest terms, whatever factor it has in common" (
+  wins: u32,
+  losses: u32,
+  base: u32,
+  exponent: u8,
+) {
+  whole = max(Int(wins) + losses, 1)
+  factor = Nat.from_u64(u64(base) + 1).pow(exponent)
+  text = "{factor.mul(Nat.from_u64(wins))}/{factor.mul(Nat.from_u64(u64(whole)))}"
+  expect_read_as(text, wins, whole)
 }
 
 test "a percentage is rounded once, and a tie goes to the even digit" {
