@@ -23,6 +23,8 @@ None.
    `endless` and has no figures, and I still get the rest of the report.
 9. `--stakes` changes no other figure, and no refusal or mistake. With no score, it's at 0-0.
 10. The heading gives the lead that each game, set and tiebreak is really played to.
+11. Equal chances give the same output in about the same time, however they're written. Every digit
+    counts, so a chance is never taken for one that's only close to it.
 
 ## Other rules
 - A game or a set takes a lead of two or of one. There are no other leads.

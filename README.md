@@ -67,6 +67,7 @@ output.
 Real formats take milliseconds. Larger ones aren't refused, but their time grows with about the cube
 of a target, and with the digits in the chances. A game to 1,000 points or a best of 301 sets takes a
 few seconds with chances of two digits. With 16 digits, they take about 20 seconds and 3 minutes.
+A chance is put in its lowest terms first, so `0.650000000000000` is as quick as `13/20`.
 
 ## From a live score
 With `--score`, `--points` or `--serving`, you get the chances from that score on:
@@ -119,7 +120,7 @@ With `--score`, `--points` or `--serving`, you get the chances from that score o
 These hold for every run that finishes. They don't say that one will, or how soon.
 
 They cover the calculation, from the numbers that were read to the chances that come out. Reading
-your text, and printing those chances in the report, are only tested.
+your text, putting your chances in their lowest terms and printing the report are only tested.
 
 The claims judge the code by src/rulebook.stet, which has the rules of tennis, and src/scoring.stet,
 which defines a chance by playing those rules out for any number of points or games. The serve orders
@@ -167,6 +168,9 @@ assume the claims of Stet's own libraries, such as its big numbers.
   models, on every short text that's made from a few digits and the forms' other pieces. So is the
   reader of a game's calls. For small formats, the scores that are accepted, as text, are compared
   with those that a point-by-point model comes to.
+- **That equal chances take the same time.** Decimals, percentages and fractions that are drawn at
+  random, with padding or a common factor, have to be read in their lowest terms. The built program
+  is timed on a few, with up to 130,000 zeros.
 - **The words and digits.** That's turning a rounded chance into digits, reducing a fraction,
   putting each figure in its line and column, describing the rules and the score, and wording a
   refusal or a mistake.

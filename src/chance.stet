@@ -17,7 +17,8 @@ pub Chance is FromText {
   fn read(text: Str) -> Chance? { parse(text) }
 }
 
-// Reads a decimal, a percentage or a fraction, with no rounding.
+// Reads a decimal, a percentage or a fraction, with no rounding. The chance comes in its lowest
+// terms, since the recurrences never divide, and would multiply any common factor up at every step.
 pub fn parse(text: Str) -> Chance? {
   if text.cut('/') is (top, some(bottom)) {
     return ratio(try parse_digits(top), try parse_digits(bottom))
@@ -40,21 +41,23 @@ fn parse_decimal(text: Str, shift: u8) -> Chance? {
 fn parse_digits(text: Str) -> Nat? { Nat.parse_decimal(text, system.no_limit) }
 
 fn ratio(take part: Nat, take whole: Nat) -> Chance? {
-  if whole.is_zero() or part.compare(whole) > 0 { none } else { Chance { part, whole } }
+  if whole.is_zero() or part.compare(whole) > 0 { return none }
+  Chance { part, whole }.in_lowest_terms()
 }
 
 fn power_of_ten(exponent: Size) -> Nat { Nat.from_u64(10).pow(exponent) }
 
-// Returns the chance in its lowest terms, such as "13/20", "0" or "1".
-pub fn Chance.fraction(self) -> Text {
+fn Chance.in_lowest_terms(self) -> Chance {
   common = @part.gcd(@whole)
   top = @part.div_rem(common) else panic("a whole isn't zero, so nor is its divisor")
   bottom = @whole.div_rem(common) else panic("a whole isn't zero, so nor is its divisor")
-  if bottom.quotient == Nat.from_u64(1) {
-    "{top.quotient}"
-  } else {
-    "{top.quotient}/{bottom.quotient}"
-  }
+  Chance { part: top.quotient, whole: bottom.quotient }
+}
+
+// Returns the chance in its lowest terms, such as "13/20", "0" or "1".
+pub fn Chance.fraction(self) -> Text {
+  lowest = @in_lowest_terms()
+  if lowest.whole == Nat.from_u64(1) { "{lowest.part}" } else { "{lowest.part}/{lowest.whole}" }
 }
 
 // A chance as a whole number of steps. One that would round to impossible or to certain, and isn't,

@@ -275,6 +275,54 @@ test "the chances can be printed as exact fractions too" with scenarios {
   })
 }
 
+test "a long match with padded decimals" with scenarios {
+  expected = """
+    Match:  best of 151 sets, and A serves first
+    Game:   first to 4 points, by 2
+    Set:    first to 6 games, by 2, with a tiebreak to 7, by 2, at 6-6
+
+                                                     A             B
+    Wins a point that A serves            65.00000000%  35.00000000%
+    Wins a point that B serves            40.00000000%  60.00000000%
+    Wins a game that A serves             82.96446445%  17.03553555%
+    Wins a game that B serves             26.42707692%  73.57292308%
+    Wins a set that A opens               66.34948023%  33.65051977%
+    Wins a set that B opens               66.34948023%  33.65051977%
+    Opens the set after one that A opens  45.30799771%  54.69200229%
+    Opens the set after one that B opens  43.96716592%  56.03283408%
+    Wins the match                        99.99825695%   0.00174305%
+
+    """
+
+  arguments = "0.650000000000000 0.600000000000000 --best-of 151 --places 8"
+  with_tool(() => {
+    expect run_command(arguments) == CommandResult { stdout: expected }
+  })
+}
+
+test "the stakes in a long match with a padded fraction and percentage" with scenarios {
+  expected = """
+    Match:  best of 151 sets, and A serves first
+    Game:   first to 4 points, by 2
+    Set:    first to 6 games, by 2, with a tiebreak to 7, by 2, at 6-6
+    Score:  0-0, 30-40 in points, A to serve
+
+                                                    A             B
+    Wins this point                      65.00000000%  35.00000000%
+    Wins this game                       50.38990826%  49.61009174%
+    Wins this set                        56.76515235%  43.23484765%
+    Wins the match                       99.99812770%   0.00187230%
+    Wins the match if A wins this point  99.99823536%   0.00176464%
+    Wins the match if B wins this point  99.99792777%   0.00207223%
+
+    """
+
+  arguments = "650000000000000/1000000000000000 60.0000000000000% --best-of 151 --points 30-40 --stakes --places 8"
+  with_tool(() => {
+    expect run_command(arguments) == CommandResult { stdout: expected }
+  })
+}
+
 test "a chance that only comes close to 0.65 isn't taken for it" with scenarios {
   expected = """
     Match:  best of 1 set, and A serves first
