@@ -56,3 +56,8 @@ The three questions above are still open. SPEC.md or README.md allows these two 
    would have 65% for the tiebreak, but the report plays on and gives 55.3191%.
 2. **Should trailing zeros cost time?** `0.65 0.6 --best-of 201` took 2 seconds, and the same match
    as `0.650000000000000 0.600000000000000` took 99. No real format is slowed enough to notice.
+
+## 2027-01-06, the owner's answers
+All five questions above are settled. A one-set match still uses `--final-set`, a format's size still
+has no limit or warning, and a report with an `endless` line still exits with 0. The heading now gives
+a tiebreak's lead, and trailing zeros no longer cost time.
