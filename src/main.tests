@@ -8,6 +8,13 @@ import ./umpire { Card, Format, OnServe, SetFormat, start_of_set }
 
 fn with_tool(scene: fn()) { scenarios.run(main, autostart: false, scene) }
 
+// Expects the command to succeed, and to print just this.
+fn expect_output(arguments: Str, expected: Str) {
+  with_tool(() => {
+    expect run_command(arguments) == CommandResult { stdout: expected }
+  })
+}
+
 test "the usual rules" with scenarios {
   expected = """
     Match:  best of 3 sets, and A serves first
@@ -27,9 +34,7 @@ test "the usual rules" with scenarios {
 
     """
 
-  with_tool(() => {
-    expect run_command("0.65 60%") == CommandResult { stdout: expected }
-  })
+  expect_output("0.65 60%", expected)
 }
 
 // Every game is one point, and every set one game, so this can be checked by hand. B serves the
@@ -58,9 +63,7 @@ test "every rule can be changed" with scenarios {
     """
 
   options = "--first b --game-points 1 --game-lead 1 --set 1/game --final-set 1/adv --places 1"
-  with_tool(() => {
-    expect run_command("0.9 4/5 {options}") == CommandResult { stdout: expected }
-  })
+  expect_output("0.9 4/5 {options}", expected)
 }
 
 test "a one-set match is its own final set" with scenarios {
@@ -80,10 +83,7 @@ test "a one-set match is its own final set" with scenarios {
 
     """
 
-  with_tool(() => {
-    expect run_command("0.65 0.6 --best-of 1 --final-set tb10 --places 0")
-      == CommandResult { stdout: expected }
-  })
+  expect_output("0.65 0.6 --best-of 1 --final-set tb10 --places 0", expected)
 }
 
 test "the report opens with the rules that were used" with scenarios {
@@ -115,10 +115,7 @@ test "a tiebreak is said to take a lead of two, even if a game takes one" with s
 
     """
 
-  arguments = "0.65 0.6 --set 4/tb5@3 --game-lead 1 --score 3-3 --points 4-4"
-  with_tool(() => {
-    expect run_command(arguments) == CommandResult { stdout: expected }
-  })
+  expect_output("0.65 0.6 --set 4/tb5@3 --game-lead 1 --score 3-3 --points 4-4", expected)
 }
 
 test "a late tiebreak and a set that's just a tiebreak are each given their lead" with scenarios {
@@ -143,10 +140,7 @@ test "a late tiebreak and a set that's just a tiebreak are each given their lead
 
     """
 
-  arguments = "0.62 0.58 --game-lead 1 --set 6/tb7@12 --final-set tb10"
-  with_tool(() => {
-    expect run_command(arguments) == CommandResult { stdout: expected }
-  })
+  expect_output("0.62 0.58 --game-lead 1 --set 6/tb7@12 --final-set tb10", expected)
 }
 
 test "a set with no tiebreak is given only its own lead" with scenarios {
@@ -171,10 +165,7 @@ test "a set with no tiebreak is given only its own lead" with scenarios {
 
     """
 
-  arguments = "0.7 0.66 --best-of 5 --set 4/game --final-set 6/adv --places 2"
-  with_tool(() => {
-    expect run_command(arguments) == CommandResult { stdout: expected }
-  })
+  expect_output("0.7 0.66 --best-of 5 --set 4/game --final-set 6/adv --places 2", expected)
 }
 
 test "the help says that a tiebreak always takes a lead of two" with scenarios {
@@ -294,10 +285,7 @@ test "a long match with padded decimals" with scenarios {
 
     """
 
-  arguments = "0.650000000000000 0.600000000000000 --best-of 151 --places 8"
-  with_tool(() => {
-    expect run_command(arguments) == CommandResult { stdout: expected }
-  })
+  expect_output("0.650000000000000 0.600000000000000 --best-of 151 --places 8", expected)
 }
 
 test "the stakes in a long match with a padded fraction and percentage" with scenarios {
@@ -318,9 +306,7 @@ test "the stakes in a long match with a padded fraction and percentage" with sce
     """
 
   arguments = "650000000000000/1000000000000000 60.0000000000000% --best-of 151 --points 30-40 --stakes --places 8"
-  with_tool(() => {
-    expect run_command(arguments) == CommandResult { stdout: expected }
-  })
+  expect_output(arguments, expected)
 }
 
 test "a chance that only comes close to 0.65 isn't taken for it" with scenarios {
@@ -350,9 +336,7 @@ test "a chance that only comes close to 0.65 isn't taken for it" with scenarios 
     """
 
   arguments = "0.650000000000000000001000 0.600 --best-of 1 --set tb1 --places 22 --fractions"
-  with_tool(() => {
-    expect run_command(arguments) == CommandResult { stdout: expected }
-  })
+  expect_output(arguments, expected)
 }
 
 test "a live score in a game" with scenarios {
@@ -370,10 +354,7 @@ test "a live score in a game" with scenarios {
 
     """
 
-  arguments = "0.65 0.6 --score 6-4,2-3 --points 30-40"
-  with_tool(() => {
-    expect run_command(arguments) == CommandResult { stdout: expected }
-  })
+  expect_output("0.65 0.6 --score 6-4,2-3 --points 30-40", expected)
 }
 
 test "a live score in a tiebreak, with its server given" with scenarios {
@@ -391,10 +372,7 @@ test "a live score in a tiebreak, with its server given" with scenarios {
 
     """
 
-  arguments = "68% 64% --score 6-7,6-6 --points 3-2 --serving a"
-  with_tool(() => {
-    expect run_command(arguments) == CommandResult { stdout: expected }
-  })
+  expect_output("68% 64% --score 6-7,6-6 --points 3-2 --serving a", expected)
 }
 
 test "a live score in a set that's just a tiebreak, with fractions" with scenarios {
@@ -420,9 +398,7 @@ test "a live score in a set that's just a tiebreak, with fractions" with scenari
     """
 
   arguments = "2/3 3/5 --game-lead 1 --final-set tb10 --score 7-6,3-6 --points 9-8 --fractions"
-  with_tool(() => {
-    expect run_command(arguments) == CommandResult { stdout: expected }
-  })
+  expect_output(arguments, expected)
 }
 
 test "a live score deep in an advantage set" with scenarios {
@@ -442,9 +418,7 @@ test "a live score deep in an advantage set" with scenarios {
     """
 
   arguments = "0.76 0.78 --best-of 5 --final-set 6/adv --score 6-4,3-6,6-7,7-6,69-68 --points AD-40 --places 2"
-  with_tool(() => {
-    expect run_command(arguments) == CommandResult { stdout: expected }
-  })
+  expect_output(arguments, expected)
 }
 
 test "an unbeatable server can serve the match out" with scenarios {
@@ -462,10 +436,7 @@ test "an unbeatable server can serve the match out" with scenarios {
 
     """
 
-  arguments = "1 1 --score 6-4,5-3"
-  with_tool(() => {
-    expect run_command(arguments) == CommandResult { stdout: expected }
-  })
+  expect_output("1 1 --score 6-4,5-3", expected)
 }
 
 test "a refusal from a live score names the deuce that play is at or will reach" with scenarios {
@@ -514,10 +485,7 @@ test "the stakes at a break point" with scenarios {
 
     """
 
-  arguments = "0.65 0.6 --score 6-4,2-3 --points 30-40 --stakes"
-  with_tool(() => {
-    expect run_command(arguments) == CommandResult { stdout: expected }
-  })
+  expect_output("0.65 0.6 --score 6-4,2-3 --points 30-40 --stakes", expected)
 }
 
 test "--stakes by itself gives the live report at 0-0" with scenarios {
@@ -537,10 +505,7 @@ test "--stakes by itself gives the live report at 0-0" with scenarios {
 
     """
 
-  arguments = "68% 64% --first b --best-of 5 --stakes"
-  with_tool(() => {
-    expect run_command(arguments) == CommandResult { stdout: expected }
-  })
+  expect_output("68% 64% --first b --best-of 5 --stakes", expected)
 }
 
 test "the stakes at a match point in a tiebreak, with fractions" with scenarios {
@@ -571,9 +536,7 @@ test "the stakes at a match point in a tiebreak, with fractions" with scenarios 
 
   arguments =
     "2/3 3/5 --game-lead 1 --final-set tb10 --score 7-6,3-6 --points 9-8 --stakes --fractions"
-  with_tool(() => {
-    expect run_command(arguments) == CommandResult { stdout: expected }
-  })
+  expect_output(arguments, expected)
 }
 
 test "the stakes on a point that settles the set either way" with scenarios {
@@ -594,9 +557,7 @@ test "the stakes on a point that settles the set either way" with scenarios {
     """
 
   arguments = "0.7 0.62 --set 4/game --game-lead 1 --score 3-3 --points 40-40 --serving b --stakes"
-  with_tool(() => {
-    expect run_command(arguments) == CommandResult { stdout: expected }
-  })
+  expect_output(arguments, expected)
 }
 
 test "the stakes on a point that can bring a tiebreak" with scenarios {
@@ -616,10 +577,7 @@ test "the stakes on a point that can bring a tiebreak" with scenarios {
 
     """
 
-  arguments = "0.65 0.6 --score 4-6,6-5 --points 30-40 --stakes --places 2"
-  with_tool(() => {
-    expect run_command(arguments) == CommandResult { stdout: expected }
-  })
+  expect_output("0.65 0.6 --score 4-6,6-5 --points 30-40 --stakes --places 2", expected)
 }
 
 test "the stakes deep in an advantage set" with scenarios {
@@ -642,9 +600,7 @@ test "the stakes deep in an advantage set" with scenarios {
 
   arguments =
     "0.76 0.78 --best-of 5 --final-set 6/adv --score 6-4,3-6,6-7,7-6,68-69 --points 40-AD --stakes"
-  with_tool(() => {
-    expect run_command(arguments) == CommandResult { stdout: expected }
-  })
+  expect_output(arguments, expected)
 }
 
 test "the stakes on a point that the server can't lose" with scenarios {
@@ -664,10 +620,7 @@ test "the stakes on a point that the server can't lose" with scenarios {
 
     """
 
-  arguments = "1 0.6 --best-of 1 --score 4-4 --points 0-40 --stakes"
-  with_tool(() => {
-    expect run_command(arguments) == CommandResult { stdout: expected }
-  })
+  expect_output("1 0.6 --best-of 1 --score 4-4 --points 0-40 --stakes", expected)
 }
 
 test "a match that's sure to end isn't refused for a point that can't happen" with scenarios {
@@ -697,10 +650,7 @@ test "a match that's sure to end isn't refused for a point that can't happen" wi
 
     """
 
-  arguments = "1 1 --score 6-4,5-4 --points 40-AD --serving a --stakes --fractions"
-  with_tool(() => {
-    expect run_command(arguments) == CommandResult { stdout: expected }
-  })
+  expect_output("1 1 --score 6-4,5-4 --points 40-AD --serving a --stakes --fractions", expected)
 }
 
 test "sure servers whose chances are padded can have an endless line in the stakes" with scenarios {
@@ -722,10 +672,7 @@ test "sure servers whose chances are padded can have an endless line in the stak
 
     """
 
-  arguments = "1.000 100.00% --score 6-3,5-4 --points 40-AD --stakes"
-  with_tool(() => {
-    expect run_command(arguments) == CommandResult { stdout: expected }
-  })
+  expect_output("1.000 100.00% --score 6-3,5-4 --points 40-AD --stakes", expected)
 }
 
 test "--stakes leaves a refusal or a mistake as it was" with scenarios {
