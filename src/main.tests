@@ -86,6 +86,48 @@ test "a one-set match is its own final set" with scenarios {
   expect_output("0.65 0.6 --best-of 1 --final-set tb10 --places 0", expected)
 }
 
+test "--set has no effect on a one-set match that has --final-set" with scenarios {
+  expected = """
+    Match:  best of 1 set, and A serves first
+    Game:   first to 4 points, by 2
+    Set:    just a tiebreak to 10, by 2
+
+                                       A         B
+    Wins a point that A serves  65.0000%  35.0000%
+    Wins a point that B serves  40.0000%  60.0000%
+    Wins a game that A serves   82.9645%  17.0355%
+    Wins a game that B serves   26.4271%  73.5729%
+    Wins a set that A opens     59.5399%  40.4601%
+    Wins a set that B opens     59.5399%  40.4601%
+    Wins the match              59.5399%  40.4601%
+
+    """
+
+  expect_output("0.65 0.6 --best-of 1 --set 4/game --final-set tb10", expected)
+}
+
+test "a final set that's only spelled differently gets no lines of its own" with scenarios {
+  expected = """
+    Match:  best of 3 sets, and A serves first
+    Game:   first to 4 points, by 2
+    Set:    just a tiebreak to 10, by 2
+
+                                                  A          B
+    Wins a point that A serves             65.0000%   35.0000%
+    Wins a point that B serves             40.0000%   60.0000%
+    Wins a game that A serves              82.9645%   17.0355%
+    Wins a game that B serves              26.4271%   73.5729%
+    Wins a set that A opens                59.5399%   40.4601%
+    Wins a set that B opens                59.5399%   40.4601%
+    Opens the set after one that A opens    0.0000%  100.0000%
+    Opens the set after one that B opens  100.0000%    0.0000%
+    Wins the match                         64.1362%   35.8638%
+
+    """
+
+  expect_output("0.65 0.6 --set tb10 --final-set 1/tb10@0", expected)
+}
+
 test "the report opens with the rules that were used" with scenarios {
   expected = """
     Match:      best of 5 sets, and B serves first
@@ -175,30 +217,31 @@ test "the help says that a tiebreak always takes a lead of two" with scenarios {
   })
 }
 
-table BadLine          | arguments: Str                               | message: Str {
-  one_chance           | "0.6"                                        | "too few arguments"
-  percent_without_sign | "65 0.6"                                     | "A_SERVE must be a chance from 0 to 1"
-  negative_chance      | "0.6 -0.1"                                   | "B_SERVE must be a chance from 0 to 1"
-  even_sets            | "0.6 0.6 --best-of 4"                        | "--best-of: must be odd"
-  no_sets              | "0.6 0.6 --best-of -1"                       | "--best-of must be at least 1"
-  no_points            | "0.6 0.6 --game-points 0"                    | "--game-points must be at least 1"
-  no_lead              | "0.6 0.6 --game-lead 0"                      | "--game-lead must be 1 to 2"
-  long_lead            | "0.6 0.6 --game-lead 3"                      | "--game-lead must be 1 to 2"
-  negative_places      | "0.6 0.6 --places -1"                        | "--places must be at least 0"
-  empty_final_set      | "0.6 0.6 --final-set 0/adv"                  | "--final-set must be like 6/tb7"
-  early_tiebreak       | "0.6 0.6 --set 6/tb7@4"                      | "--set must be like 6/tb7"
-  third_player         | "0.6 0.6 --first c"                          | "--first has to be one of a, b"
-  two_answers          | "0.6 0.6 --first a --first b"                | "--first was given twice"
-  repeated_flag        | "0.6 0.6 --fractions --fractions"            | "--fractions was given twice"
-  repeated_stakes      | "0.6 0.6 --stakes --stakes"                  | "--stakes was given twice"
-  stakes_with_value    | "0.6 0.6 --stakes=a"                         | "--stakes "
-  two_scores           | "0.6 0.6 --score 1-0 --score 1-0"            | "--score was given twice"
-  empty_score          | "0.6 0.6 --score="                           | `--score: "" isn't a set's games`
-  impossible_set       | "0.65 0.6 --score 7-4,1-0"                   | `--score: set 1 can't reach "7-4"`
-  match_over           | "1 1 --score 6-4,6-4"                        | "--score: the match is already won"
-  counted_game         | "0.6 0.6 --points 2-1"                       | "--points: this game takes the calls"
-  third_server         | "0.6 0.6 --serving c"                        | "--serving has to be one of a, b"
-  two_servers          | "0.65 0.6 --first a --score 7-6 --serving a" | "--serving a disagrees with --first a"
+table BadLine          | arguments: Str                                | message: Str {
+  one_chance           | "0.6"                                         | "too few arguments"
+  percent_without_sign | "65 0.6"                                      | "A_SERVE must be a chance from 0 to 1"
+  negative_chance      | "0.6 -0.1"                                    | "B_SERVE must be a chance from 0 to 1"
+  even_sets            | "0.6 0.6 --best-of 4"                         | "--best-of: must be odd"
+  no_sets              | "0.6 0.6 --best-of -1"                        | "--best-of must be at least 1"
+  no_points            | "0.6 0.6 --game-points 0"                     | "--game-points must be at least 1"
+  no_lead              | "0.6 0.6 --game-lead 0"                       | "--game-lead must be 1 to 2"
+  long_lead            | "0.6 0.6 --game-lead 3"                       | "--game-lead must be 1 to 2"
+  negative_places      | "0.6 0.6 --places -1"                         | "--places must be at least 0"
+  empty_final_set      | "0.6 0.6 --final-set 0/adv"                   | "--final-set must be like 6/tb7"
+  early_tiebreak       | "0.6 0.6 --set 6/tb7@4"                       | "--set must be like 6/tb7"
+  third_player         | "0.6 0.6 --first c"                           | "--first has to be one of a, b"
+  two_answers          | "0.6 0.6 --first a --first b"                 | "--first was given twice"
+  repeated_flag        | "0.6 0.6 --fractions --fractions"             | "--fractions was given twice"
+  repeated_stakes      | "0.6 0.6 --stakes --stakes"                   | "--stakes was given twice"
+  stakes_with_value    | "0.6 0.6 --stakes=a"                          | "--stakes "
+  two_scores           | "0.6 0.6 --score 1-0 --score 1-0"             | "--score was given twice"
+  empty_score          | "0.6 0.6 --score="                            | `--score: "" isn't a set's games`
+  impossible_set       | "0.65 0.6 --score 7-4,1-0"                    | `--score: set 1 can't reach "7-4"`
+  match_over           | "1 1 --score 6-4,6-4"                         | "--score: the match is already won"
+  counted_game         | "0.6 0.6 --points 2-1"                        | "--points: this game takes the calls"
+  third_server         | "0.6 0.6 --serving c"                         | "--serving has to be one of a, b"
+  two_servers          | "0.65 0.6 --first a --score 7-6 --serving a"  | "--serving a disagrees with --first a"
+  points_and_server    | "0.65 0.6 --first a --serving b --points 2-1" | "--points: this game takes the calls"
 }
 
 test "a mistake in the command line is named, and gives no figures" with scenarios {
@@ -230,6 +273,8 @@ test "a match that would never end is refused, with the place where it gets stuc
       == refused("set 1, at 5-5 in games, with no tiebreak", "win")
     expect run_command("1 1 --best-of 5 --set 6/game --final-set tb10")
       == refused("set 5, at 0-0 in games, in the tiebreak, from 9-9 in points", "win")
+    expect run_command("1 1 --best-of 5 --set 6/game --final-set 6/adv")
+      == refused("set 5, at 5-5 in games, with no tiebreak", "win")
   })
 }
 
@@ -240,6 +285,52 @@ test "a match that's sure to end isn't refused, however long it may take" with s
     expect answer.exit_code == 0
     expect answer.stdout.words().list().join(" ").ends_with("Wins the match 100.0000% 0.0000%")
   })
+}
+
+test "players who lose every point on serve get figures if one game decides each set"
+    with scenarios {
+  expected = """
+    Match:  best of 3 sets, and B serves first
+    Game:   first to 4 points, by 2
+    Set:    first to 6 games, by 1
+
+                                                  A          B
+    Wins a point that A serves              0.0000%  100.0000%
+    Wins a point that B serves            100.0000%    0.0000%
+    Wins a game that A serves               0.0000%  100.0000%
+    Wins a game that B serves             100.0000%    0.0000%
+    Wins a set that A opens                 0.0000%  100.0000%
+    Wins a set that B opens               100.0000%    0.0000%
+    Opens the set after one that A opens    0.0000%  100.0000%
+    Opens the set after one that B opens  100.0000%    0.0000%
+    Wins the match                        100.0000%    0.0000%
+
+    """
+
+  expect_output("0 0 --set 6/game --first b", expected)
+}
+
+test "with no decimal places, a half goes to the even digit and nothing is rounded to 100%"
+    with scenarios {
+  expected = """
+    Match:  best of 3 sets, and A serves first
+    Game:   first to 4 points, by 2
+    Set:    first to 6 games, by 2, with a tiebreak to 7, by 2, at 6-6
+
+                                            A     B
+    Wins a point that A serves            12%   88%
+    Wins a point that B serves            <1%  >99%
+    Wins a game that A serves             <1%  >99%
+    Wins a game that B serves             <1%  >99%
+    Wins a set that A opens               <1%  >99%
+    Wins a set that B opens               <1%  >99%
+    Opens the set after one that A opens  99%    1%
+    Opens the set after one that B opens   1%   99%
+    Wins the match                        <1%  >99%
+
+    """
+
+  expect_output("0.125 0.995 --places 0", expected)
 }
 
 // A tiebreak to 1 goes to A at odds of 2 * 1 to 1 * 1, so the match is (2/3)^2 * (1 + 2 * 1/3).
@@ -439,6 +530,26 @@ test "an unbeatable server can serve the match out" with scenarios {
   expect_output("1 1 --score 6-4,5-3", expected)
 }
 
+test "unbeatable servers get figures if the score keeps them from an endless final set"
+    with scenarios {
+  expected = """
+    Match:      best of 3 sets, and A serves first
+    Game:       first to 4 points, by 2
+    Set:        first to 6 games, by 1
+    Final set:  first to 6 games, by 2, with no tiebreak
+    Score:      6-4 0-0, 0-0 in points, A to serve
+
+                             A        B
+    Wins this point  100.0000%  0.0000%
+    Wins this game   100.0000%  0.0000%
+    Wins this set    100.0000%  0.0000%
+    Wins the match   100.0000%  0.0000%
+
+    """
+
+  expect_output("1 1 --set 6/game --final-set 6/adv --score 6-4", expected)
+}
+
 test "a refusal from a live score names the deuce that play is at or will reach" with scenarios {
   with_tool(() => {
     expect run_command("1 1 --score 6-4,6-6 --points 9-8 --serving b")
@@ -601,6 +712,26 @@ test "the stakes deep in an advantage set" with scenarios {
   arguments =
     "0.76 0.78 --best-of 5 --final-set 6/adv --score 6-4,3-6,6-7,7-6,68-69 --points 40-AD --stakes"
   expect_output(arguments, expected)
+}
+
+test "the stakes deep in a game that takes plain counts" with scenarios {
+  expected = """
+    Match:  best of 3 sets, and A serves first
+    Game:   first to 5 points, by 2
+    Set:    first to 6 games, by 2, with a tiebreak to 7, by 2, at 6-6
+    Score:  7-6 0-0, 8-7 in points, B to serve
+
+                                                A         B
+    Wins this point                      45.0000%  55.0000%
+    Wins this game                       67.0545%  32.9455%
+    Wins this set                        75.1302%  24.8698%
+    Wins the match                       92.0996%   7.9004%
+    Wins the match if A wins this point  94.4676%   5.5324%
+    Wins the match if B wins this point  90.1622%   9.8378%
+
+    """
+
+  expect_output("0.6 0.55 --game-points 5 --score 7-6 --points 8-7 --stakes", expected)
 }
 
 test "the stakes on a point that the server can't lose" with scenarios {
