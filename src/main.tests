@@ -6,208 +6,21 @@ import ./helpers
 import ./residues { Residue }
 import ./umpire { Card, Format, OnServe, SetFormat, start_of_set }
 
-fn with_tool(scene: fn()) { scenarios.run(main, autostart: false, scene) }
+pub fn with_tool(scene: fn()) { scenarios.run(main, autostart: false, scene) }
 
 // Expects the command to succeed, and to print just this.
-fn expect_output(arguments: Str, expected: Str) {
+pub fn expect_output(arguments: Str, expected: Str) {
   with_tool(() => {
     expect run_command(arguments) == CommandResult { stdout: expected }
   })
 }
 
-test "the usual rules" with scenarios {
-  expected = """
-    Match:  best of 3 sets, and A serves first
-    Game:   first to 4 points, by 2
-    Set:    first to 6 games, by 2, with a tiebreak to 7, by 2, at 6-6
-
-                                                 A         B
-    Wins a point that A serves            65.0000%  35.0000%
-    Wins a point that B serves            40.0000%  60.0000%
-    Wins a game that A serves             82.9645%  17.0355%
-    Wins a game that B serves             26.4271%  73.5729%
-    Wins a set that A opens               66.3495%  33.6505%
-    Wins a set that B opens               66.3495%  33.6505%
-    Opens the set after one that A opens  45.3080%  54.6920%
-    Opens the set after one that B opens  43.9672%  56.0328%
-    Wins the match                        73.6502%  26.3498%
-
-    """
-
-  expect_output("0.65 60%", expected)
-}
-
-// Every game is one point, and every set one game, so this can be checked by hand. B serves the
-// first set and A the second. The final set is won by two games, at odds of 9 * 2 to 1 * 8 for A.
-// So A's chance is 0.2 * 0.9 + (0.2 * 0.1 + 0.8 * 0.9) * 18/26.
-test "every rule can be changed" with scenarios {
-  expected = """
-    Match:      best of 3 sets, and B serves first
-    Game:       first to 1 point, by 1
-    Set:        first to 1 game, by 1
-    Final set:  first to 1 game, by 2, with no tiebreak
-
-                                               A       B
-    Wins a point that A serves             90.0%   10.0%
-    Wins a point that B serves             20.0%   80.0%
-    Wins a game that A serves              90.0%   10.0%
-    Wins a game that B serves              20.0%   80.0%
-    Wins a set that A opens                90.0%   10.0%
-    Wins a set that B opens                20.0%   80.0%
-    Opens the set after one that A opens    0.0%  100.0%
-    Opens the set after one that B opens  100.0%    0.0%
-    Wins a final set that A opens          69.2%   30.8%
-    Wins a final set that B opens          69.2%   30.8%
-    Wins the match                         69.2%   30.8%
-
-    """
-
-  options = "--first b --game-points 1 --game-lead 1 --set 1/game --final-set 1/adv --places 1"
-  expect_output("0.9 4/5 {options}", expected)
-}
-
-test "a one-set match is its own final set" with scenarios {
-  expected = """
-    Match:  best of 1 set, and A serves first
-    Game:   first to 4 points, by 2
-    Set:    just a tiebreak to 10, by 2
-
-                                  A    B
-    Wins a point that A serves  65%  35%
-    Wins a point that B serves  40%  60%
-    Wins a game that A serves   83%  17%
-    Wins a game that B serves   26%  74%
-    Wins a set that A opens     60%  40%
-    Wins a set that B opens     60%  40%
-    Wins the match              60%  40%
-
-    """
-
-  expect_output("0.65 0.6 --best-of 1 --final-set tb10 --places 0", expected)
-}
-
-test "--set has no effect on a one-set match that has --final-set" with scenarios {
-  expected = """
-    Match:  best of 1 set, and A serves first
-    Game:   first to 4 points, by 2
-    Set:    just a tiebreak to 10, by 2
-
-                                       A         B
-    Wins a point that A serves  65.0000%  35.0000%
-    Wins a point that B serves  40.0000%  60.0000%
-    Wins a game that A serves   82.9645%  17.0355%
-    Wins a game that B serves   26.4271%  73.5729%
-    Wins a set that A opens     59.5399%  40.4601%
-    Wins a set that B opens     59.5399%  40.4601%
-    Wins the match              59.5399%  40.4601%
-
-    """
-
-  expect_output("0.65 0.6 --best-of 1 --set 4/game --final-set tb10", expected)
-}
-
-test "a final set that's only spelled differently gets no lines of its own" with scenarios {
-  expected = """
-    Match:  best of 3 sets, and A serves first
-    Game:   first to 4 points, by 2
-    Set:    just a tiebreak to 10, by 2
-
-                                                  A          B
-    Wins a point that A serves             65.0000%   35.0000%
-    Wins a point that B serves             40.0000%   60.0000%
-    Wins a game that A serves              82.9645%   17.0355%
-    Wins a game that B serves              26.4271%   73.5729%
-    Wins a set that A opens                59.5399%   40.4601%
-    Wins a set that B opens                59.5399%   40.4601%
-    Opens the set after one that A opens    0.0000%  100.0000%
-    Opens the set after one that B opens  100.0000%    0.0000%
-    Wins the match                         64.1362%   35.8638%
-
-    """
-
-  expect_output("0.65 0.6 --set tb10 --final-set 1/tb10@0", expected)
-}
-
-test "the report opens with the rules that were used" with scenarios {
-  expected = """
-    Match:      best of 5 sets, and B serves first
-    Game:       first to 3 points, by 1
-    Set:        first to 4 games, by 2, with a tiebreak to 5, by 2, at 3-3
-    Final set:  first to 6 games, by 2, with a tiebreak to 10, by 2, at 12-12
-    """
-
-  options = "--best-of 5 --game-points 3 --game-lead 1 --set 4/tb5@3 --final-set 6/tb10@12"
-  with_tool(() => {
-    expect run_command("0.6 0.6 --first b {options}").stdout.cut_text("\n\n").0 == expected
-  })
-}
-
-test "a tiebreak is said to take a lead of two, even if a game takes one" with scenarios {
-  expected = """
-    Match:  best of 3 sets, and A serves first
-    Game:   first to 4 points, by 1
-    Set:    first to 4 games, by 2, with a tiebreak to 5, by 2, at 3-3
-    Score:  3-3, 4-4 in points, A to serve
-
-                               A         B
-    Wins this point     65.0000%  35.0000%
-    Wins this tiebreak  55.3191%  44.6809%
-    Wins this set       55.3191%  44.6809%
-    Wins the match      64.5009%  35.4991%
-
-    """
-
-  expect_output("0.65 0.6 --set 4/tb5@3 --game-lead 1 --score 3-3 --points 4-4", expected)
-}
-
-test "a late tiebreak and a set that's just a tiebreak are each given their lead" with scenarios {
-  expected = """
-    Match:      best of 3 sets, and A serves first
-    Game:       first to 4 points, by 1
-    Set:        first to 6 games, by 2, with a tiebreak to 7, by 2, at 12-12
-    Final set:  just a tiebreak to 10, by 2
-
-                                                 A         B
-    Wins a point that A serves            62.0000%  38.0000%
-    Wins a point that B serves            42.0000%  58.0000%
-    Wins a game that A serves             74.7895%  25.2105%
-    Wins a game that B serves             32.9412%  67.0588%
-    Wins a set that A opens               62.7054%  37.2946%
-    Wins a set that B opens               62.7054%  37.2946%
-    Opens the set after one that A opens  65.3994%  34.6006%
-    Opens the set after one that B opens  28.7133%  71.2867%
-    Wins a final set that A opens         57.5531%  42.4469%
-    Wins a final set that B opens         57.5531%  42.4469%
-    Wins the match                        66.2381%  33.7619%
-
-    """
-
-  expect_output("0.62 0.58 --game-lead 1 --set 6/tb7@12 --final-set tb10", expected)
-}
-
-test "a set with no tiebreak is given only its own lead" with scenarios {
-  expected = """
-    Match:      best of 5 sets, and A serves first
-    Game:       first to 4 points, by 2
-    Set:        first to 4 games, by 1
-    Final set:  first to 6 games, by 2, with no tiebreak
-
-                                               A       B
-    Wins a point that A serves            70.00%  30.00%
-    Wins a point that B serves            34.00%  66.00%
-    Wins a game that A serves             90.08%   9.92%
-    Wins a game that B serves             15.43%  84.57%
-    Wins a set that A opens               77.61%  22.39%
-    Wins a set that B opens               38.51%  61.49%
-    Opens the set after one that A opens  26.88%  73.12%
-    Opens the set after one that B opens  66.73%  33.27%
-    Wins a final set that A opens         64.19%  35.81%
-    Wins a final set that B opens         64.19%  35.81%
-    Wins the match                        73.83%  26.17%
-
-    """
-
-  expect_output("0.7 0.66 --best-of 5 --set 4/game --final-set 6/adv --places 2", expected)
+pub fn refused(place: Str, verb: Str) -> CommandResult {
+  CommandResult {
+    exit_code: 1,
+    stderr: "matchodds: this match would never end. Play gets stuck in {place}. "
+      + "Both players {verb} every point that they serve, so neither can ever lead by two.\n",
+  }
 }
 
 test "the help says that a tiebreak always takes a lead of two" with scenarios {
@@ -253,14 +66,6 @@ test "a mistake in the command line is named, and gives no figures" with scenari
   })
 }
 
-fn refused(place: Str, verb: Str) -> CommandResult {
-  CommandResult {
-    exit_code: 1,
-    stderr: "matchodds: this match would never end. Play gets stuck in {place}. "
-      + "Both players {verb} every point that they serve, so neither can ever lead by two.\n",
-  }
-}
-
 test "a match that would never end is refused, with the place where it gets stuck" with scenarios {
   with_tool(() => {
     expect run_command("1 1")
@@ -285,269 +90,6 @@ test "a match that's sure to end isn't refused, however long it may take" with s
     expect answer.exit_code == 0
     expect answer.stdout.words().list().join(" ").ends_with("Wins the match 100.0000% 0.0000%")
   })
-}
-
-test "players who lose every point on serve get figures if one game decides each set"
-    with scenarios {
-  expected = """
-    Match:  best of 3 sets, and B serves first
-    Game:   first to 4 points, by 2
-    Set:    first to 6 games, by 1
-
-                                                  A          B
-    Wins a point that A serves              0.0000%  100.0000%
-    Wins a point that B serves            100.0000%    0.0000%
-    Wins a game that A serves               0.0000%  100.0000%
-    Wins a game that B serves             100.0000%    0.0000%
-    Wins a set that A opens                 0.0000%  100.0000%
-    Wins a set that B opens               100.0000%    0.0000%
-    Opens the set after one that A opens    0.0000%  100.0000%
-    Opens the set after one that B opens  100.0000%    0.0000%
-    Wins the match                        100.0000%    0.0000%
-
-    """
-
-  expect_output("0 0 --set 6/game --first b", expected)
-}
-
-test "with no decimal places, a half goes to the even digit and nothing is rounded to 100%"
-    with scenarios {
-  expected = """
-    Match:  best of 3 sets, and A serves first
-    Game:   first to 4 points, by 2
-    Set:    first to 6 games, by 2, with a tiebreak to 7, by 2, at 6-6
-
-                                            A     B
-    Wins a point that A serves            12%   88%
-    Wins a point that B serves            <1%  >99%
-    Wins a game that A serves             <1%  >99%
-    Wins a game that B serves             <1%  >99%
-    Wins a set that A opens               <1%  >99%
-    Wins a set that B opens               <1%  >99%
-    Opens the set after one that A opens  99%    1%
-    Opens the set after one that B opens   1%   99%
-    Wins the match                        <1%  >99%
-
-    """
-
-  expect_output("0.125 0.995 --places 0", expected)
-}
-
-// A tiebreak to 1 goes to A at odds of 2 * 1 to 1 * 1, so the match is (2/3)^2 * (1 + 2 * 1/3).
-test "the chances can be printed as exact fractions too" with scenarios {
-  expected = """
-
-    A's exact chances
-    Wins a point that A serves: 2/3
-    Wins a point that B serves: 1/2
-    Wins a game that A serves: 208/243
-    Wins a game that B serves: 1/2
-    Wins a set that A opens: 2/3
-    Wins a set that B opens: 2/3
-    Opens the set after one that A opens: 0
-    Opens the set after one that B opens: 1
-    Wins the match: 20/27
-
-    """
-
-  with_tool(() => {
-    percentages = run_command("2/3 1/2 --set tb1").stdout
-    expect run_command("2/3 1/2 --set tb1 --fractions")
-      == CommandResult { stdout: percentages + expected }
-  })
-}
-
-test "a long match with padded decimals" with scenarios {
-  expected = """
-    Match:  best of 151 sets, and A serves first
-    Game:   first to 4 points, by 2
-    Set:    first to 6 games, by 2, with a tiebreak to 7, by 2, at 6-6
-
-                                                     A             B
-    Wins a point that A serves            65.00000000%  35.00000000%
-    Wins a point that B serves            40.00000000%  60.00000000%
-    Wins a game that A serves             82.96446445%  17.03553555%
-    Wins a game that B serves             26.42707692%  73.57292308%
-    Wins a set that A opens               66.34948023%  33.65051977%
-    Wins a set that B opens               66.34948023%  33.65051977%
-    Opens the set after one that A opens  45.30799771%  54.69200229%
-    Opens the set after one that B opens  43.96716592%  56.03283408%
-    Wins the match                        99.99825695%   0.00174305%
-
-    """
-
-  expect_output("0.650000000000000 0.600000000000000 --best-of 151 --places 8", expected)
-}
-
-test "the stakes in a long match with a padded fraction and percentage" with scenarios {
-  expected = """
-    Match:  best of 151 sets, and A serves first
-    Game:   first to 4 points, by 2
-    Set:    first to 6 games, by 2, with a tiebreak to 7, by 2, at 6-6
-    Score:  0-0, 30-40 in points, A to serve
-
-                                                    A             B
-    Wins this point                      65.00000000%  35.00000000%
-    Wins this game                       50.38990826%  49.61009174%
-    Wins this set                        56.76515235%  43.23484765%
-    Wins the match                       99.99812770%   0.00187230%
-    Wins the match if A wins this point  99.99823536%   0.00176464%
-    Wins the match if B wins this point  99.99792777%   0.00207223%
-
-    """
-
-  arguments = "650000000000000/1000000000000000 60.0000000000000% --best-of 151 --points 30-40 --stakes --places 8"
-  expect_output(arguments, expected)
-}
-
-test "a chance that only comes close to 0.65 isn't taken for it" with scenarios {
-  expected = """
-    Match:  best of 1 set, and A serves first
-    Game:   first to 4 points, by 2
-    Set:    just a tiebreak to 1, by 2
-
-                                                         A                           B
-    Wins a point that A serves  65.0000000000000000001000%  34.9999999999999999999000%
-    Wins a point that B serves  40.0000000000000000000000%  60.0000000000000000000000%
-    Wins a game that A serves   82.9644644495412844038354%  17.0355355504587155961646%
-    Wins a game that B serves   26.4270769230769230769231%  73.5729230769230769230769%
-    Wins a set that A opens     55.3191489361702127660661%  44.6808510638297872339339%
-    Wins a set that B opens     55.3191489361702127660661%  44.6808510638297872339339%
-    Wins the match              55.3191489361702127660661%  44.6808510638297872339339%
-
-    A's exact chances
-    Wins a point that A serves: 650000000000000000001/1000000000000000000000
-    Wins a point that B serves: 2/5
-    Wins a game that A serves: 56519541406250000000175107765625000000000016530312499999999999894781250000000000000631875000000000000000527499999999999999998949999999999999999999/68125000000000000000075000000000000000000250000000000000000000000000000000000000000000000000000000000000000000000000000000000000000000000000000000
-    Wins a game that B serves: 10736/40625
-    Wins a set that A opens: 433333333333333333334/783333333333333333333
-    Wins a set that B opens: 433333333333333333334/783333333333333333333
-    Wins the match: 433333333333333333334/783333333333333333333
-
-    """
-
-  arguments = "0.650000000000000000001000 0.600 --best-of 1 --set tb1 --places 22 --fractions"
-  expect_output(arguments, expected)
-}
-
-test "a live score in a game" with scenarios {
-  expected = """
-    Match:  best of 3 sets, and A serves first
-    Game:   first to 4 points, by 2
-    Set:    first to 6 games, by 2, with a tiebreak to 7, by 2, at 6-6
-    Score:  6-4 2-3, 30-40 in points, B to serve
-
-                            A         B
-    Wins this point  40.0000%  60.0000%
-    Wins this game   12.3077%  87.6923%
-    Wins this set    27.0581%  72.9419%
-    Wins the match   75.4547%  24.5453%
-
-    """
-
-  expect_output("0.65 0.6 --score 6-4,2-3 --points 30-40", expected)
-}
-
-test "a live score in a tiebreak, with its server given" with scenarios {
-  expected = """
-    Match:  best of 3 sets, and A serves first
-    Game:   first to 4 points, by 2
-    Set:    first to 6 games, by 2, with a tiebreak to 7, by 2, at 6-6
-    Score:  6-7 6-6, 3-2 in points, A to serve
-
-                               A         B
-    Wins this point     68.0000%  32.0000%
-    Wins this tiebreak  73.7104%  26.2896%
-    Wins this set       73.7104%  26.2896%
-    Wins the match      46.2698%  53.7302%
-
-    """
-
-  expect_output("68% 64% --score 6-7,6-6 --points 3-2 --serving a", expected)
-}
-
-test "a live score in a set that's just a tiebreak, with fractions" with scenarios {
-  expected = """
-    Match:      best of 3 sets, and A serves first
-    Game:       first to 4 points, by 1
-    Set:        first to 6 games, by 2, with a tiebreak to 7, by 2, at 6-6
-    Final set:  just a tiebreak to 10, by 2
-    Score:      7-6 3-6 0-0, 9-8 in points, B to serve
-
-                               A         B
-    Wins this point     40.0000%  60.0000%
-    Wins this tiebreak  74.2857%  25.7143%
-    Wins this set       74.2857%  25.7143%
-    Wins the match      74.2857%  25.7143%
-
-    A's exact chances
-    Wins this point: 2/5
-    Wins this tiebreak: 26/35
-    Wins this set: 26/35
-    Wins the match: 26/35
-
-    """
-
-  arguments = "2/3 3/5 --game-lead 1 --final-set tb10 --score 7-6,3-6 --points 9-8 --fractions"
-  expect_output(arguments, expected)
-}
-
-test "a live score deep in an advantage set" with scenarios {
-  expected = """
-    Match:      best of 5 sets, and A serves first
-    Game:       first to 4 points, by 2
-    Set:        first to 6 games, by 2, with a tiebreak to 7, by 2, at 6-6
-    Final set:  first to 6 games, by 2, with no tiebreak
-    Score:      6-4 3-6 6-7 7-6 69-68, AD-40 in points, A to serve
-
-                          A       B
-    Wins this point  76.00%  24.00%
-    Wins this game   97.82%   2.18%
-    Wins this set    98.73%   1.27%
-    Wins the match   98.73%   1.27%
-
-    """
-
-  arguments = "0.76 0.78 --best-of 5 --final-set 6/adv --score 6-4,3-6,6-7,7-6,69-68 --points AD-40 --places 2"
-  expect_output(arguments, expected)
-}
-
-test "an unbeatable server can serve the match out" with scenarios {
-  expected = """
-    Match:  best of 3 sets, and A serves first
-    Game:   first to 4 points, by 2
-    Set:    first to 6 games, by 2, with a tiebreak to 7, by 2, at 6-6
-    Score:  6-4 5-3, 0-0 in points, A to serve
-
-                             A        B
-    Wins this point  100.0000%  0.0000%
-    Wins this game   100.0000%  0.0000%
-    Wins this set    100.0000%  0.0000%
-    Wins the match   100.0000%  0.0000%
-
-    """
-
-  expect_output("1 1 --score 6-4,5-3", expected)
-}
-
-test "unbeatable servers get figures if the score keeps them from an endless final set"
-    with scenarios {
-  expected = """
-    Match:      best of 3 sets, and A serves first
-    Game:       first to 4 points, by 2
-    Set:        first to 6 games, by 1
-    Final set:  first to 6 games, by 2, with no tiebreak
-    Score:      6-4 0-0, 0-0 in points, A to serve
-
-                             A        B
-    Wins this point  100.0000%  0.0000%
-    Wins this game   100.0000%  0.0000%
-    Wins this set    100.0000%  0.0000%
-    Wins the match   100.0000%  0.0000%
-
-    """
-
-  expect_output("1 1 --set 6/game --final-set 6/adv --score 6-4", expected)
 }
 
 test "a refusal from a live score names the deuce that play is at or will reach" with scenarios {
@@ -577,233 +119,6 @@ test "--first and --serving can both be given if they agree" with scenarios {
     expect answer.stdout.starts_with("Match:  best of 3 sets, and B serves first\n")
     expect answer == run_command("0.65 0.6 --score 7-6 {each("--first b", "--serving a")}")
   })
-}
-
-test "the stakes at a break point" with scenarios {
-  expected = """
-    Match:  best of 3 sets, and A serves first
-    Game:   first to 4 points, by 2
-    Set:    first to 6 games, by 2, with a tiebreak to 7, by 2, at 6-6
-    Score:  6-4 2-3, 30-40 in points, B to serve
-
-                                                A         B
-    Wins this point                      40.0000%  60.0000%
-    Wins this game                       12.3077%  87.6923%
-    Wins this set                        27.0581%  72.9419%
-    Wins the match                       75.4547%  24.5453%
-    Wins the match if A wins this point  77.9754%  22.0246%
-    Wins the match if B wins this point  73.7741%  26.2259%
-
-    """
-
-  expect_output("0.65 0.6 --score 6-4,2-3 --points 30-40 --stakes", expected)
-}
-
-test "--stakes by itself gives the live report at 0-0" with scenarios {
-  expected = """
-    Match:  best of 5 sets, and B serves first
-    Game:   first to 4 points, by 2
-    Set:    first to 6 games, by 2, with a tiebreak to 7, by 2, at 6-6
-    Score:  0-0, 0-0 in points, B to serve
-
-                                                A         B
-    Wins this point                      36.0000%  64.0000%
-    Wins this game                       18.7385%  81.2615%
-    Wins this set                        62.7724%  37.2276%
-    Wins the match                       72.9268%  27.0732%
-    Wins the match if A wins this point  74.2596%  25.7404%
-    Wins the match if B wins this point  72.1771%  27.8229%
-
-    """
-
-  expect_output("68% 64% --first b --best-of 5 --stakes", expected)
-}
-
-test "the stakes at a match point in a tiebreak, with fractions" with scenarios {
-  expected = """
-    Match:      best of 3 sets, and A serves first
-    Game:       first to 4 points, by 1
-    Set:        first to 6 games, by 2, with a tiebreak to 7, by 2, at 6-6
-    Final set:  just a tiebreak to 10, by 2
-    Score:      7-6 3-6 0-0, 9-8 in points, B to serve
-
-                                                 A         B
-    Wins this point                       40.0000%  60.0000%
-    Wins this tiebreak                    74.2857%  25.7143%
-    Wins this set                         74.2857%  25.7143%
-    Wins the match                        74.2857%  25.7143%
-    Wins the match if A wins this point  100.0000%   0.0000%
-    Wins the match if B wins this point   57.1429%  42.8571%
-
-    A's exact chances
-    Wins this point: 2/5
-    Wins this tiebreak: 26/35
-    Wins this set: 26/35
-    Wins the match: 26/35
-    Wins the match if A wins this point: 1
-    Wins the match if B wins this point: 4/7
-
-    """
-
-  arguments =
-    "2/3 3/5 --game-lead 1 --final-set tb10 --score 7-6,3-6 --points 9-8 --stakes --fractions"
-  expect_output(arguments, expected)
-}
-
-test "the stakes on a point that settles the set either way" with scenarios {
-  expected = """
-    Match:  best of 3 sets, and B serves first
-    Game:   first to 4 points, by 1
-    Set:    first to 4 games, by 1
-    Score:  3-3, 40-40 in points, B to serve
-
-                                                A         B
-    Wins this point                      38.0000%  62.0000%
-    Wins this game                       38.0000%  62.0000%
-    Wins this set                        38.0000%  62.0000%
-    Wins the match                       64.7221%  35.2779%
-    Wins the match if A wins this point  93.9111%   6.0889%
-    Wins the match if B wins this point  46.8321%  53.1679%
-
-    """
-
-  arguments = "0.7 0.62 --set 4/game --game-lead 1 --score 3-3 --points 40-40 --serving b --stakes"
-  expect_output(arguments, expected)
-}
-
-test "the stakes on a point that can bring a tiebreak" with scenarios {
-  expected = """
-    Match:  best of 3 sets, and A serves first
-    Game:   first to 4 points, by 2
-    Set:    first to 6 games, by 2, with a tiebreak to 7, by 2, at 6-6
-    Score:  4-6 6-5, 30-40 in points, B to serve
-
-                                              A       B
-    Wins this point                      40.00%  60.00%
-    Wins this game                       12.31%  87.69%
-    Wins this set                        63.31%  36.69%
-    Wins the match                       42.01%  57.99%
-    Wins the match if A wins this point  47.13%  52.87%
-    Wins the match if B wins this point  38.59%  61.41%
-
-    """
-
-  expect_output("0.65 0.6 --score 4-6,6-5 --points 30-40 --stakes --places 2", expected)
-}
-
-test "the stakes deep in an advantage set" with scenarios {
-  expected = """
-    Match:      best of 5 sets, and A serves first
-    Game:       first to 4 points, by 2
-    Set:        first to 6 games, by 2, with a tiebreak to 7, by 2, at 6-6
-    Final set:  first to 6 games, by 2, with no tiebreak
-    Score:      6-4 3-6 6-7 7-6 68-69, 40-AD in points, A to serve
-
-                                                A          B
-    Wins this point                      76.0000%   24.0000%
-    Wins this game                       69.1083%   30.8917%
-    Wins this set                        28.7041%   71.2959%
-    Wins the match                       28.7041%   71.2959%
-    Wins the match if A wins this point  37.7685%   62.2315%
-    Wins the match if B wins this point   0.0000%  100.0000%
-
-    """
-
-  arguments =
-    "0.76 0.78 --best-of 5 --final-set 6/adv --score 6-4,3-6,6-7,7-6,68-69 --points 40-AD --stakes"
-  expect_output(arguments, expected)
-}
-
-test "the stakes deep in a game that takes plain counts" with scenarios {
-  expected = """
-    Match:  best of 3 sets, and A serves first
-    Game:   first to 5 points, by 2
-    Set:    first to 6 games, by 2, with a tiebreak to 7, by 2, at 6-6
-    Score:  7-6 0-0, 8-7 in points, B to serve
-
-                                                A         B
-    Wins this point                      45.0000%  55.0000%
-    Wins this game                       67.0545%  32.9455%
-    Wins this set                        75.1302%  24.8698%
-    Wins the match                       92.0996%   7.9004%
-    Wins the match if A wins this point  94.4676%   5.5324%
-    Wins the match if B wins this point  90.1622%   9.8378%
-
-    """
-
-  expect_output("0.6 0.55 --game-points 5 --score 7-6 --points 8-7 --stakes", expected)
-}
-
-test "the stakes on a point that the server can't lose" with scenarios {
-  expected = """
-    Match:  best of 1 set, and A serves first
-    Game:   first to 4 points, by 2
-    Set:    first to 6 games, by 2, with a tiebreak to 7, by 2, at 6-6
-    Score:  4-4, 0-40 in points, A to serve
-
-                                                 A         B
-    Wins this point                      100.0000%   0.0000%
-    Wins this game                       100.0000%   0.0000%
-    Wins this set                        100.0000%   0.0000%
-    Wins the match                       100.0000%   0.0000%
-    Wins the match if A wins this point  100.0000%   0.0000%
-    Wins the match if B wins this point   26.4271%  73.5729%
-
-    """
-
-  expect_output("1 0.6 --best-of 1 --score 4-4 --points 0-40 --stakes", expected)
-}
-
-test "a match that's sure to end isn't refused for a point that can't happen" with scenarios {
-  expected = """
-    Match:  best of 3 sets, and B serves first
-    Game:   first to 4 points, by 2
-    Set:    first to 6 games, by 2, with a tiebreak to 7, by 2, at 6-6
-    Score:  6-4 5-4, 40-AD in points, A to serve
-
-                                                 A        B
-    Wins this point                      100.0000%  0.0000%
-    Wins this game                       100.0000%  0.0000%
-    Wins this set                        100.0000%  0.0000%
-    Wins the match                       100.0000%  0.0000%
-    Wins the match if A wins this point  100.0000%  0.0000%
-    Wins the match if B wins this point    endless  endless
-
-    If B wins this point, the match never ends. Play gets stuck in set 2, at 6-6 in games, in the tiebreak, from 6-6 in points. Both players win every point that they serve, so neither can ever lead by two.
-
-    A's exact chances
-    Wins this point: 1
-    Wins this game: 1
-    Wins this set: 1
-    Wins the match: 1
-    Wins the match if A wins this point: 1
-    Wins the match if B wins this point: endless
-
-    """
-
-  expect_output("1 1 --score 6-4,5-4 --points 40-AD --serving a --stakes --fractions", expected)
-}
-
-test "sure servers whose chances are padded can have an endless line in the stakes" with scenarios {
-  expected = """
-    Match:  best of 3 sets, and A serves first
-    Game:   first to 4 points, by 2
-    Set:    first to 6 games, by 2, with a tiebreak to 7, by 2, at 6-6
-    Score:  6-3 5-4, 40-AD in points, A to serve
-
-                                                 A        B
-    Wins this point                      100.0000%  0.0000%
-    Wins this game                       100.0000%  0.0000%
-    Wins this set                        100.0000%  0.0000%
-    Wins the match                       100.0000%  0.0000%
-    Wins the match if A wins this point  100.0000%  0.0000%
-    Wins the match if B wins this point    endless  endless
-
-    If B wins this point, the match never ends. Play gets stuck in set 2, at 6-6 in games, in the tiebreak, from 6-6 in points. Both players win every point that they serve, so neither can ever lead by two.
-
-    """
-
-  expect_output("1.000 100.00% --score 6-3,5-4 --points 40-AD --stakes", expected)
 }
 
 test "--stakes leaves a refusal or a mistake as it was" with scenarios {
