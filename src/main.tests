@@ -307,35 +307,43 @@ fn small_set(games: Few, ending: SmallEnding) -> SetFormat {
   }
 }
 
-fn small_format(
-  game: (Few, Lead),
-  set: (Few, SmallEnding),
-  final_set: (Few, SmallEnding),
-  best_of: Int,
-) -> Format {
-  Format {
-    game_points: game.0,
-    game_lead: game.1,
-    set: small_set(set.0, set.1),
-    final_set: small_set(final_set.0, final_set.1),
-    best_of,
-  }
-}
-
-// Makes a chance from the points that a server wins and loses, so two can have different wholes.
-fn small_chance(record: (Int, Int)) -> (Int, Int) { (record.0, max(record.0 + record.1, 1)) }
-
-test "any small match agrees with an umpire's model" (
-  a: (UpToFour, UpToFour),
-  b: (UpToFour, UpToFour),
-  first: Player,
+// A format that's small enough for the model to solve quickly. A test draws one as a parameter.
+data SmallFormat {
   game: (Few, Lead),
   set: (Few, SmallEnding),
   final_set: (Few, SmallEnding),
   best_of: SmallBestOf,
+}
+
+fn SmallFormat.format(self) -> Format {
+  Format {
+    game_points: @game.0,
+    game_lead: @game.1,
+    set: small_set(@set.0, @set.1),
+    final_set: small_set(@final_set.0, @final_set.1),
+    best_of: @best_of,
+  }
+}
+
+// The points that each player wins and loses on serve, so their chances can have different wholes.
+data SmallServers { a: (UpToFour, UpToFour), b: (UpToFour, UpToFour) }
+
+fn SmallServers.on_serve(self) -> OnServe { [small_chance(@a), small_chance(@b)] }
+
+fn small_chance(record: (Int, Int)) -> (Int, Int) { (record.0, max(record.0 + record.1, 1)) }
+
+// Chances that are drawn at random are seldom both 0, or both 1.
+fn deadlocked_servers(always_win: Bool) -> OnServe {
+  if always_win { [(1, 1), (3, 3)] } else { [(0, 1), (0, 3)] }
+}
+
+test "any small match agrees with an umpire's model" (
+  servers: SmallServers,
+  first: Player,
+  small: SmallFormat,
 ) with scenarios {
-  format = small_format(game, set, final_set, best_of)
-  with_tool(() => compare_with_umpire(format, [small_chance(a), small_chance(b)], first))
+  format = small.format()
+  with_tool(() => compare_with_umpire(format, servers.on_serve(), first))
 }
 
 test "the command refuses just when the model can get stuck" with scenarios {
@@ -355,17 +363,13 @@ test "the command refuses just when the model can get stuck" with scenarios {
   })
 }
 
-// Chances that are drawn at random are seldom both 0, or both 1.
 test "any small match between sure servers is stuck just where the model is" (
-  held: Bool,
+  always_win: Bool,
   first: Player,
-  game: (Few, Lead),
-  set: (Few, SmallEnding),
-  final_set: (Few, SmallEnding),
-  best_of: SmallBestOf,
+  small: SmallFormat,
 ) with scenarios {
-  format = small_format(game, set, final_set, best_of)
-  on_serve: OnServe = if held { [(1, 1), (3, 3)] } else { [(0, 1), (0, 3)] }
+  format = small.format()
+  on_serve = deadlocked_servers(always_win)
   with_tool(() => compare_with_umpire(format, on_serve, first))
 }
 
@@ -442,32 +446,25 @@ fn compare_live_with_umpire(format: Format, on_serve: OnServe, first: Player, ca
 }
 
 test "any small match agrees with the model from any score that play comes to" (
-  a: (UpToFour, UpToFour),
-  b: (UpToFour, UpToFour),
+  servers: SmallServers,
   first: Player,
-  game: (Few, Lead),
-  set: (Few, SmallEnding),
-  final_set: (Few, SmallEnding),
-  best_of: SmallBestOf,
+  small: SmallFormat,
   seed: u64,
   length: u8,
 ) with scenarios {
-  format = small_format(game, set, final_set, best_of)
+  format = small.format()
   card = play_at_random(format, first, seed, length)
-  with_tool(() => compare_live_with_umpire(format, [small_chance(a), small_chance(b)], first, card))
+  with_tool(() => compare_live_with_umpire(format, servers.on_serve(), first, card))
 }
 
 test "sure servers are stuck just where the model is, from any score that play comes to" (
-  held: Bool,
+  always_win: Bool,
   first: Player,
-  game: (Few, Lead),
-  set: (Few, SmallEnding),
-  final_set: (Few, SmallEnding),
-  best_of: SmallBestOf,
+  small: SmallFormat,
   seed: u64,
 ) with scenarios {
-  format = small_format(game, set, final_set, best_of)
-  on_serve: OnServe = if held { [(1, 1), (3, 3)] } else { [(0, 1), (0, 3)] }
+  format = small.format()
+  on_serve = deadlocked_servers(always_win)
   with_tool(() => {
     for length in [3, 10, 30, 100] {
       compare_live_with_umpire(format, on_serve, first, play_at_random(format, first, seed, length))
@@ -536,25 +533,23 @@ fn compare_stakes(format: Format, on_serve: OnServe, first: Player, card: Card) 
 }
 
 test "the stakes are what asking again gives, from any score that play comes to" (
-  a: (UpToFour, UpToFour),
-  b: (UpToFour, UpToFour),
+  servers: SmallServers,
   first: Player,
-  game: (Few, Lead),
-  set: (Few, SmallEnding),
-  final_set: (Few, SmallEnding),
-  best_of: SmallBestOf,
+  small: SmallFormat,
   seed: u64,
   length: u8,
 ) with scenarios {
-  format = small_format(game, set, final_set, best_of)
+  format = small.format()
   card = play_at_random(format, first, seed, length)
-  with_tool(() => compare_stakes(format, [small_chance(a), small_chance(b)], first, card))
+  with_tool(() => compare_stakes(format, servers.on_serve(), first, card))
 }
 
 // Scores that are drawn at random seldom have a point that leads sure servers to an endless tie.
 test "the stakes between sure servers are what asking again gives, at every score" with scenarios {
   endings: List<SmallEnding> = [:tiebreak(1, 1), :advantage, :deciding_game]
-  format = small_format((1, each(1, 2)), (1, each(endings)), (1, each(endings)), 3)
+  set = (1, each(endings))
+  final_set = (1, each(endings))
+  format = SmallFormat { game: (1, each(1, 2)), set, final_set, best_of: 3 }.format()
   held = each(0, 1)
   with_tool(() => {
     for card in every_card(format, 2) { compare_stakes(format, [(held, 1), (held, 1)], :a, card) }
@@ -563,17 +558,18 @@ test "the stakes between sure servers are what asking again gives, at every scor
 
 test "a score is accepted just when the model can come to it" {
   endings: List<SmallEnding> = [:tiebreak(0, 3), :tiebreak(1, 1), :advantage, :deciding_game]
-  format = small_format((2, each(1, 2)), (2, each(endings)), (1, each(endings)), 3)
+  set = (2, each(endings))
+  final_set = (1, each(endings))
+  format = SmallFormat { game: (2, each(1, 2)), set, final_set, best_of: 3 }.format()
   scoring = helpers.rules_of(3, set_argument(format.set), set_argument(format.final_set))
   rules = Rules { ..scoring, game: GameRules { points: 2, lead: format.game_lead } }
 
   var reached = Set<(Text, Text)>()
   for card in every_card(format, 4) {
-    finished = card.finished.map(games => "{games[0]}-{games[1]}")
-    [a, b] = card.board.games
+    sets = written_sets(card).join(",")
     points = called_points(format, card.board)
-    reached.add(((finished + ["{a}-{b}"]).join(","), points))
-    if a + b == 0 and not finished.is_empty() { reached.add((finished.join(","), points)) }
+    reached.add((sets, points))
+    reached.add((sets.trim_suffix(",0-0"), points))  // A new set's 0-0 can be left out.
   }
 
   // A list of sets is only tried with more after it if it's accepted, or is short.
