@@ -1,10 +1,12 @@
 // These tests run the real main on a simulated machine.
 import big { Nat }
-import random
 import server/scenarios { CommandResult, run_command }
-import ./helpers
-import ./residues { Residue }
-import ./umpire { Card, Format, OnServe, SetFormat, start_of_set }
+import ./model/arguments { called_points, live_arguments, match_arguments, written_sets }
+import ./model/generators {
+  SmallEnding, SmallFormat, SmallServers, deadlocked_servers, every_card, play_at_random, small_set,
+}
+import ./model/residues { Residue }
+import ./model/umpire { Card, Format, OnServe, SetFormat, start_of_set }
 
 pub fn with_tool(scene: fn()) { scenarios.run(main, autostart: false, scene) }
 
@@ -137,14 +139,6 @@ test "--stakes leaves a refusal or a mistake as it was" with scenarios {
   })
 }
 
-fn set_argument(set: SetFormat) -> Text {
-  match set.ending {
-    :tiebreak(at, points) => "{set.games}/tb{points}@{at}"
-    :advantage => "{set.games}/adv"
-    :deciding_game => "{set.games}/game"
-  }
-}
-
 // Returns each line that the report should have, with A's chance by the model.
 fn umpires_lines(format: Format, on_serve: OnServe, first: Player) -> List<(Text, Residue)> {
   // The first game of this set is never a tiebreak.
@@ -230,14 +224,6 @@ fn in_words(place: umpire.Place) -> Text {
   }
 }
 
-fn match_arguments(format: Format, on_serve: OnServe) -> Text {
-  [a, b] = on_serve
-  "{a.0}/{a.1} {b.0}/{b.1} --best-of {format.best_of}"
-    + " --game-points {format.game_points} --game-lead {format.game_lead}"
-    + " --set {set_argument(format.set)} --final-set {set_argument(format.final_set)}"
-    + " --places 10 --fractions"
-}
-
 // Expects a report with just these lines, and returns its heading.
 fn expect_report(answer: CommandResult, expected: [(Text, Residue)]) -> Text {
   expect answer.exit_code == 0 and answer.stderr == ""
@@ -291,52 +277,6 @@ fn compare_with_umpire(format: Format, on_serve: OnServe, first: Player) {
   }
 }
 
-type UpToFour = Int where 0 <= it <= 4
-type Few = Int where 1 <= it <= 4
-type SmallBestOf = Int where 1 <= it <= 5, it % 2 == 1
-type SmallEnding = tiebreak(delay: UpToFour, points: Few) | advantage | deciding_game
-
-fn small_set(games: Few, ending: SmallEnding) -> SetFormat {
-  SetFormat {
-    games,
-    ending: match ending {
-      :tiebreak(delay, points) => :tiebreak(games - 1 + delay, points)
-      :advantage => :advantage
-      :deciding_game => :deciding_game
-    },
-  }
-}
-
-// A format that's small enough for the model to solve quickly. A test draws one as a parameter.
-data SmallFormat {
-  game: (Few, Lead),
-  set: (Few, SmallEnding),
-  final_set: (Few, SmallEnding),
-  best_of: SmallBestOf,
-}
-
-fn SmallFormat.format(self) -> Format {
-  Format {
-    game_points: @game.0,
-    game_lead: @game.1,
-    set: small_set(@set.0, @set.1),
-    final_set: small_set(@final_set.0, @final_set.1),
-    best_of: @best_of,
-  }
-}
-
-// The points that each player wins and loses on serve, so their chances can have different wholes.
-data SmallServers { a: (UpToFour, UpToFour), b: (UpToFour, UpToFour) }
-
-fn SmallServers.on_serve(self) -> OnServe { [small_chance(@a), small_chance(@b)] }
-
-fn small_chance(record: (Int, Int)) -> (Int, Int) { (record.0, max(record.0 + record.1, 1)) }
-
-// Chances that are drawn at random are seldom both 0, or both 1.
-fn deadlocked_servers(always_win: Bool) -> OnServe {
-  if always_win { [(1, 1), (3, 3)] } else { [(0, 1), (0, 3)] }
-}
-
 test "any small match agrees with an umpire's model" (
   servers: SmallServers,
   first: Player,
@@ -383,36 +323,6 @@ test "a full five-set match agrees with an umpire's model" with scenarios {
   }
 
   with_tool(() => compare_with_umpire(format, [(2, 4), (1, 4)], :a))
-}
-
-// Returns the card after up to `length` points. The player who's behind is favored, so ties run
-// long.
-fn play_at_random(format: Format, first: Player, seed: u64, length: Int) -> Card {
-  var card = Card { board: start_of_set(Int(first)) }, rng = random.new(seed)
-  for _ in 0..length {
-    board = card.board
-    score = if board.points[0] == board.points[1] { board.games } else { board.points }
-    lead = (score[0] - score[1]).sign()
-    card = format.marked(card, if rng.below(6) < 3 + lead { 1 } else { 0 }) else continue
-  }
-
-  card
-}
-
-fn called_points(format: Format, board: umpire.Board) -> Text {
-  [a, b] = board.points
-  if format.game_points != 4 or format.tiebreak_at(board) is not none { return "{a}-{b}" }
-  calls = ["0", "15", "30", "40"]
-  if min(a, b) < 3 { "{calls[a]}-{calls[b]}" } else { ["40-AD", "40-40", "AD-40"][a - b + 1] }
-}
-
-fn written_sets(card: Card) -> List<Text> {
-  (card.finished + [card.board.games]).map(games => "{games[0]}-{games[1]}")
-}
-
-fn live_arguments(format: Format, on_serve: OnServe, card: Card) -> Text {
-  "{match_arguments(format, on_serve)} --score {written_sets(card).join(",")}"
-    + " --points {called_points(format, card.board)}"
 }
 
 // Runs the command from the card's score, and compares all that it prints with the model's answers.
@@ -470,18 +380,6 @@ test "sure servers are stuck just where the model is, from any score that play c
       compare_live_with_umpire(format, on_serve, first, play_at_random(format, first, seed, length))
     }
   })
-}
-
-// Lists every card that play can come to with no number above `most`.
-fn every_card(format: Format, most: Int) -> Set<Card> {
-  var waiting: List<Card> = [Card { board: start_of_set(0) }], found = Set<Card>()
-  while waiting.pop() is some(card) {
-    if card.board.highest() > most or found.has(card) { continue }
-    waiting += [0, 1].filter_map(winner => format.marked(card, winner))
-    found.add(card)
-  }
-
-  found
 }
 
 // Returns what follows the label, in its line of the table and then of the fractions.
@@ -554,40 +452,4 @@ test "the stakes between sure servers are what asking again gives, at every scor
   with_tool(() => {
     for card in every_card(format, 2) { compare_stakes(format, [(held, 1), (held, 1)], :a, card) }
   })
-}
-
-test "a score is accepted just when the model can come to it" {
-  endings: List<SmallEnding> = [:tiebreak(0, 3), :tiebreak(1, 1), :advantage, :deciding_game]
-  set = (2, each(endings))
-  final_set = (1, each(endings))
-  format = SmallFormat { game: (2, each(1, 2)), set, final_set, best_of: 3 }.format()
-  scoring = helpers.rules_of(3, set_argument(format.set), set_argument(format.final_set))
-  rules = Rules { ..scoring, game: GameRules { points: 2, lead: format.game_lead } }
-
-  var reached = Set<(Text, Text)>()
-  for card in every_card(format, 4) {
-    sets = written_sets(card).join(",")
-    points = called_points(format, card.board)
-    reached.add((sets, points))
-    reached.add((sets.trim_suffix(",0-0"), points))  // A new set's 0-0 can be left out.
-  }
-
-  // A list of sets is only tried with more after it if it's accepted, or is short.
-  scores = List.filled_by(25, at => "{at / 5}-{at % 5}")
-  var waiting = copy scores
-  while waiting.pop() is some(sets) {
-    is_reached = reached.has((sets, "0-0"))
-    for points in if is_reached { scores[..] } else { scores[..1] } {
-      is_accepted = {
-        _ = notation.read_board(rules, sets, points)
-        true
-      } catch _ {
-        false
-      }
-
-      expect (sets, points, is_accepted) == (sets, points, reached.has((sets, points)))
-    }
-
-    if is_reached or not sets.has(',') { waiting += scores.map(next => "{sets},{next}") }
-  }
 }

@@ -1,4 +1,6 @@
 import ./helpers { every_text, set_of }
+import ./model/arguments { called_points, set_argument, written_sets }
+import ./model/generators { SmallEnding, SmallFormat, every_card }
 import ./race { Count }
 import ./rules { GameRules, Lead }
 
@@ -77,4 +79,40 @@ test "a mistake in the points is quoted" {
     == `--points: this tiebreak takes plain counts, such as 2-1, and not "AD-40"`
   expect echo("6-6", "30-15") == `--points: the tiebreak is already over at "30-15"`
   expect echo("0-0", "3-2", rules_of(3, 1)) == `--points: the game is already over at "3-2"`
+}
+
+test "a score is accepted just when the model can come to it" {
+  endings: List<SmallEnding> = [:tiebreak(0, 3), :tiebreak(1, 1), :advantage, :deciding_game]
+  set = (2, each(endings))
+  final_set = (1, each(endings))
+  format = SmallFormat { game: (2, each(1, 2)), set, final_set, best_of: 3 }.format()
+  usual_games = helpers.rules_of(3, set_argument(format.set), set_argument(format.final_set))
+  rules = Rules { ..usual_games, game: GameRules { points: 2, lead: format.game_lead } }
+
+  var reached = Set<(Text, Text)>()
+  for card in every_card(format, 4) {
+    sets = written_sets(card).join(",")
+    points = called_points(format, card.board)
+    reached.add((sets, points))
+    reached.add((sets.trim_suffix(",0-0"), points))  // A new set's 0-0 can be left out.
+  }
+
+  // A list of sets is only tried with more after it if it's accepted, or is short.
+  scores = List.filled_by(25, at => "{at / 5}-{at % 5}")
+  var waiting = copy scores
+  while waiting.pop() is some(sets) {
+    is_reached = reached.has((sets, "0-0"))
+    for points in if is_reached { scores[..] } else { scores[..1] } {
+      is_accepted = {
+        _ = read_board(rules, sets, points)
+        true
+      } catch _ {
+        false
+      }
+
+      expect (sets, points, is_accepted) == (sets, points, reached.has((sets, points)))
+    }
+
+    if is_reached or not sets.has(',') { waiting += scores.map(next => "{sets},{next}") }
+  }
 }
