@@ -1,13 +1,12 @@
-import ./helpers { every_text }
-
-fn of(text: Str) -> Chance { parse(text) else panic("the test's chance is valid") }
+import ./helpers { chance_of, every_text }
 
 test "a decimal, a percentage and a fraction are read exactly" {
-  expect of(each("0.65", ".65", "0.6500", "65%", "65.0%", "13/20", "130/200")).fraction() == "13/20"
-  expect of(each("0", "0.0", "0%", "0/7")).fraction() == "0"
-  expect of(each("1", "1.", "1.000", "100%", "7/7")).fraction() == "1"
-  expect of("0.5%").fraction() == "1/200"
-  expect of("0.{"9".repeat(30)}").fraction() == "{"9".repeat(30)}/1{"0".repeat(30)}"
+  expect chance_of(each("0.65", ".65", "0.6500", "65%", "65.0%", "13/20", "130/200")).fraction()
+    == "13/20"
+  expect chance_of(each("0", "0.0", "0%", "0/7")).fraction() == "0"
+  expect chance_of(each("1", "1.", "1.000", "100%", "7/7")).fraction() == "1"
+  expect chance_of("0.5%").fraction() == "1/200"
+  expect chance_of("0.{"9".repeat(30)}").fraction() == "{"9".repeat(30)}/1{"0".repeat(30)}"
 }
 
 test "what isn't a chance is refused" {
@@ -60,7 +59,7 @@ test "every short text is read just as it would be by hand, or refused" {
 // The recurrences see only the part and the whole, and their time grows with those numbers' digits.
 fn expect_read_as(text: Str, part: Int, whole: Int) {
   (top, bottom) = cancel_down(part, whole)
-  chance = of(text)
+  chance = chance_of(text)
   expect (text, "{chance.part} of {chance.whole}") == (text, "{top} of {bottom}")
 }
 
@@ -90,22 +89,22 @@ test "a fraction is read in its lowest terms, whatever factor it has in common" 
 }
 
 test "a percentage is rounded once, and a tie goes to the even digit" {
-  expect of("2/3").percent(4) == "66.6667%"
-  expect of("2/3").percent(0) == "67%"
-  expect of("2/3").percent(25) == "66.{"6".repeat(24)}7%"
-  expect of("0.0005").percent(3) == "0.050%"
-  expect of("0.125").percent(0) == "12%"
-  expect of("0.875").percent(0) == "88%"
-  expect of("0.12500000000000000000000001").percent(0) == "13%"
+  expect chance_of("2/3").percent(4) == "66.6667%"
+  expect chance_of("2/3").percent(0) == "67%"
+  expect chance_of("2/3").percent(25) == "66.{"6".repeat(24)}7%"
+  expect chance_of("0.0005").percent(3) == "0.050%"
+  expect chance_of("0.125").percent(0) == "12%"
+  expect chance_of("0.875").percent(0) == "88%"
+  expect chance_of("0.12500000000000000000000001").percent(0) == "13%"
 }
 
 test "only a sure thing is printed as 0% or 100%" {
-  expect of("0").percent(2) == "0.00%"
-  expect of("1").percent(2) == "100.00%"
-  expect of("0.00001").percent(2) == "<0.01%"
-  expect of("0.99999").percent(2) == ">99.99%"
-  expect of("0.005").percent(0) == "<1%"
-  expect of("0.995").percent(0) == ">99%"
+  expect chance_of("0").percent(2) == "0.00%"
+  expect chance_of("1").percent(2) == "100.00%"
+  expect chance_of("0.00001").percent(2) == "<0.01%"
+  expect chance_of("0.99999").percent(2) == ">99.99%"
+  expect chance_of("0.005").percent(0) == "<1%"
+  expect chance_of("0.995").percent(0) == ">99%"
 }
 
 // Returns a percentage in steps of its last place, and expects it to be well formed.
@@ -122,8 +121,10 @@ test "a percentage and its opposite add up to 100%" {
   whole = each(3, 8, 80, 200, 800, 2000, 20_000)
   steps = 100 * Int(10).pow(places)
   for part in 0..=min(whole, 250) {
-    (one, other) =
-      (of("{part}/{whole}").percent(places), of("{whole - part}/{whole}").percent(places))
+    (one, other) = (
+      chance_of("{part}/{whole}").percent(places),
+      chance_of("{whole - part}/{whole}").percent(places),
+    )
     expect steps_in(one, places) + steps_in(other, places) == steps
     expect one.starts_with("<") == other.starts_with(">")
     expect one.starts_with(">") == other.starts_with("<")
@@ -132,7 +133,7 @@ test "a percentage and its opposite add up to 100%" {
 
 test "a fraction reads back as the same chance" (wins: u32, losses: u32) {
   whole = Int(wins) + losses + 1
-  again = of(of("{wins}/{whole}").fraction())
+  again = chance_of(chance_of("{wins}/{whole}").fraction())
   expect again.part.mul(Nat.from_u64(u64(whole))) == again.whole.mul(Nat.from_u64(wins))
 }
 

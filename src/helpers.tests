@@ -22,6 +22,14 @@ pub fn points_of(a: Str, b: Str) -> ByServer { ByServer { a: odds_of(:a, a), b: 
 
 pub fn set_of(text: Str) -> SetRules { rules.parse_set(text) else panic("the test's set is valid") }
 
+// One set of each kind, for a test to draw from.
+pub table SetKind | text: Str {
+  tiebreak        | "6/tb7"
+  advantage       | "4/adv"
+  deciding_game   | "3/game"
+  only_tiebreak   | "tb10"
+}
+
 pub fn rules_of(best_of: BestOf, set: Str, final_set: Str, lead: Lead = 2) -> Rules {
   Rules {
     game: GameRules { points: 4, lead },

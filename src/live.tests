@@ -1,4 +1,4 @@
-import ./helpers { a_wins, board_of, points_of, rules_of, stuck_at }
+import ./helpers { SetKind, a_wins, board_of, points_of, rules_of, stuck_at }
 import ./matches { Stuck }
 
 fn percentages(found: Forecast) -> Text {
@@ -27,13 +27,6 @@ test "unbeatable servers get figures if the score keeps them from an endless tie
 }
 
 type Tenths = Int where 0 <= it <= 10
-
-table SetKind   | text: Str {
-  tiebreak      | "6/tb7"
-  advantage     | "4/adv"
-  deciding_game | "3/game"
-  only_tiebreak | "tb10"
-}
 
 test "at 0-0, the match has the usual forecast's chance, or its refusal" (
   a: Tenths,

@@ -1,5 +1,5 @@
 // The long figures here come from a separate calculation in exact fractions.
-import ./helpers { a_wins, points_of, rules_of, stuck_at }
+import ./helpers { SetKind, a_wins, points_of, rules_of, stuck_at }
 
 fn a_wins_match(rules: Rules, first_server: Player) -> Text {
   forecast(points_of("0.65", "0.6"), rules, first_server).whole_match.chance(:a).percent(10)
@@ -48,13 +48,6 @@ type Percent = Int where 1 <= it <= 99
 
 fn match_odds(a: Int, b: Int, rules: Rules, first_server: Player) -> Odds {
   forecast(points_of("{a}%", "{b}%"), rules, first_server).whole_match
-}
-
-table SetKind   | text: Str {
-  tiebreak      | "6/tb7"
-  advantage     | "4/adv"
-  deciding_game | "3/game"
-  only_tiebreak | "tb10"
 }
 
 test "it makes no difference which player is called A" (

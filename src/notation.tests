@@ -1,20 +1,20 @@
-import ./helpers { every_text, set_of }
+import ./helpers { every_text, rules_of }
 import ./model/arguments { called_points, set_argument, written_sets }
 import ./model/generators { SmallEnding, SmallFormat, every_card }
 import ./race { Count }
 import ./rules { GameRules, Lead }
 
-fn rules_of(points: Count, lead: Lead) -> Rules {
-  Rules {
-    game: GameRules { points, lead },
-    set: set_of("6/tb4"),
-    final_set: set_of("6/adv"),
-    best_of: 3,
-  }
+fn rules_with_game(
+  points: Count,
+  lead: Lead,
+  set: Str = "6/tb4",
+  final_set: Str = "6/adv",
+) -> Rules {
+  Rules { ..rules_of(3, set, final_set), game: GameRules { points, lead } }
 }
 
 // Returns the score as the report would have it, or else the mistake.
-fn echo(sets: Str, points: Str, rules: Rules = rules_of(4, 2)) -> Text {
+fn echo(sets: Str, points: Str, rules: Rules = rules_with_game(4, 2)) -> Text {
   describe(read_board(rules, sets, points) catch mistake { return mistake.message }, rules)
 }
 
@@ -22,7 +22,7 @@ test "a score is written back with its current set" {
   expect echo("6-4,2-3", "30-40") == "6-4 2-3, 30-40 in points"
   expect echo("6-4", "40-AD") == "6-4 0-0, 40-AD in points"
   expect echo("06-6", "015-15") == "6-6, 15-15 in points"
-  expect echo("0-0", "4-3", rules_of(5, 1)) == "0-0, 4-3 in points"
+  expect echo("0-0", "4-3", rules_with_game(5, 1)) == "0-0, 4-3 in points"
 }
 
 test "a tie can be deeper than 64 bits hold" {
@@ -34,10 +34,10 @@ test "a tie can be deeper than 64 bits hold" {
 test "each call has its count" {
   calls_in_order = ["0-15", "15-30", "30-40", "40-AD"]
   for a, call in calls_in_order {
-    expect read_board(rules_of(4, 2), "0-0", call).points == Score.of(a, a + 1)
+    expect read_board(rules_with_game(4, 2), "0-0", call).points == Score.of(a, a + 1)
   }
 
-  expect read_board(rules_of(4, 2), "0-0", "AD-40").points == Score.of(4, 3)
+  expect read_board(rules_with_game(4, 2), "0-0", "AD-40").points == Score.of(4, 3)
 }
 
 test "a game to 4 points takes no short text but its calls" {
@@ -45,7 +45,7 @@ test "a game to 4 points takes no short text but its calls" {
   var valid = ["0", "15", "30", "40"].flat_map(a => ["0", "15", "30", "40"].map(b => "{a}-{b}"))
   if lead == 2 { valid += ["AD-40", "40-AD"] }
   for text in every_text(["0", "15", "30", "40", "AD", "ad", "3", "-", " "], 4) {
-    answer = echo("0-0", text, rules_of(4, lead))
+    answer = echo("0-0", text, rules_with_game(4, lead))
     if valid.has(text) {
       expect answer == "0-0, {text} in points"
     } else {
@@ -73,12 +73,12 @@ test "sets that can't be played are explained" {
 test "a mistake in the points is quoted" {
   expect echo("0-0", "2-1")
     == `--points: this game takes the calls 0, 15, 30 and 40, as in 30-40, or else AD-40 or 40-AD, and not "2-1"`
-  expect echo("0-0", "AD-40", rules_of(4, 1))
+  expect echo("0-0", "AD-40", rules_with_game(4, 1))
     == `--points: this game takes the calls 0, 15, 30 and 40, as in 30-40, and not "AD-40"`
   expect echo("6-6", "AD-40")
     == `--points: this tiebreak takes plain counts, such as 2-1, and not "AD-40"`
   expect echo("6-6", "30-15") == `--points: the tiebreak is already over at "30-15"`
-  expect echo("0-0", "3-2", rules_of(3, 1)) == `--points: the game is already over at "3-2"`
+  expect echo("0-0", "3-2", rules_with_game(3, 1)) == `--points: the game is already over at "3-2"`
 }
 
 test "a score is accepted just when the model can come to it" {
@@ -86,8 +86,8 @@ test "a score is accepted just when the model can come to it" {
   set = (2, each(endings))
   final_set = (1, each(endings))
   format = SmallFormat { game: (2, each(1, 2)), set, final_set, best_of: 3 }.format()
-  usual_games = helpers.rules_of(3, set_argument(format.set), set_argument(format.final_set))
-  rules = Rules { ..usual_games, game: GameRules { points: 2, lead: format.game_lead } }
+  rules =
+    rules_with_game(2, format.game_lead, set_argument(format.set), set_argument(format.final_set))
 
   var reached = Set<(Text, Text)>()
   for card in every_card(format, 4) {

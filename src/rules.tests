@@ -1,16 +1,16 @@
 import ./helpers { every_text }
 
-fn set_of(target: Count, tie_at: Size, decider: Decider) -> SetRules {
+fn expected_set(target: Count, tie_at: Size, decider: Decider) -> SetRules {
   SetRules { games: Race { target, tie_at }, decider }
 }
 
 test "each form of a set's rules is read" {
-  expect parse_set("6/tb7") == set_of(6, 6, :tiebreak(7))
-  expect parse_set("6/tb10@12") == set_of(6, 12, :tiebreak(10))
-  expect parse_set("4/tb5@3") == set_of(4, 3, :tiebreak(5))
-  expect parse_set("6/adv") == set_of(6, 5, :advantage)
-  expect parse_set("6/game") == set_of(6, 5, :deciding_game)
-  expect parse_set("tb10") == set_of(1, 0, :tiebreak(10))
+  expect parse_set("6/tb7") == expected_set(6, 6, :tiebreak(7))
+  expect parse_set("6/tb10@12") == expected_set(6, 12, :tiebreak(10))
+  expect parse_set("4/tb5@3") == expected_set(4, 3, :tiebreak(5))
+  expect parse_set("6/adv") == expected_set(6, 5, :advantage)
+  expect parse_set("6/game") == expected_set(6, 5, :deciding_game)
+  expect parse_set("tb10") == expected_set(1, 0, :tiebreak(10))
 }
 
 test "rules that make no sense are refused" {
@@ -31,13 +31,13 @@ fn spellings(numbers: [Size]) -> Map<Text, SetRules> {
   var found = Map<Text, SetRules>()
   counts = numbers.filter_map(number => Count.of(number))
   for games in counts {
-    found["tb{games}"] = set_of(1, 0, :tiebreak(games))
-    found["{games}/adv"] = set_of(games, games - 1, :advantage)
-    found["{games}/game"] = set_of(games, games - 1, :deciding_game)
+    found["tb{games}"] = expected_set(1, 0, :tiebreak(games))
+    found["{games}/adv"] = expected_set(games, games - 1, :advantage)
+    found["{games}/game"] = expected_set(games, games - 1, :deciding_game)
     for points in counts {
-      found["{games}/tb{points}"] = set_of(games, games, :tiebreak(points))
+      found["{games}/tb{points}"] = expected_set(games, games, :tiebreak(points))
       for at in numbers.filter(at => at >= games - 1) {
-        found["{games}/tb{points}@{at}"] = set_of(games, at, :tiebreak(points))
+        found["{games}/tb{points}@{at}"] = expected_set(games, at, :tiebreak(points))
       }
     }
   }

@@ -19,7 +19,7 @@ fn compare_live_with_umpire(format: Format, on_serve: OnServe, first: Player, ca
   expect run_command("{arguments} --first {first.other().name} --serving {server.name}").exit_code
     == 2
 
-  if format.stuck_at(on_serve, board) is some(place) {
+  if format.endless_place(on_serve, board) is some(place) {
     expect answer == refused_at(place, on_serve)
     return
   }

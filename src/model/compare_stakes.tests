@@ -29,7 +29,7 @@ fn compare_stakes(format: Format, on_serve: OnServe, first: Player, card: Card) 
     }
 
     again = run_command("{live_arguments(format, on_serve, next)} --first {first.name}")
-    if format.stuck_at(on_serve, next.board) is some(place) {
+    if format.endless_place(on_serve, next.board) is some(place) {
       expect again == refused_at(place, on_serve) and figures.join(" ") == "endless endless endless"
       why = again.stderr.trim_prefix("matchodds: this match would never end. ").trim()
       notes.push("If {winner.label} wins this point, the match never ends. {why}")

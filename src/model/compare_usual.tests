@@ -49,7 +49,7 @@ fn umpires_lines(format: Format, on_serve: OnServe, first: Player) -> List<(Text
 // Runs the command, and compares every figure that it prints, or its refusal, with the model's.
 fn compare_with_umpire(format: Format, on_serve: OnServe, first: Player) {
   answer = run_command("{match_arguments(format, on_serve)} --first {first.name}")
-  if format.stuck_at(on_serve, start_of_set(Int(first))) is some(place) {
+  if format.endless_place(on_serve, start_of_set(Int(first))) is some(place) {
     expect answer == refused_at(place, on_serve)
   } else {
     expect_leads(expect_report(answer, umpires_lines(format, on_serve, first)), format)

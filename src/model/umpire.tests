@@ -194,7 +194,7 @@ fn is_deuce(score: [Int; 2], target: Int) -> Bool {
 }
 
 // Returns where play gets stuck, if it can reach a score from which nobody can win.
-pub fn Format.stuck_at(self, on_serve: OnServe, start: Board) -> Place? {
+pub fn Format.endless_place(self, on_serve: OnServe, start: Board) -> Place? {
   scores = @reachable_scores(on_serve, :wins_match, start)
   var can_end = scores.map(score => score.answer is not none), has_grown = true
   while has_grown {
