@@ -28,7 +28,7 @@ fn is_open_set(rules: SetRules, games: Score) -> Bool {
   claim result == rulebook.set_finish(rules).can_be_open_at(games.value())
 
   proof reaches_what_is_open(rulebook.set_finish(rules), games.a.value(), games.b.value())
-  is_open(rules.games, rules.decider is :advantage, games)
+  is_open(rules.race, rules.decider is :advantage, games)
 }
 
 // Returns none unless a set can end with this score. Its winner has won its last game.
@@ -122,7 +122,7 @@ pub fn Board.tiebreak(self, rules: Rules) -> Count? {
   claim result == rulebook.tiebreak_target(rules, self)
 
   set = @set(rules)
-  tie = set.games.tie_at
+  tie = set.race.tie_at
   if set.decider is :tiebreak(target) and @games.within(tie) == (tie, tie) { target } else { none }
 }
 

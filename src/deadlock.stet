@@ -33,35 +33,35 @@ fn winner_before_tie(serving: Serving, from: Score) -> Player? {
 
 // Returns who wins the current set, and its length. Fails with Stuck if it never ends.
 pub fn finish_set(
-  points: ByServer,
-  games: ByServer,
+  point_odds: ByServer,
+  game_odds: ByServer,
   rules: Rules,
   board: Board,
   opener: Player,
 ) -> (Player, Parity) {
-  spec applies = are_deadlocked(points, games) and rulebook.is_live(rules, board)
+  spec applies = are_deadlocked(point_odds, game_odds) and rulebook.is_live(rules, board)
   claim if applies and succeeds {
-    rulebook.is_sure_to_finish(points, games, rules, board, opener, result.0, result.1)
+    rulebook.is_sure_to_finish(point_odds, game_odds, rules, board, opener, result.0, result.1)
   }
 
   claim if applies and fails Stuck(stuck) {
-    rulebook.current_set_sticks(points, games, rules, board, opener, stuck)
+    rulebook.current_set_sticks(point_odds, game_odds, rules, board, opener, stuck)
   }
 
-  proof tiebreak_has_fate(points, games, rules, board, opener)
-  proof set_has_fate(points, games, rules, board, opener)
+  proof tiebreak_has_fate(point_odds, game_odds, rules, board, opener)
+  proof set_has_fate(point_odds, game_odds, rules, board, opener)
   set = board.set(rules)
   set_number = board.finished.size + 1
   if board.tiebreak(rules) is not none {
-    serving = Serving { first: opener, rotation: :tiebreak, contests: points }
+    serving = Serving { first: opener, rotation: :tiebreak, contests: point_odds }
     winner = winner_before_tie(serving, board.points)
       else fail Stuck.in_set(set_number, set, board.games, board.points)
     return (winner, :odd)
   }
 
   // A game goes the same way from any of its points.
-  serving = Serving { first: opener, rotation: :alternate, contests: games }
-  wins_odd_games = winner_on_serve(games, opener)
+  serving = Serving { first: opener, rotation: :alternate, contests: game_odds }
+  wins_odd_games = winner_on_serve(game_odds, opener)
   if winner_before_tie(serving, board.games) is some(winner) {
     return (winner, if winner == wins_odd_games { :odd } else { :even })
   }
@@ -72,21 +72,21 @@ pub fn finish_set(
 
 // Returns who wins the match from `a`-`b` in sets, when `opener` is next to serve. Fails with Stuck
 // if it never ends.
-pub fn finish_match(games: ByServer, rules: Rules, a: Size, b: Size, opener: Player) -> Player {
-  claim every points: ByServer {
-    if are_deadlocked(points, games) and succeeds {
-      rulebook.is_sure_to_win(games, rules, result, a, b, opener)
+pub fn finish_match(game_odds: ByServer, rules: Rules, a: Size, b: Size, opener: Player) -> Player {
+  claim every point_odds: ByServer {
+    if are_deadlocked(point_odds, game_odds) and succeeds {
+      rulebook.is_sure_to_win(game_odds, rules, result, a, b, opener)
     }
   } by {
-    match_has_fate(points, games, rules, a, b, opener)
+    match_has_fate(point_odds, game_odds, rules, a, b, opener)
   }
 
-  claim every points: ByServer {
-    if are_deadlocked(points, games) and fails Stuck(stuck) {
-      rulebook.gets_stuck(points, games, rules, stuck, a, b, opener)
+  claim every point_odds: ByServer {
+    if are_deadlocked(point_odds, game_odds) and fails Stuck(stuck) {
+      rulebook.gets_stuck(point_odds, game_odds, rules, stuck, a, b, opener)
     }
   } by {
-    match_has_fate(points, games, rules, a, b, opener)
+    match_has_fate(point_odds, game_odds, rules, a, b, opener)
   }
 
   if 2 * max(a, b) > rules.best_of {
@@ -98,7 +98,7 @@ pub fn finish_match(games: ByServer, rules: Rules, a: Size, b: Size, opener: Pla
   }
 
   // Each set before the final one goes to its deciding game, so those come in split pairs too.
-  next = winner_on_serve(games, opener)
+  next = winner_on_serve(game_odds, opener)
   if leader_after_pair(Score.of(a, b), next) is some(leader) { return leader }
   if rules.final_set.decider is not :deciding_game {
     fail Stuck.in_set(rules.best_of, rules.final_set)

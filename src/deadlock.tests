@@ -1,9 +1,9 @@
-import ./helpers { board_of, points_of, rules_of, stuck_at }
+import ./helpers { board_of, point_odds_of, rules_of, stuck_at }
 
 // A opens the set, and every server holds.
 fn held_set(set: Str, games: (Size, Size), points: (Size, Size) = (0, 0)) -> (Player, Parity) {
   rules = rules_of(3, set, set)
-  held = points_of("1", "1")
+  held = point_odds_of("1", "1")
   finish_set(held, held, rules, board_of(rules, [(0, 6), games], points), :a)
 }
 
@@ -28,7 +28,7 @@ test "the deuce that's named is the one that play is at, or comes to next" {
 }
 
 test "a match only gets stuck in a set that it reaches" {
-  held = points_of("1", "1")
+  held = point_odds_of("1", "1")
   usual = rules_of(5, "6/tb7", "6/tb7")
   expect finish_match(held, usual, 1, 3, :a) == :b
   expect finish_match(held, usual, 2, 0, :a) fails Stuck(stuck) and stuck == stuck_at(3, 6, 6)
@@ -37,5 +37,5 @@ test "a match only gets stuck in a set that it reaches" {
   expect finish_match(held, endless_final, 1, 0, :a) == :a
   expect finish_match(held, endless_final, 1, 0, :b) fails Stuck(stuck) and stuck == stuck_at(5, 5)
   expect finish_match(held, rules_of(5, "6/tb7", "6/game"), 2, 2, :b) == :b
-  expect finish_match(points_of("0", "0"), rules_of(5, "6/game", "6/game"), 1, 0, :a) == :a
+  expect finish_match(point_odds_of("0", "0"), rules_of(5, "6/game", "6/game"), 1, 0, :a) == :a
 }

@@ -18,7 +18,9 @@ pub fn odds_of(player: Player, text: Str) -> Odds { Odds.of(player, chance_of(te
 pub fn a_wins(odds: Odds) -> Text { odds.chance(:a).fraction() }
 
 // Returns the odds of a point, given each player's chance of winning one on serve.
-pub fn points_of(a: Str, b: Str) -> ByServer { ByServer { a: odds_of(:a, a), b: odds_of(:b, b) } }
+pub fn point_odds_of(a: Str, b: Str) -> ByServer {
+  ByServer { a: odds_of(:a, a), b: odds_of(:b, b) }
+}
 
 pub fn set_of(text: Str) -> SetRules { rules.parse_set(text) else panic("the test's set is valid") }
 
@@ -47,8 +49,8 @@ pub fn board_of(rules: Rules, sets: [(Size, Size)], points: (Size, Size) = (0, 0
 pub fn stuck_at(set_number: Size, games: u64, tiebreak_points: u64? = none) -> Stuck {
   Stuck {
     set_number,
-    games: Nat.from_u64(games),
-    tiebreak_points: tiebreak_points.map(Nat.from_u64),
+    games_each: Nat.from_u64(games),
+    tiebreak_points_each: tiebreak_points.map(Nat.from_u64),
   }
 }
 

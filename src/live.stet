@@ -17,25 +17,28 @@ pub data Forecast { point: Odds, game: Odds, set: Odds, whole_match: Odds }
 // Whether these are the exact odds, level by level, where no tie is endless.
 pub spec fn Forecast.is_solved(
   self,
-  points: ByServer,
-  games: ByServer,
+  point_odds: ByServer,
+  game_odds: ByServer,
   rules: Rules,
   board: Board,
   first_server: Player,
 ) -> Bool {
   opener = rulebook.current_opener(board, first_server)
-  rulebook.current_game(points, rules, board, first_server).gives_odds(@game) and any set: Outcome {
-    rulebook.is_current_set(points, games, rules, board, opener, @game, set)
-      and rulebook.adds_up_to(set, @set)
-      and rulebook.is_current_match(points, games, rules, board, opener, set, @whole_match)
-  }
+  rulebook.current_game(point_odds, rules, board, first_server).gives_odds(@game)
+    and any set: Outcome {
+      rulebook.is_current_set(point_odds, game_odds, rules, board, opener, @game, set)
+        and rulebook.adds_up_to(set, @set)
+        and rulebook.is_current_match(
+          point_odds, game_odds, rules, board, opener, set, @whole_match,
+        )
+    }
 }
 
 // Whether play is sure to end one way, and these odds give all of each chance to its winner.
 pub spec fn Forecast.is_sure(
   self,
-  points: ByServer,
-  games: ByServer,
+  point_odds: ByServer,
+  game_odds: ByServer,
   rules: Rules,
   board: Board,
   first_server: Player,
@@ -45,15 +48,15 @@ pub spec fn Forecast.is_sure(
     any length: Parity {
       (a, b) = rulebook.sets_after(board, winner)
       next = if length == :even { opener } else { opener.other() }
-      rulebook.is_sure_to_finish(points, games, rules, board, opener, winner, length)
+      rulebook.is_sure_to_finish(point_odds, game_odds, rules, board, opener, winner, length)
         and (if rulebook.tiebreak_target(rules, board) is none {
-          rulebook.goes_as_new(points, games, rules, board, first_server, @game)
+          rulebook.goes_as_new(point_odds, game_odds, rules, board, first_server, @game)
         } else {
           @game.is_all_for(winner)
         })
         and @set.is_all_for(winner)
         and any champion: Player {
-          rulebook.is_sure_to_win(games, rules, champion, a, b, next)
+          rulebook.is_sure_to_win(game_odds, rules, champion, a, b, next)
             and @whole_match.is_all_for(champion)
         }
     }
@@ -67,81 +70,89 @@ pub fn sure_win(winner: Player) -> Odds {
 }
 
 // Fails with Stuck if there's any chance of playing forever from this score.
-pub fn forecast(points: ByServer, rules: Rules, board: Board, first_server: Player) -> Forecast {
-  proved require points.is_playable() and rulebook.is_live(rules, board)
+pub fn forecast(
+  point_odds: ByServer,
+  rules: Rules,
+  board: Board,
+  first_server: Player,
+) -> Forecast {
+  proved require point_odds.is_playable() and rulebook.is_live(rules, board)
 
   // The figures are exact. That includes that the match is sure to end.
   claim if succeeds {
-    result.point == points.get(rulebook.next_server(rules, board, first_server))
+    result.point == point_odds.get(rulebook.next_server(rules, board, first_server))
   }
 
   claim if succeeds {
-    any games: ByServer {
-      rulebook.are_games(points, rules.game, games)
-        and (result.is_solved(points, games, rules, board, first_server)
-          or result.is_sure(points, games, rules, board, first_server))
+    any game_odds: ByServer {
+      rulebook.are_games(point_odds, rules.game, game_odds)
+        and (result.is_solved(point_odds, game_odds, rules, board, first_server)
+          or result.is_sure(point_odds, game_odds, rules, board, first_server))
     }
   }
 
   // A match that's refused is sure to reach the tie that's named, and never to get past it.
   claim if fails Stuck(stuck) {
-    any games: ByServer {
-      rulebook.are_games(points, rules.game, games)
-        and rulebook.gets_stuck_from(points, games, rules, board, first_server, stuck)
+    any game_odds: ByServer {
+      rulebook.are_games(point_odds, rules.game, game_odds)
+        and rulebook.gets_stuck_from(point_odds, game_odds, rules, board, first_server, stuck)
     }
   }
 
-  claim if fails { points.is_deadlock() }
+  claim if fails { point_odds.is_deadlock() }
 
-  games = ByServer {
-    a: tennis.game(points, rules.game, :a),
-    b: tennis.game(points, rules.game, :b),
+  game_odds = ByServer {
+    a: tennis.game(point_odds, rules.game, :a),
+    b: tennis.game(point_odds, rules.game, :b),
   }
 
-  if win_by_two(points.a, points.b) is none {
-    play_out(points, games, rules, board, first_server)
+  if win_by_two(point_odds.a, point_odds.b) is none {
+    play_out(point_odds, game_odds, rules, board, first_server)
   } else {
-    solve(points, games, rules, board, first_server)
+    solve(point_odds, game_odds, rules, board, first_server)
   }
 }
 
 // Returns the forecast for a deadlock, in which nothing is left to chance.
 fn play_out(
-  points: ByServer,
-  games: ByServer,
+  point_odds: ByServer,
+  game_odds: ByServer,
   rules: Rules,
   board: Board,
   first_server: Player,
 ) -> Forecast {
-  proved require matches.are_deadlocked(points, games) and rulebook.is_live(rules, board)
-  proved require games.a.is_certain(:a) == points.a.is_certain(:a)
+  proved require matches.are_deadlocked(point_odds, game_odds) and rulebook.is_live(rules, board)
+  proved require game_odds.a.is_certain(:a) == point_odds.a.is_certain(:a)
   claim if succeeds {
-    result.point == points.get(rulebook.next_server(rules, board, first_server))
+    result.point == point_odds.get(rulebook.next_server(rules, board, first_server))
   }
 
-  claim if succeeds { result.is_sure(points, games, rules, board, first_server) }
+  claim if succeeds {
+    result.is_sure(point_odds, game_odds, rules, board, first_server)
+  }
+
   claim if fails Stuck(stuck) {
-    rulebook.gets_stuck_from(points, games, rules, board, first_server, stuck)
+    rulebook.gets_stuck_from(point_odds, game_odds, rules, board, first_server, stuck)
   }
 
   opener = board.opener(first_server)
   server = board.server(rules, first_server)
   game: Odds? = if board.tiebreak(rules) is none {
-    tennis.game(points, rules.game, server, board.points)
+    tennis.game(point_odds, rules.game, server, board.points)
   } else {
     none
   }
 
   prove if game is some(odds) {
-    rulebook.goes_as_new(points, games, rules, board, first_server, odds)
+    rulebook.goes_as_new(point_odds, game_odds, rules, board, first_server, odds)
   }
 
-  (winner, length) = deadlock.finish_set(points, games, rules, board, opener)
+  (winner, length) = deadlock.finish_set(point_odds, game_odds, rules, board, opener)
   a = board.sets_won(:a) + if winner == :a { 1 } else { 0 }
   b = board.sets_won(:b) + if winner == :b { 1 } else { 0 }
-  champion = deadlock.finish_match(games, rules, a, b, next_opener(opener, length))
+  champion = deadlock.finish_match(game_odds, rules, a, b, next_opener(opener, length))
   Forecast {
-    point: points.get(server),
+    point: point_odds.get(server),
     game: game else sure_win(winner),  // A tiebreak goes to the set's winner.
     set: sure_win(winner),
     whole_match: sure_win(champion),
@@ -150,72 +161,76 @@ fn play_out(
 
 // Returns the forecast for any other match, by the recurrences.
 fn solve(
-  points: ByServer,
-  games: ByServer,
+  point_odds: ByServer,
+  game_odds: ByServer,
   rules: Rules,
   board: Board,
   first_server: Player,
 ) -> Forecast {
-  proved require points.is_playable() and games.is_playable() and rulebook.is_live(rules, board)
-  claim result.point == points.get(rulebook.next_server(rules, board, first_server))
-  claim result.is_solved(points, games, rules, board, first_server)
+  proved require point_odds.is_playable()
+    and game_odds.is_playable()
+    and rulebook.is_live(rules, board)
+  claim result.point == point_odds.get(rulebook.next_server(rules, board, first_server))
+  claim result.is_solved(point_odds, game_odds, rules, board, first_server)
 
   opener = board.opener(first_server)
   server = board.server(rules, first_server)
   game = if board.tiebreak(rules) is some(target) {
-    tennis.tiebreak(points, target, opener, board.points) else panic("only a deadlock is endless")
+    tennis.tiebreak(point_odds, target, opener, board.points)
+      else panic("only a deadlock is endless")
   } else {
-    tennis.game(points, rules.game, server, board.points)
+    tennis.game(point_odds, rules.game, server, board.points)
   }
 
   set = Outcome.after(
     game,
-    set_from(points, games, board.set(rules), opener, board.games.after(:a)),
-    set_from(points, games, board.set(rules), opener, board.games.after(:b)),
+    set_from(point_odds, game_odds, board.set(rules), opener, board.games.after(:a)),
+    set_from(point_odds, game_odds, board.set(rules), opener, board.games.after(:b)),
   )
 
-  prove rulebook.current_game(points, rules, board, first_server).gives_odds(game)
-  prove rulebook.is_current_set(points, games, rules, board, opener, game, set)
-  whole_match = match_from(points, games, rules, board, opener, set)
-  Forecast { point: points.get(server), game, set: set.odds(), whole_match }
+  prove rulebook.current_game(point_odds, rules, board, first_server).gives_odds(game)
+  prove rulebook.is_current_set(point_odds, game_odds, rules, board, opener, game, set)
+  whole_match = match_from(point_odds, game_odds, rules, board, opener, set)
+  Forecast { point: point_odds.get(server), game, set: set.odds(), whole_match }
 }
 
 // Returns a set's outcome from the end of a game, which may have finished it.
 fn set_from(
-  points: ByServer,
-  games: ByServer,
+  point_odds: ByServer,
+  game_odds: ByServer,
   rules: SetRules,
   opener: Player,
   from: Score,
 ) -> Outcome {
-  proved require points.is_playable() and games.is_playable()
-  claim rulebook.is_rest_of_set(points, games, rules, opener, result, from.value())
+  proved require point_odds.is_playable() and game_odds.is_playable()
+  claim rulebook.is_rest_of_set(point_odds, game_odds, rules, opener, result, from.value())
   claim result.total_weight() > 0
 
   if board.set_winner(rules, from) is some(winner) {
     return Outcome.of(sure_win(winner), Parity.of(from.turn()))
   }
 
-  tennis.set(points, games, rules, opener, from) else panic("only a deadlock is endless")
+  tennis.set(point_odds, game_odds, rules, opener, from) else panic("only a deadlock is endless")
 }
 
 // Returns the odds of the match, given the current set's outcome.
 fn match_from(
-  points: ByServer,
-  games: ByServer,
+  point_odds: ByServer,
+  game_odds: ByServer,
   rules: Rules,
   board: Board,
   opener: Player,
   current: Outcome,
 ) -> Odds {
-  proved require points.is_playable() and games.is_playable() and current.total_weight() > 0
-  claim rulebook.is_current_match(points, games, rules, board, opener, current, result)
+  proved require point_odds.is_playable() and game_odds.is_playable() and current.total_weight() > 0
+  claim rulebook.is_current_match(point_odds, game_odds, rules, board, opener, current, result)
 
   if board.finished.size == rules.best_of - 1 { return current.odds() }
   sets = Sets {
     best_of: rules.best_of,
-    set: matches.solve_set(points, games, rules.set) else panic("only a deadlock is endless"),
-    final_set: matches.solve_set(points, games, rules.final_set)
+    set: matches.solve_set(point_odds, game_odds, rules.set)
+      else panic("only a deadlock is endless"),
+    final_set: matches.solve_set(point_odds, game_odds, rules.final_set)
       else panic("only a deadlock is endless"),
   }
 

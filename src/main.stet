@@ -13,7 +13,7 @@ import ./rules { BestOf, GameRules, Lead, Rules, SetRules }
 import ./serving { ByServer }
 import ./stakes
 
-const usual_set = SetRules { games: Race { target: 6, tie_at: 6 }, decider: :tiebreak(7) }
+const usual_set = SetRules { race: Race { target: 6, tie_at: 6 }, decider: :tiebreak(7) }
 
 // Works out the exact chances of winning a game, a set and a tennis match between players A and B.
 //
@@ -78,9 +78,9 @@ fn Options.is_live(self) -> Bool {
 }
 
 // Returns where the match stands, and who served first in it.
-fn Options.live_score(self, scoring: Rules) -> (Board, Player) {
+fn Options.live_score(self, rules: Rules) -> (Board, Player) {
   claim before notation.read_board(given, sets, points) {
-    given == scoring and sets == (@score else "0-0") and points == (@points else "0-0")
+    given == rules and sets == (@score else "0-0") and points == (@points else "0-0")
   }
 
   claim if succeeds {
@@ -88,19 +88,19 @@ fn Options.live_score(self, scoring: Rules) -> (Board, Player) {
   }
 
   claim if succeeds {
-    rulebook.is_live(scoring, result.0) and @allows_first(scoring, result.0, result.1)
+    rulebook.is_live(rules, result.0) and @allows_first(rules, result.0, result.1)
   }
 
   // A score that can be read is only refused if no first server fits the options.
   claim if fails {
     notation.read_board failed _ or any notation.read_board(_, _, _) returned board {
-      not @allows_first(scoring, board, :a) and not @allows_first(scoring, board, :b)
+      not @allows_first(rules, board, :a) and not @allows_first(rules, board, :b)
     }
   }
 
-  board = notation.read_board(scoring, @score else "0-0", @points else "0-0")
+  board = notation.read_board(rules, @score else "0-0", @points else "0-0")
   server = @serving else return (board, @first else :a)
-  first = board.first_server(scoring, server)
+  first = board.first_server(rules, server)
   if @first is some(given) and given != first {
     fail Mistake {
       message: "--serving {server.name} disagrees with --first {given.name}, "
@@ -112,54 +112,54 @@ fn Options.live_score(self, scoring: Rules) -> (Board, Player) {
 }
 
 // Whether this is the match that the command line asks about.
-spec fn Options.asks_for(self, points: ByServer, scoring: Rules) -> Bool {
-  points.a.weight(:a) == @a.part.value()
-    and points.a.total_weight() == @a.whole.value()
-    and points.b.weight(:b) == @b.part.value()
-    and points.b.total_weight() == @b.whole.value()
-    and scoring.game.points == @game_points
-    and scoring.game.lead == @game_lead
-    and scoring.set == @set
-    and scoring.final_set == (@final_set else @set)
-    and scoring.best_of == @best_of
+spec fn Options.asks_for(self, point_odds: ByServer, rules: Rules) -> Bool {
+  point_odds.a.weight(:a) == @a.part.value()
+    and point_odds.a.total_weight() == @a.whole.value()
+    and point_odds.b.weight(:b) == @b.part.value()
+    and point_odds.b.total_weight() == @b.whole.value()
+    and rules.game.points == @game_points
+    and rules.game.lead == @game_lead
+    and rules.set == @set
+    and rules.final_set == (@final_set else @set)
+    and rules.best_of == @best_of
 }
 
 // Whether this first server fits --first and --serving, or is A if neither is given.
-spec fn Options.allows_first(self, scoring: Rules, board: Board, first: Player) -> Bool {
+spec fn Options.allows_first(self, rules: Rules, board: Board, first: Player) -> Bool {
   server = @serving else return first == (@first else :a)
-  rulebook.next_server(scoring, board, first) == server and first == (@first else first)
+  rulebook.next_server(rules, board, first) == server and first == (@first else first)
 }
 
 fn main() -> u8 {
   // The forecast is for the user's match, with the real odds that its claims suppose.
-  claim before matches.forecast(points, scoring, first_server) {
-    points.is_playable() and any cli.read<Options>(_, _, _, _, _) returned options {
-      options.asks_for(points, scoring)
+  claim before matches.forecast(point_odds, rules, first_server) {
+    point_odds.is_playable() and any cli.read<Options>(_, _, _, _, _) returned options {
+      options.asks_for(point_odds, rules)
         and first_server == (options.first else :a)
         and not options.is_live()
     }
   }
 
-  claim before stakes.analyze(points, scoring, board, first_server, with_stakes) {
+  claim before stakes.analyze(point_odds, rules, board, first_server, with_stakes) {
     any cli.read<Options>(_, _, _, _, _) returned options {
-      options.asks_for(points, scoring)
+      options.asks_for(point_odds, rules)
         and options.is_live()
         and with_stakes == options.stakes
-        and Options.live_score(options, scoring) returned (board, first_server)
+        and Options.live_score(options, rules) returned (board, first_server)
     }
   }
 
   // The report is made from that forecast, and isn't written for a match that's refused.
-  claim before report.lines(points, scoring, forecast) {
-    matches.forecast(points, scoring, _) returned forecast
+  claim before report.lines(point_odds, rules, forecast) {
+    matches.forecast(point_odds, rules, _) returned forecast
   }
 
-  claim before report.live_lines(scoring, board, analysis) {
-    stakes.analyze(_, scoring, board, _, _) returned analysis
+  claim before report.live_lines(rules, board, analysis) {
+    stakes.analyze(_, rules, board, _, _) returned analysis
   }
 
-  claim before report.endless_notes(analysis, points) {
-    stakes.analyze(points, _, _, _, _) returned analysis
+  claim before report.endless_notes(analysis, point_odds) {
+    stakes.analyze(point_odds, _, _, _, _) returned analysis
   }
 
   claim before io.write_stdout(_) {
@@ -172,8 +172,9 @@ fn main() -> u8 {
 
   // A match is called endless just if its forecast failed, and the message is given that tie.
   claim (result == 1) == (matches.forecast failed _ or stakes.analyze failed _)
-  claim before report.refusal(stuck, points) {
-    matches.forecast(points, _, _) failed stuck or stakes.analyze(points, _, _, _, _) failed stuck
+  claim before report.refusal(stuck, point_odds) {
+    matches.forecast(point_odds, _, _) failed stuck
+      or stakes.analyze(point_odds, _, _, _, _) failed stuck
   }
 
   // Every command line that has no mistake gets its answer.
@@ -207,33 +208,36 @@ fn main() -> u8 {
     return report_mistake("{system.unquoted_line(flag)} was given twice")
   }
 
-  points = ByServer { a: Odds.of(:a, options.a), b: Odds.of(:b, options.b) }
-  scoring = options.rules()
-  if options.is_live() { return answer_live(options, points, scoring) }
+  point_odds = ByServer { a: Odds.of(:a, options.a), b: Odds.of(:b, options.b) }
+  rules = options.rules()
+  if options.is_live() { return answer_live(options, point_odds, rules) }
 
   first = options.first else :a
-  forecast = matches.forecast(points, scoring, first) catch stuck { return refuse(stuck, points) }
-  write_report(options, report.describe(scoring, first), report.lines(points, scoring, forecast))
+  forecast = matches.forecast(point_odds, rules, first) catch stuck {
+    return refuse(stuck, point_odds)
+  }
+
+  write_report(options, report.describe(rules, first), report.lines(point_odds, rules, forecast))
 }
 
-fn answer_live(options: Options, points: ByServer, scoring: Rules) -> u8 {
-  proved require points.is_playable()
+fn answer_live(options: Options, point_odds: ByServer, rules: Rules) -> u8 {
+  proved require point_odds.is_playable()
 
-  (board, first) = options.live_score(scoring) catch mistake {
+  (board, first) = options.live_score(rules) catch mistake {
     return report_mistake(system.unquoted_line(mistake.message))
   }
 
-  analysis = stakes.analyze(points, scoring, board, first, options.stakes) catch stuck {
-    return refuse(stuck, points)
+  analysis = stakes.analyze(point_odds, rules, board, first, options.stakes) catch stuck {
+    return refuse(stuck, point_odds)
   }
 
-  heading = report.describe(scoring, first, board)
-  figures = report.live_lines(scoring, board, analysis)
-  write_report(options, heading, figures, report.endless_notes(analysis, points))
+  heading = report.describe(rules, first, board)
+  figures = report.live_lines(rules, board, analysis)
+  write_report(options, heading, figures, report.endless_notes(analysis, point_odds))
 }
 
-fn refuse(stuck: matches.Stuck, points: ByServer) -> u8 {
-  io.report(1, "matchodds: {system.unquoted_line(report.refusal(stuck, points))}")
+fn refuse(stuck: matches.Stuck, point_odds: ByServer) -> u8 {
+  io.report(1, "matchodds: {system.unquoted_line(report.refusal(stuck, point_odds))}")
 }
 
 fn write_report(options: Options, heading: Str, figures: [report.Line], notes: Str = "") -> u8 {

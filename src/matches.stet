@@ -23,14 +23,14 @@ pub fn ByOpener.get(self, opener: Player) -> read Outcome {
 fn ByOpener.odds(self) -> ByServer { ByServer { a: @a.odds(), b: @b.odds() } }
 
 pub data Forecast {
-  games: ByServer,
+  game_odds: ByServer,
   set: ByOpener?,  // none in a one-set match, which only has a final set
   final_set: ByOpener,
   whole_match: Odds,
 }
 
 // The tie that never ends, by what each player has there. Sets count from 1.
-pub data Stuck { set_number: Size, games: Nat, tiebreak_points: Nat? }
+pub data Stuck { set_number: Size, games_each: Nat, tiebreak_points_each: Nat? }
 
 // Returns the set's first deuce from these games on, and from these points of its tiebreak.
 pub fn Stuck.in_set(
@@ -45,7 +45,11 @@ pub fn Stuck.in_set(
     none
   }
 
-  Stuck { set_number, games: games.next_tie(rules.games.tie_at), tiebreak_points }
+  Stuck {
+    set_number,
+    games_each: games.next_tie(rules.race.tie_at),
+    tiebreak_points_each: tiebreak_points,
+  }
 }
 
 // Returns who serves first in the set after one of this length.
@@ -240,83 +244,93 @@ pub fn Sets.play_during(self, a: Size, b: Size, opener: Player, current: Outcome
 }
 
 // Whether these are a set's exact chances, whoever opens it.
-pub spec fn ByOpener.follows(self, points: ByServer, games: ByServer, rules: SetRules) -> Bool {
-  rulebook.is_set(points, games, rules, :a, @a, (0, 0))
-    and rulebook.is_set(points, games, rules, :b, @b, (0, 0))
+pub spec fn ByOpener.follows(
+  self,
+  point_odds: ByServer,
+  game_odds: ByServer,
+  rules: SetRules,
+) -> Bool {
+  rulebook.is_set(point_odds, game_odds, rules, :a, @a, (0, 0))
+    and rulebook.is_set(point_odds, game_odds, rules, :b, @b, (0, 0))
 }
 
 // Returns none if the set never ends.
-pub fn solve_set(points: ByServer, games: ByServer, rules: SetRules) -> ByOpener? {
-  claim if points.is_playable() and games.is_playable() and result is some(set) {
-    set.follows(points, games, rules) and set.a.total_weight() > 0
+pub fn solve_set(point_odds: ByServer, game_odds: ByServer, rules: SetRules) -> ByOpener? {
+  claim if point_odds.is_playable() and game_odds.is_playable() and result is some(set) {
+    set.follows(point_odds, game_odds, rules) and set.a.total_weight() > 0
   }
 
-  a = try tennis.set(points, games, rules, :a)
-  b = try tennis.set(points, games, rules, :b)
+  a = try tennis.set(point_odds, game_odds, rules, :a)
+  b = try tennis.set(point_odds, game_odds, rules, :b)
   a_total = a.odds().total()
   b_total = b.odds().total()
   if a_total.compare(b_total) == 0 {
     ByOpener { a, b }
   } else {
     scaled = ByOpener { a: a.scaled(b_total), b: b.scaled(a_total) }
-    proof scaled_set_is_exact(points, games, rules, :a, a, scaled.a, b_total.value())
-    proof scaled_set_is_exact(points, games, rules, :b, b, scaled.b, a_total.value())
+    proof scaled_set_is_exact(point_odds, game_odds, rules, :a, a, scaled.a, b_total.value())
+    proof scaled_set_is_exact(point_odds, game_odds, rules, :b, b, scaled.b, a_total.value())
     scaled
   }
 }
 
 // Whether every figure is the exact one for these rules. A one-set match has only a final set.
-pub spec fn Forecast.follows(self, points: ByServer, rules: Rules, first_server: Player) -> Bool {
+pub spec fn Forecast.follows(
+  self,
+  point_odds: ByServer,
+  rules: Rules,
+  first_server: Player,
+) -> Bool {
   sets = Sets { best_of: rules.best_of, set: @set else @final_set, final_set: @final_set }
-  rulebook.are_games(points, rules.game, @games)
+  rulebook.are_games(point_odds, rules.game, @game_odds)
     and (if @set is some(set) {
-      rules.best_of > 1 and set.follows(points, @games, rules.set)
+      rules.best_of > 1 and set.follows(point_odds, @game_odds, rules.set)
     } else {
       rules.best_of == 1
     })
-    and @final_set.follows(points, @games, rules.final_set)
+    and @final_set.follows(point_odds, @game_odds, rules.final_set)
     and sets.opener_leads_to(0, 0, first_server, @whole_match)
     and @whole_match.total_weight() > 0
 }
 
 // Fails with Stuck if there's any chance of playing forever.
-pub fn forecast(points: ByServer, rules: Rules, first_server: Player) -> Forecast {
+pub fn forecast(point_odds: ByServer, rules: Rules, first_server: Player) -> Forecast {
   // The figures are exact. That includes that each game, tiebreak and set is sure to end.
-  claim if points.is_playable() and succeeds { result.follows(points, rules, first_server) }
+  claim if point_odds.is_playable() and succeeds { result.follows(point_odds, rules, first_server) }
 
   // A match that's refused is sure to reach the tie that's named, and never to get past it.
-  claim if points.is_playable() and fails Stuck(stuck) {
-    any games: ByServer {
-      rulebook.are_games(points, rules.game, games)
-        and rulebook.gets_stuck(points, games, rules, stuck, 0, 0, first_server)
+  claim if point_odds.is_playable() and fails Stuck(stuck) {
+    any game_odds: ByServer {
+      rulebook.are_games(point_odds, rules.game, game_odds)
+        and rulebook.gets_stuck(point_odds, game_odds, rules, stuck, 0, 0, first_server)
     }
   }
 
   // A match is refused just if the server always wins, or always loses, and one of its sets takes a
   // lead of two.
-  claim if points.is_playable() {
+  claim if point_odds.is_playable() {
     fails
-      == (points.is_deadlock()
+      == (point_odds.is_deadlock()
         and (rules.final_set.decider is not :deciding_game
           or (rules.best_of > 1 and rules.set.decider is not :deciding_game)))
   }
 
-  games = ByServer {
-    a: tennis.game(points, rules.game, :a),
-    b: tennis.game(points, rules.game, :b),
+  game_odds = ByServer {
+    a: tennis.game(point_odds, rules.game, :a),
+    b: tennis.game(point_odds, rules.game, :b),
   }
 
-  proof deadlock_gets_stuck(points, games, rules, first_server)
+  proof deadlock_gets_stuck(point_odds, game_odds, rules, first_server)
 
   var set: ByOpener? = none
   if rules.best_of > 1 {
-    set = solve_set(points, games, rules.set) else fail Stuck.in_set(1, rules.set)
+    set = solve_set(point_odds, game_odds, rules.set) else fail Stuck.in_set(1, rules.set)
   }
 
   // If the final set never ends, then every earlier one went to a deciding game. The players have
   // won those sets in turn, so the match is sure to get this far.
-  final_set =
-    solve_set(points, games, rules.final_set) else fail Stuck.in_set(rules.best_of, rules.final_set)
+  final_set = solve_set(point_odds, game_odds, rules.final_set)
+    else fail Stuck.in_set(rules.best_of, rules.final_set)
 
   by_first_server = if set is some(earlier) {
     Sets { best_of: rules.best_of, set: earlier, final_set }.play()
@@ -324,5 +338,5 @@ pub fn forecast(points: ByServer, rules: Rules, first_server: Player) -> Forecas
     final_set.odds()
   }
 
-  Forecast { games, set, final_set, whole_match: by_first_server.get(first_server) }
+  Forecast { game_odds, set, final_set, whole_match: by_first_server.get(first_server) }
 }

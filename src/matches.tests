@@ -1,8 +1,8 @@
 // The long figures here come from a separate calculation in exact fractions.
-import ./helpers { SetKind, a_wins, points_of, rules_of, stuck_at }
+import ./helpers { SetKind, a_wins, point_odds_of, rules_of, stuck_at }
 
 fn a_wins_match(rules: Rules, first_server: Player) -> Text {
-  forecast(points_of("0.65", "0.6"), rules, first_server).whole_match.chance(:a).percent(10)
+  forecast(point_odds_of("0.65", "0.6"), rules, first_server).whole_match.chance(:a).percent(10)
 }
 
 test "the usual formats, where it doesn't matter who serves first" {
@@ -23,31 +23,31 @@ test "with deciding games, the serve order between sets changes the answer" {
 
 test "unbeatable servers get stuck in the first set that takes a lead of two" {
   sure = each("0", "1")
-  points = points_of(sure, sure)
-  expect forecast(points, rules_of(3, "6/tb7", "6/game"), :a) fails stuck
+  point_odds = point_odds_of(sure, sure)
+  expect forecast(point_odds, rules_of(3, "6/tb7", "6/game"), :a) fails stuck
     and stuck == stuck_at(1, 6, 6)
-  expect forecast(points, rules_of(5, "6/game", "6/adv"), :a) fails stuck
+  expect forecast(point_odds, rules_of(5, "6/game", "6/adv"), :a) fails stuck
     and stuck == stuck_at(5, 5)
 }
 
 test "unbeatable servers finish if no set that's played takes a lead of two" {
-  expect a_wins(forecast(points_of("1", "1"), rules_of(3, "6/game", "6/game"), :a).whole_match)
+  expect a_wins(forecast(point_odds_of("1", "1"), rules_of(3, "6/game", "6/game"), :a).whole_match)
     == "1"
-  expect a_wins(forecast(points_of("1", "1"), rules_of(1, "6/tb7", "6/game"), :b).whole_match)
+  expect a_wins(forecast(point_odds_of("1", "1"), rules_of(1, "6/tb7", "6/game"), :b).whole_match)
     == "0"
 }
 
 test "one unbeatable server is sure to win, however good the other is" {
-  points = points_of("1", each("0", "0.5", "0.999999999999999999999999"))
+  point_odds = point_odds_of("1", each("0", "0.5", "0.999999999999999999999999"))
   rules = rules_of(3, "6/tb7", "6/adv")
-  expect a_wins(forecast(points, rules, each(Player.all)).whole_match) == "1"
+  expect a_wins(forecast(point_odds, rules, each(Player.all)).whole_match) == "1"
 }
 
 // Neither 0 nor 100, so that every match ends.
 type Percent = Int where 1 <= it <= 99
 
 fn match_odds(a: Int, b: Int, rules: Rules, first_server: Player) -> Odds {
-  forecast(points_of("{a}%", "{b}%"), rules, first_server).whole_match
+  forecast(point_odds_of("{a}%", "{b}%"), rules, first_server).whole_match
 }
 
 test "it makes no difference which player is called A" (
@@ -82,8 +82,8 @@ test "a better serve always helps in a set, and in the match unless the serve or
   first: Player,
 ) {
   rules = rules_of(3, set.text, final_set.text)
-  worse = forecast(points_of("{a}%", "{b}%"), rules, first)
-  better = forecast(points_of("{a + 1}%", "{b}%"), rules, first)
+  worse = forecast(point_odds_of("{a}%", "{b}%"), rules, first)
+  better = forecast(point_odds_of("{a + 1}%", "{b}%"), rules, first)
   expect favors_a_more(better.final_set.get(first).odds(), worse.final_set.get(first).odds())
   if better_serve_backfires(a, b, set, final_set, first) {
     expect favors_a_more(worse.whole_match, better.whole_match)

@@ -1,5 +1,6 @@
-// A game, a tiebreak, a set and a match are all races to a target. This solves one by working back
-// from the tie that decides it to the score that play starts from.
+// A game, a tiebreak and a set are each a race to a target. This solves one by working back from
+// the tie that decides it to the score that play starts from. A match is solved in matches.stet,
+// since who opens each of its sets depends on how long the last one was.
 part proofs/race, proofs/ties, proofs/deuce, proofs/long_ties
 
 import big { Nat }

@@ -15,16 +15,16 @@ pub data Line { label: Text, odds: Odds? }
 const no_figure = "endless"
 
 // Returns the report's figures, from a point up to the match.
-pub fn lines(points: ByServer, rules: Rules, forecast: Forecast) -> List<Line> {
+pub fn lines(point_odds: ByServer, rules: Rules, forecast: Forecast) -> List<Line> {
   var found = List<Line>()
   found += for_each_player(server => Line {
     label: "Wins a point that {server.label} serves",
-    odds: points.get(server),
+    odds: point_odds.get(server),
   })
 
   found += for_each_player(server => Line {
     label: "Wins a game that {server.label} serves",
-    odds: forecast.games.get(server),
+    odds: forecast.game_odds.get(server),
   })
 
   if forecast.set is some(set) {
@@ -133,28 +133,28 @@ pub fn describe(rules: Rules, first_server: Player, live_score: Board? = none) -
 }
 
 fn describe_set(rules: SetRules) -> Text {
-  race = "first to {rules.games.target.with_noun("game", "games")}"
+  race = "first to {rules.race.target.with_noun("game", "games")}"
   match rules.decider {
-    :tiebreak(points) if rules.games.tie_at == 0 => "just a tiebreak to {points}, by 2"
+    :tiebreak(points) if rules.race.tie_at == 0 => "just a tiebreak to {points}, by 2"
     :tiebreak(points) =>
-      "{race}, by 2, with a tiebreak to {points}, by 2, at {level(rules.games.tie_at)}"
+      "{race}, by 2, with a tiebreak to {points}, by 2, at {level(rules.race.tie_at)}"
     :advantage => "{race}, by 2, with no tiebreak"
     :deciding_game => "{race}, by 1"
   }
 }
 
-pub fn refusal(stuck: Stuck, points: ByServer) -> Text {
-  "this match would never end. {explain(stuck, points)}"
+pub fn refusal(stuck: Stuck, point_odds: ByServer) -> Text {
+  "this match would never end. {explain(stuck, point_odds)}"
 }
 
 // Returns a paragraph for each line of the stakes that has no figures.
-pub fn endless_notes(analysis: Analysis, points: ByServer) -> Text {
+pub fn endless_notes(analysis: Analysis, point_odds: ByServer) -> Text {
   at_stake = analysis.stakes else return ""
   var notes = ""
   for winner in Player.all {
     :endless(stuck) = at_stake.get(winner) else continue
     notes.add(
-      "\nIf {winner.label} wins this point, the match never ends. {explain(stuck, points)}\n"
+      "\nIf {winner.label} wins this point, the match never ends. {explain(stuck, point_odds)}\n"
     )
   }
 
@@ -162,15 +162,15 @@ pub fn endless_notes(analysis: Analysis, points: ByServer) -> Text {
 }
 
 // Says which tie never ends, and why.
-fn explain(stuck: Stuck, points: ByServer) -> Text {
-  games = level(stuck.games)
-  place = if stuck.tiebreak_points is some(each_has) {
+fn explain(stuck: Stuck, point_odds: ByServer) -> Text {
+  games = level(stuck.games_each)
+  place = if stuck.tiebreak_points_each is some(each_has) {
     "{games} in games, in the tiebreak, from {level(each_has)} in points"
   } else {
     "{games} in games, with no tiebreak"
   }
 
-  verb = if points.a.b.is_zero() { "win" } else { "lose" }
+  verb = if point_odds.a.b.is_zero() { "win" } else { "lose" }
   "Play gets stuck in set {stuck.set_number}, at {place}. "
     + "Both players {verb} every point that they serve, so neither can ever lead by two."
 }

@@ -10,84 +10,94 @@ import ./scoring { Finish, Scoring, Tiebreak }
 import ./serving { ByServer, Rotation, Serving }
 
 // One player serves every point of a game.
-pub spec fn game(points: ByServer, rules: GameRules, server: Player, from: (Int, Int)) -> Scoring {
+pub spec fn game(
+  point_odds: ByServer,
+  rules: GameRules,
+  server: Player,
+  from: (Int, Int),
+) -> Scoring {
   Scoring {
     target: rules.points,
     lead: rules.lead,
-    serving: Serving { first: server, rotation: :same_server, contests: points },
+    serving: Serving { first: server, rotation: :same_server, contests: point_odds },
     from,
   }
 }
 
 // Whether these are the exact odds of a game on each player's serve.
-pub spec fn are_games(points: ByServer, rules: GameRules, games: ByServer) -> Bool {
-  game(points, rules, :a, (0, 0)).gives_odds(games.a)
-    and game(points, rules, :b, (0, 0)).gives_odds(games.b)
+pub spec fn are_games(point_odds: ByServer, rules: GameRules, game_odds: ByServer) -> Bool {
+  game(point_odds, rules, :a, (0, 0)).gives_odds(game_odds.a)
+    and game(point_odds, rules, :b, (0, 0)).gives_odds(game_odds.b)
 }
 
 // A tiebreak takes a lead of two, and serve changes after its first point and then every two.
-pub spec fn tiebreak(points: ByServer, target: Int, first: Player, from: (Int, Int)) -> Scoring {
+pub spec fn tiebreak(
+  point_odds: ByServer,
+  target: Int,
+  first: Player,
+  from: (Int, Int),
+) -> Scoring {
   Scoring {
     target,
     lead: 2,
-    serving: Serving { first, rotation: :tiebreak, contests: points },
+    serving: Serving { first, rotation: :tiebreak, contests: point_odds },
     from,
   }
 }
 
 // The games of a set, without its tiebreak. The server alternates by game.
 pub spec fn games_of_set(
-  games: ByServer,
+  game_odds: ByServer,
   rules: SetRules,
   opener: Player,
   from: (Int, Int),
 ) -> Scoring {
   Scoring {
-    target: rules.games.target,
+    target: rules.race.target,
     lead: if rules.decider is :deciding_game { 1 } else { 2 },
-    serving: Serving { first: opener, rotation: :alternate, contests: games },
+    serving: Serving { first: opener, rotation: :alternate, contests: game_odds },
     from,
   }
 }
 
 // Whoever would have served the next game serves first in the tiebreak.
 pub spec fn tiebreak_server(rules: SetRules, opener: Player) -> Player {
-  Rotation.alternate.umpires_server(opener, 2 * rules.games.tie_at)
+  Rotation.alternate.umpires_server(opener, 2 * rules.race.tie_at)
 }
 
 // Whether these are the exact chances of a set, given those of a point and a game.
 pub spec fn is_set(
-  points: ByServer,
-  games: ByServer,
+  point_odds: ByServer,
+  game_odds: ByServer,
   rules: SetRules,
   opener: Player,
   outcome: Outcome,
   from: (Int, Int),
 ) -> Bool {
-  set = games_of_set(games, rules, opener, from)
+  set = games_of_set(game_odds, rules, opener, from)
   :tiebreak(target) = rules.decider else return set.gives(outcome)
   any odds: Odds {
-    tiebreak(points, target, tiebreak_server(rules, opener), (0, 0)).gives_odds(odds)
-      and Scoring { ..set, tiebreak: Tiebreak { at: rules.games.tie_at, odds } }.gives(outcome)
+    tiebreak(point_odds, target, tiebreak_server(rules, opener), (0, 0)).gives_odds(odds)
+      and Scoring { ..set, tiebreak: Tiebreak { at: rules.race.tie_at, odds } }.gives(outcome)
   }
 }
 
 // Whether a set is sure to reach this tie, and never to end.
 pub spec fn sticks_at(
-  points: ByServer,
-  games: ByServer,
+  point_odds: ByServer,
+  game_odds: ByServer,
   rules: SetRules,
   opener: Player,
   stuck: Stuck,
   from: (Int, Int),
 ) -> Bool {
-  set = games_of_set(games, rules, opener, from)
-  :tiebreak(target) =
-    rules.decider else return stuck.tiebreak_points is none and set.sticks_at(stuck.games.value())
-  stuck.games.value() == rules.games.tie_at
-    and set.is_sure_to_reach(stuck.games.value())
-    and stuck.tiebreak_points is some(tie)
-    and tiebreak(points, target, tiebreak_server(rules, opener), (0, 0)).sticks_at(tie.value())
+  set = games_of_set(game_odds, rules, opener, from)
+  :tiebreak(target) = rules.decider
+    else return stuck.tiebreak_points_each is none and set.sticks_at(stuck.games_each.value())
+  stuck.games_each.value() == rules.race.tie_at
+    and set.is_sure_to_reach(stuck.games_each.value())
+    and stuck.tiebreak_points_each is some(tie)
+    and tiebreak(point_odds, target, tiebreak_server(rules, opener), (0, 0)).sticks_at(tie.value())
 }
 
 // The final set is the last one that could be played.
@@ -97,8 +107,8 @@ pub spec fn set_after(rules: Rules, earlier: Int) -> SetRules {
 
 // Whether a match at `a`-`b` in sets is sure to go on to the set that's named, and to stick there.
 pub spec fn gets_stuck(
-  points: ByServer,
-  games: ByServer,
+  point_odds: ByServer,
+  game_odds: ByServer,
   rules: Rules,
   stuck: Stuck,
   a: Int,
@@ -109,15 +119,17 @@ pub spec fn gets_stuck(
 
   if 2 * max(a, b) > rules.best_of or a + b >= stuck.set_number { return false }
   set = set_after(rules, a + b)
-  if a + b + 1 == stuck.set_number { return sticks_at(points, games, set, opener, stuck, (0, 0)) }
+  if a + b + 1 == stuck.set_number {
+    return sticks_at(point_odds, game_odds, set, opener, stuck, (0, 0))
+  }
 
   // This set is sure to end one way, with no tiebreak, and the match goes on from there.
   set.decider is not :tiebreak(_) and any winner: Player {
     any length: Parity {
-      games_of_set(games, set, opener, (0, 0)).is_sure_to_give(winner, length)
+      games_of_set(game_odds, set, opener, (0, 0)).is_sure_to_give(winner, length)
         and gets_stuck(
-          points,
-          games,
+          point_odds,
+          game_odds,
           rules,
           stuck,
           if winner == :a { a + 1 } else { a },
@@ -130,7 +142,7 @@ pub spec fn gets_stuck(
 
 // Whether a match at `a`-`b` in sets is sure to end, with this champion.
 pub spec fn is_sure_to_win(
-  games: ByServer,
+  game_odds: ByServer,
   rules: Rules,
   champion: Player,
   a: Int,
@@ -143,9 +155,9 @@ pub spec fn is_sure_to_win(
   set = set_after(rules, a + b)
   set.decider is not :tiebreak(_) and any winner: Player {
     any length: Parity {
-      games_of_set(games, set, opener, (0, 0)).is_sure_to_give(winner, length)
+      games_of_set(game_odds, set, opener, (0, 0)).is_sure_to_give(winner, length)
         and is_sure_to_win(
-          games,
+          game_odds,
           rules,
           champion,
           if winner == :a { a + 1 } else { a },
@@ -158,9 +170,9 @@ pub spec fn is_sure_to_win(
 
 pub spec fn set_finish(rules: SetRules) -> Finish {
   Finish {
-    target: rules.games.target,
+    target: rules.race.target,
     lead: if rules.decider is :deciding_game { 1 } else { 2 },
-    tiebreak_at: if rules.decider is :tiebreak(_) { rules.games.tie_at } else { none },
+    tiebreak_at: if rules.decider is :tiebreak(_) { rules.race.tie_at } else { none },
   }
 }
 
@@ -188,7 +200,7 @@ pub spec fn can_be_in_set(rules: Rules, finished: [Score], games: Score) -> Bool
 pub spec fn tiebreak_target(rules: Rules, board: Board) -> Int? {
   set = set_after(rules, board.finished.size)
   :tiebreak(target) = set.decider else return none
-  if board.games.value() == (set.games.tie_at, set.games.tie_at) { target } else { none }
+  if board.games.value() == (set.race.tie_at, set.race.tie_at) { target } else { none }
 }
 
 // The finish of the game or the tiebreak that's being played.
@@ -250,8 +262,8 @@ pub spec fn next_server(rules: Rules, board: Board, first_server: Player) -> Pla
 // Whether the current set is sure to end this way, if a game that's under way goes as a new one
 // would.
 pub spec fn is_sure_to_finish(
-  points: ByServer,
-  games: ByServer,
+  point_odds: ByServer,
+  game_odds: ByServer,
   rules: Rules,
   board: Board,
   opener: Player,
@@ -260,14 +272,14 @@ pub spec fn is_sure_to_finish(
 ) -> Bool {
   set = set_after(rules, board.finished.size)
   if tiebreak_target(rules, board) is some(target) {
-    rest = tiebreak(points, target, tiebreak_server(set, opener), board.points.value())
+    rest = tiebreak(point_odds, target, tiebreak_server(set, opener), board.points.value())
     return length == :odd
       and (rest.is_sure_to_give(winner, :even) or rest.is_sure_to_give(winner, :odd))
   }
 
-  rest = games_of_set(games, set, opener, board.games.value())
+  rest = games_of_set(game_odds, set, opener, board.games.value())
   if set.decider is :tiebreak(_) {
-    rest.is_sure(:won(winner, length), 2 * set.games.tie_at)
+    rest.is_sure(:won(winner, length), 2 * set.race.tie_at)
   } else {
     rest.is_sure_to_give(winner, length)
   }
@@ -275,8 +287,8 @@ pub spec fn is_sure_to_finish(
 
 // Whether it's sure to stick at this tie, on the same condition.
 pub spec fn current_set_sticks(
-  points: ByServer,
-  games: ByServer,
+  point_odds: ByServer,
+  game_odds: ByServer,
   rules: Rules,
   board: Board,
   opener: Player,
@@ -285,16 +297,16 @@ pub spec fn current_set_sticks(
   set = set_after(rules, board.finished.size)
   if stuck.set_number != board.finished.size + 1 { return false }
   target = tiebreak_target(rules, board)
-    else return sticks_at(points, games, set, opener, stuck, board.games.value())
-  stuck.games.value() == set.games.tie_at
-    and stuck.tiebreak_points is some(tie)
-    and tiebreak(points, target, tiebreak_server(set, opener), board.points.value())
+    else return sticks_at(point_odds, game_odds, set, opener, stuck, board.games.value())
+  stuck.games_each.value() == set.race.tie_at
+    and stuck.tiebreak_points_each is some(tie)
+    and tiebreak(point_odds, target, tiebreak_server(set, opener), board.points.value())
       .sticks_at(tie.value())
 }
 
 // The game or the tiebreak that's being played, from its points.
 pub spec fn current_game(
-  points: ByServer,
+  point_odds: ByServer,
   rules: Rules,
   board: Board,
   first_server: Player,
@@ -302,27 +314,27 @@ pub spec fn current_game(
   if tiebreak_target(rules, board) is some(target) {
     set = set_after(rules, board.finished.size)
     tiebreak(
-      points,
+      point_odds,
       target,
       tiebreak_server(set, current_opener(board, first_server)),
       board.points.value(),
     )
   } else {
-    game(points, rules.game, next_server(rules, board, first_server), board.points.value())
+    game(point_odds, rules.game, next_server(rules, board, first_server), board.points.value())
   }
 }
 
 // Whether these are the current game's exact odds, and it's sure to go as a new one would.
 pub spec fn goes_as_new(
-  points: ByServer,
-  games: ByServer,
+  point_odds: ByServer,
+  game_odds: ByServer,
   rules: Rules,
   board: Board,
   first_server: Player,
   odds: Odds,
 ) -> Bool {
-  new_game = if next_server(rules, board, first_server) == :a { games.a } else { games.b }
-  current_game(points, rules, board, first_server).gives_odds(odds)
+  new_game = if next_server(rules, board, first_server) == :a { game_odds.a } else { game_odds.b }
+  current_game(point_odds, rules, board, first_server).gives_odds(odds)
     and ((odds.is_all_for(:a) and new_game.is_all_for(:a))
       or (odds.is_all_for(:b) and new_game.is_all_for(:b)))
 }
@@ -335,37 +347,39 @@ pub spec fn sets_after(board: Board, winner: Player) -> (Int, Int) {
 
 // Whether a match is sure to go on from this board to the tie that's named, and to stick there.
 pub spec fn gets_stuck_from(
-  points: ByServer,
-  games: ByServer,
+  point_odds: ByServer,
+  game_odds: ByServer,
   rules: Rules,
   board: Board,
   first_server: Player,
   stuck: Stuck,
 ) -> Bool {
   opener = current_opener(board, first_server)
-  (tiebreak_target(rules, board) is not none
-      or any odds: Odds { goes_as_new(points, games, rules, board, first_server, odds) })
-    and (current_set_sticks(points, games, rules, board, opener, stuck) or any winner: Player {
-      any length: Parity {
-        (a, b) = sets_after(board, winner)
-        next = if length == :even { opener } else { opener.other() }
-        is_sure_to_finish(points, games, rules, board, opener, winner, length)
-          and gets_stuck(points, games, rules, stuck, a, b, next)
-      }
-    })
+  (tiebreak_target(rules, board) is not none or any odds: Odds {
+    goes_as_new(point_odds, game_odds, rules, board, first_server, odds)
+  })
+    and (current_set_sticks(point_odds, game_odds, rules, board, opener, stuck)
+      or any winner: Player {
+        any length: Parity {
+          (a, b) = sets_after(board, winner)
+          next = if length == :even { opener } else { opener.other() }
+          is_sure_to_finish(point_odds, game_odds, rules, board, opener, winner, length)
+            and gets_stuck(point_odds, game_odds, rules, stuck, a, b, next)
+        }
+      })
 }
 
 // Whether these are the exact chances of a set from the end of a game, which may have finished it.
 pub spec fn is_rest_of_set(
-  points: ByServer,
-  games: ByServer,
+  point_odds: ByServer,
+  game_odds: ByServer,
   rules: SetRules,
   opener: Player,
   outcome: Outcome,
   from: (Int, Int),
 ) -> Bool {
   if not set_finish(rules).can_end_at(from) {
-    return is_set(points, games, rules, opener, outcome, from)
+    return is_set(point_odds, game_odds, rules, opener, outcome, from)
   }
 
   winner: Player = if from.0 > from.1 { :a } else { :b }
@@ -375,8 +389,8 @@ pub spec fn is_rest_of_set(
 
 // Whether these are the exact chances of the current set, given the odds of its current game.
 pub spec fn is_current_set(
-  points: ByServer,
-  games: ByServer,
+  point_odds: ByServer,
+  game_odds: ByServer,
   rules: Rules,
   board: Board,
   opener: Player,
@@ -387,8 +401,8 @@ pub spec fn is_current_set(
   (a, b) = board.games.value()
   any won_by_a: Outcome {
     any won_by_b: Outcome {
-      is_rest_of_set(points, games, set, opener, won_by_a, (a + 1, b))
-        and is_rest_of_set(points, games, set, opener, won_by_b, (a, b + 1))
+      is_rest_of_set(point_odds, game_odds, set, opener, won_by_a, (a + 1, b))
+        and is_rest_of_set(point_odds, game_odds, set, opener, won_by_b, (a, b + 1))
         and outcome.is_average(this_game, won_by_a, won_by_b)
     }
   }
@@ -403,8 +417,8 @@ pub spec fn adds_up_to(outcome: Outcome, odds: Odds) -> Bool {
 
 // Whether these are the exact odds of the match, given the chances of its current set.
 pub spec fn is_current_match(
-  points: ByServer,
-  games: ByServer,
+  point_odds: ByServer,
+  game_odds: ByServer,
   rules: Rules,
   board: Board,
   opener: Player,
@@ -415,8 +429,8 @@ pub spec fn is_current_match(
   (a, b) = (sets_won(board.finished, :a), sets_won(board.finished, :b))
   odds.total_weight() > 0 and any sets: Sets {
     sets.best_of == rules.best_of
-      and sets.set.follows(points, games, rules.set)
-      and sets.final_set.follows(points, games, rules.final_set)
+      and sets.set.follows(point_odds, game_odds, rules.set)
+      and sets.final_set.follows(point_odds, game_odds, rules.final_set)
       and sets.set_leads_to(a, b, opener, this_set, odds)
   }
 }

@@ -8,8 +8,8 @@ pub data GameRules { points: Count, lead: Lead }
 pub type Decider = tiebreak(points: Count) | advantage | deciding_game
 
 // Only a tiebreak can be put off. Any other set's tie comes one game short of its target.
-pub data SetRules { games: Race, decider: Decider }
-  where decider is :tiebreak(_) or games.tie_at == games.target - 1
+pub data SetRules { race: Race, decider: Decider }
+  where decider is :tiebreak(_) or race.tie_at == race.target - 1
 
 pub type BestOf = Count where it % 2 == 1, "must be odd"
 
@@ -24,10 +24,10 @@ pub fn Rules.of_set(self, earlier: Size) -> SetRules {
 pub SetRules is Shown {
   fn text(self) -> Text {
     match @decider {
-      :tiebreak(points) if @games.tie_at == 0 => "tb{points}"
-      :tiebreak(points) => "{@games.target}/tb{points}@{@games.tie_at}"
-      :advantage => "{@games.target}/adv"
-      :deciding_game => "{@games.target}/game"
+      :tiebreak(points) if @race.tie_at == 0 => "tb{points}"
+      :tiebreak(points) => "{@race.target}/tb{points}@{@race.tie_at}"
+      :advantage => "{@race.target}/adv"
+      :deciding_game => "{@race.target}/game"
     }
   }
 }
@@ -41,15 +41,15 @@ pub SetRules is FromText {
 // Reads GAMES/tbPOINTS, GAMES/tbPOINTS@TIE, GAMES/adv, GAMES/game or tbPOINTS.
 pub fn parse_set(text: Str) -> SetRules? {
   (before, some(ending)) = text.cut('/')
-    else return SetRules { games: Race.to(1), decider: try parse_tiebreak(text) }
+    else return SetRules { race: Race.to(1), decider: try parse_tiebreak(text) }
 
   target = try Count.of(try parse_size(before))
   if ending == "adv" {
-    return SetRules { games: Race.to(target), decider: :advantage }
+    return SetRules { race: Race.to(target), decider: :advantage }
   }
 
   if ending == "game" {
-    return SetRules { games: Race.to(target), decider: :deciding_game }
+    return SetRules { race: Race.to(target), decider: :deciding_game }
   }
 
   (tiebreak, at) = ending.cut('@')
@@ -57,7 +57,7 @@ pub fn parse_set(text: Str) -> SetRules? {
 
   // A set could pass an earlier tie by, and the rules wouldn't say what decides it then.
   if tie_at < target - 1 { return none }
-  SetRules { games: Race { target, tie_at }, decider: try parse_tiebreak(tiebreak) }
+  SetRules { race: Race { target, tie_at }, decider: try parse_tiebreak(tiebreak) }
 }
 
 fn parse_tiebreak(text: Str) -> Decider? {

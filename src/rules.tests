@@ -1,7 +1,7 @@
 import ./helpers { every_text }
 
 fn expected_set(target: Count, tie_at: Size, decider: Decider) -> SetRules {
-  SetRules { games: Race { target, tie_at }, decider }
+  SetRules { race: Race { target, tie_at }, decider }
 }
 
 test "each form of a set's rules is read" {

@@ -90,18 +90,18 @@ pub spec fn Scoring.weight(self, standing: Standing, a: Int, b: Int, limit: Int)
 }
 
 // However long play goes on, those chances add up to 1.
-pub proof fn no_chance_is_lost(rules: Scoring, a: Int, b: Int, limit: Int) {
-  claim rules.total(a + b, limit)
-    == rules.weight(:open, a, b, limit)
-      + rules.weight(:won(:a, :even), a, b, limit)
-      + rules.weight(:won(:a, :odd), a, b, limit)
-      + rules.weight(:won(:b, :even), a, b, limit)
-      + rules.weight(:won(:b, :odd), a, b, limit)
+pub proof fn no_chance_is_lost(scoring: Scoring, a: Int, b: Int, limit: Int) {
+  claim scoring.total(a + b, limit)
+    == scoring.weight(:open, a, b, limit)
+      + scoring.weight(:won(:a, :even), a, b, limit)
+      + scoring.weight(:won(:a, :odd), a, b, limit)
+      + scoring.weight(:won(:b, :even), a, b, limit)
+      + scoring.weight(:won(:b, :odd), a, b, limit)
   decreases limit - a - b
 
   if a + b < limit {
-    no_chance_is_lost(rules, a + 1, b, limit)
-    no_chance_is_lost(rules, a, b + 1, limit)
+    no_chance_is_lost(scoring, a + 1, b, limit)
+    no_chance_is_lost(scoring, a, b + 1, limit)
   }
 }
 

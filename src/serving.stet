@@ -43,7 +43,8 @@ pub fn Rotation.server(self, first: Player, played: Played) -> Player {
   if is_first { first } else { first.other() }
 }
 
-// The odds of a contest if A serves it, or serves first in it, and if B does.
+// The odds of a contest if A serves it, or serves first in it, and if B does. Those of a point
+// are called `point_odds`, and those of a game `game_odds`.
 pub data ByServer { a: Odds, b: Odds }
 
 pub fn ByServer.get(self, server: Player) -> read Odds {

@@ -23,59 +23,59 @@ pub data Analysis { forecast: Forecast, stakes: Stakes? }
 
 // Fails with Stuck if there's any chance of playing forever from this score.
 pub fn analyze(
-  points: ByServer,
+  point_odds: ByServer,
   rules: Rules,
   board: Board,
   first_server: Player,
   with_stakes: Bool,
 ) -> Analysis {
-  proved require points.is_playable() and rulebook.is_live(rules, board)
+  proved require point_odds.is_playable() and rulebook.is_live(rules, board)
 
   // With the stakes or without, the forecast or the refusal is the one from this score. So a point
   // that's only supposed never gets a match refused.
   claim if succeeds {
-    live.forecast(points, rules, board, first_server) returned result.forecast
+    live.forecast(point_odds, rules, board, first_server) returned result.forecast
   }
 
   claim if fails Stuck(stuck) {
-    live.forecast(points, rules, board, first_server) failed stuck
+    live.forecast(point_odds, rules, board, first_server) failed stuck
   }
 
   // The stakes are worked out just if they're asked for, and each goes with its own player.
   claim if not with_stakes { live.forecast.calls.size <= 1 }
   claim if succeeds { (result.stakes is not none) == with_stakes }
   claim if succeeds and result.stakes is some(found) {
-    prospect(points, rules, board, first_server, :a) returned found.a
-      and prospect(points, rules, board, first_server, :b) returned found.b
+    prospect(point_odds, rules, board, first_server, :a) returned found.a
+      and prospect(point_odds, rules, board, first_server, :b) returned found.b
   }
 
-  forecast = live.forecast(points, rules, board, first_server)
+  forecast = live.forecast(point_odds, rules, board, first_server)
   if not with_stakes { return Analysis { forecast, stakes: none } }
-  a = prospect(points, rules, board, first_server, :a)
-  b = prospect(points, rules, board, first_server, :b)
+  a = prospect(point_odds, rules, board, first_server, :a)
+  b = prospect(point_odds, rules, board, first_server, :b)
   Analysis { forecast, stakes: Stakes { a, b } }
 }
 
 // Asks again, from the score once this player has won the next point.
 fn prospect(
-  points: ByServer,
+  point_odds: ByServer,
   rules: Rules,
   board: Board,
   first_server: Player,
   winner: Player,
 ) -> Prospect {
-  proved require points.is_playable() and rulebook.is_live(rules, board)
+  proved require point_odds.is_playable() and rulebook.is_live(rules, board)
 
   // It's the answer from the rulebook's next score, unless the point wins the match.
   claim any Board.after_point(_, _, _) returned after {
     rulebook.is_after_point(rules, board, winner, after)
       and if after is some(next) {
         match result {
-          :ends(odds) => any live.forecast(given, scoring, from, first) returned again {
-            (given, scoring, from, first) == (points, rules, next, first_server)
+          :ends(odds) => any live.forecast(given_odds, given_rules, from, first) returned again {
+            (given_odds, given_rules, from, first) == (point_odds, rules, next, first_server)
               and odds == again.whole_match
           }
-          :endless(stuck) => live.forecast(points, rules, next, first_server) failed stuck
+          :endless(stuck) => live.forecast(point_odds, rules, next, first_server) failed stuck
         }
       } else {
         result is :ends(odds) and odds.is_all_for(winner)
@@ -83,9 +83,12 @@ fn prospect(
   }
 
   // A line only goes without figures between servers who always win, or always lose.
-  claim if result is :endless(_) { points.is_deadlock() }
+  claim if result is :endless(_) { point_odds.is_deadlock() }
 
   next = board.after_point(rules, winner) else return :ends(live.sure_win(winner))
-  forecast = live.forecast(points, rules, next, first_server) catch stuck { return :endless(stuck) }
+  forecast = live.forecast(point_odds, rules, next, first_server) catch stuck {
+    return :endless(stuck)
+  }
+
   :ends(forecast.whole_match)
 }

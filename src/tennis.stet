@@ -7,20 +7,25 @@ import ./score { Score, love_all }
 import ./serving { ByServer, Serving }
 
 // Returns the odds of a game that this player serves.
-pub fn game(points: ByServer, rules: GameRules, server: Player, from: Score = love_all) -> Odds {
-  claim if points.is_playable() {
-    rulebook.game(points, rules, server, from.value()).gives_odds(result)
+pub fn game(
+  point_odds: ByServer,
+  rules: GameRules,
+  server: Player,
+  from: Score = love_all,
+) -> Odds {
+  claim if point_odds.is_playable() {
+    rulebook.game(point_odds, rules, server, from.value()).gives_odds(result)
   }
 
   // A player has some chance in a game just if they have some in each of its points.
   claim every player: Player {
-    (result.weight(player) > 0) == (points.get(server).weight(player) > 0)
+    (result.weight(player) > 0) == (point_odds.get(server).weight(player) > 0)
   }
 
   race = Race.to(rules.points)
-  serving = Serving { first: server, rotation: :same_server, contests: points }
+  serving = Serving { first: server, rotation: :same_server, contests: point_odds }
   if rules.lead == 1 {
-    return race.play_with_decider(serving, points.get(server), from).odds()
+    return race.play_with_decider(serving, point_odds.get(server), from).odds()
   }
 
   outcome =
@@ -29,13 +34,18 @@ pub fn game(points: ByServer, rules: GameRules, server: Player, from: Score = lo
 }
 
 // Returns the odds of a tiebreak that this player serves first in, or none if its deuce is endless.
-pub fn tiebreak(points: ByServer, target: Count, first: Player, from: Score = love_all) -> Odds? {
-  claim if points.is_playable() { (result is none) == points.is_deadlock() }
-  claim if points.is_playable() and result is some(odds) {
-    rulebook.tiebreak(points, target, first, from.value()).gives_odds(odds)
+pub fn tiebreak(
+  point_odds: ByServer,
+  target: Count,
+  first: Player,
+  from: Score = love_all,
+) -> Odds? {
+  claim if point_odds.is_playable() { (result is none) == point_odds.is_deadlock() }
+  claim if point_odds.is_playable() and result is some(odds) {
+    rulebook.tiebreak(point_odds, target, first, from.value()).gives_odds(odds)
   }
 
-  serving = Serving { first, rotation: :tiebreak, contests: points }
+  serving = Serving { first, rotation: :tiebreak, contests: point_odds }
   (try Race.to(target).play_with_deuce(serving, from)).odds()
 }
 
@@ -44,30 +54,30 @@ pub fn tiebreak(points: ByServer, target: Count, first: Player, from: Score = lo
 // A tie only never ends if the server is sure to win every point, or to lose every one. From 0-0,
 // the score is then level after each pair of games or points, so the set is sure to reach that tie.
 pub fn set(
-  points: ByServer,
-  games: ByServer,
+  point_odds: ByServer,
+  game_odds: ByServer,
   rules: SetRules,
   opener: Player,
   from: Score = love_all,
 ) -> Outcome? {
-  claim if points.is_playable()
-      and games.is_playable()
-      and games.is_deadlock() == points.is_deadlock() {
-    (result is none) == (points.is_deadlock() and rules.decider is not :deciding_game)
+  claim if point_odds.is_playable()
+      and game_odds.is_playable()
+      and game_odds.is_deadlock() == point_odds.is_deadlock() {
+    (result is none) == (point_odds.is_deadlock() and rules.decider is not :deciding_game)
   }
 
-  claim if points.is_playable() and games.is_playable() and result is some(outcome) {
-    rulebook.is_set(points, games, rules, opener, outcome, from.value())
+  claim if point_odds.is_playable() and game_odds.is_playable() and result is some(outcome) {
+    rulebook.is_set(point_odds, game_odds, rules, opener, outcome, from.value())
   }
 
-  serving = Serving { first: opener, rotation: :alternate, contests: games }
+  serving = Serving { first: opener, rotation: :alternate, contests: game_odds }
 
   // The tie comes after an even number of games, so it's the opener's turn to serve. A tiebreak
   // counts as one game, and so whoever serves first in it receives first in the next set.
   match rules.decider {
-    :advantage => rules.games.play_with_deuce(serving, from)
-    :deciding_game => rules.games.play_with_decider(serving, games.get(opener), from)
+    :advantage => rules.race.play_with_deuce(serving, from)
+    :deciding_game => rules.race.play_with_decider(serving, game_odds.get(opener), from)
     :tiebreak(target) =>
-      rules.games.play_with_decider(serving, try tiebreak(points, target, opener), from)
+      rules.race.play_with_decider(serving, try tiebreak(point_odds, target, opener), from)
   }
 }

@@ -1,29 +1,29 @@
 // The long figures here come from a separate calculation in exact fractions.
-import ./helpers { a_wins, points_of, set_of }
+import ./helpers { a_wins, point_odds_of, set_of }
 
 const usual_game = GameRules { points: 4, lead: 2 }
 
 test "a game depends only on its server's chance" {
-  expect a_wins(game(points_of("0.6", "0.7"), usual_game, :a)) == "29889/40625"
-  expect a_wins(game(points_of("0.6", "0.7"), usual_game, :b)) == "8991/90625"
-  expect a_wins(game(points_of("1", "1"), usual_game, :a)) == "1"
-  expect a_wins(game(points_of("0", "0"), usual_game, :a)) == "0"
+  expect a_wins(game(point_odds_of("0.6", "0.7"), usual_game, :a)) == "29889/40625"
+  expect a_wins(game(point_odds_of("0.6", "0.7"), usual_game, :b)) == "8991/90625"
+  expect a_wins(game(point_odds_of("1", "1"), usual_game, :a)) == "1"
+  expect a_wins(game(point_odds_of("0", "0"), usual_game, :a)) == "0"
 }
 
 test "with a lead of one, a single point decides deuce" {
-  expect a_wins(game(points_of("0.6", "0.7"), GameRules { points: 4, lead: 1 }, :a))
+  expect a_wins(game(point_odds_of("0.6", "0.7"), GameRules { points: 4, lead: 1 }, :a))
     == "11097/15625"
-  expect a_wins(game(points_of("0.6", "0.7"), GameRules { points: 1, lead: 1 }, :b)) == "3/10"
+  expect a_wins(game(point_odds_of("0.6", "0.7"), GameRules { points: 1, lead: 1 }, :b)) == "3/10"
 }
 
 test "a tiebreak's odds don't depend on who serves first" {
-  expect tiebreak(points_of("2/3", "1/2"), 7, each(Player.all)).map(a_wins) == "52501/69984"
+  expect tiebreak(point_odds_of("2/3", "1/2"), 7, each(Player.all)).map(a_wins) == "52501/69984"
 }
 
 fn play_set(a: Str, b: Str, rules: Str, opener: Player) -> Outcome? {
-  points = points_of(a, b)
-  games = ByServer { a: game(points, usual_game, :a), b: game(points, usual_game, :b) }
-  set(points, games, set_of(rules), opener)
+  point_odds = point_odds_of(a, b)
+  game_odds = ByServer { a: game(point_odds, usual_game, :a), b: game(point_odds, usual_game, :b) }
+  set(point_odds, game_odds, set_of(rules), opener)
 }
 
 fn a_wins_set(rules: Str, opener: Player) -> Text? {
@@ -57,26 +57,26 @@ test "a set never ends if the server always wins, or always loses, and it takes 
 
 test "a game from a score" {
   // From deuce the server wins at odds of 3 * 3 to 2 * 2.
-  points = points_of("0.6", "0.7")
-  expect a_wins(game(points, usual_game, :a, Score.of(3, 3))) == "9/13"
-  expect a_wins(game(points, usual_game, :a, Score.of(2, 3))) == "27/65"
-  expect a_wins(game(points, usual_game, :a, Score.of(4, 3))) == "57/65"
-  expect a_wins(game(points, GameRules { points: 4, lead: 1 }, :a, Score.of(2, 3))) == "9/25"
+  point_odds = point_odds_of("0.6", "0.7")
+  expect a_wins(game(point_odds, usual_game, :a, Score.of(3, 3))) == "9/13"
+  expect a_wins(game(point_odds, usual_game, :a, Score.of(2, 3))) == "27/65"
+  expect a_wins(game(point_odds, usual_game, :a, Score.of(4, 3))) == "57/65"
+  expect a_wins(game(point_odds, GameRules { points: 4, lead: 1 }, :a, Score.of(2, 3))) == "9/25"
 }
 
 test "deep in a tiebreak, only the lead and the server matter" {
   // From deuce A wins 2/3 of the time. A serves the point after 8-7, and B the one after 9-8.
-  points = points_of("2/3", "1/2")
+  point_odds = point_odds_of("2/3", "1/2")
   extra = each(0, 2, 1 << 55)
-  expect tiebreak(points, 7, :a, Score.of(7 + extra, 7 + extra)).map(a_wins) == "2/3"
-  expect tiebreak(points, 7, :a, Score.of(8 + extra, 7 + extra)).map(a_wins) == "8/9"
-  expect tiebreak(points, 7, :a, Score.of(7 + extra, 8 + extra)).map(a_wins) == "4/9"
-  expect tiebreak(points, 7, :a, Score.of(9 + extra, 8 + extra)).map(a_wins) == "5/6"
+  expect tiebreak(point_odds, 7, :a, Score.of(7 + extra, 7 + extra)).map(a_wins) == "2/3"
+  expect tiebreak(point_odds, 7, :a, Score.of(8 + extra, 7 + extra)).map(a_wins) == "8/9"
+  expect tiebreak(point_odds, 7, :a, Score.of(7 + extra, 8 + extra)).map(a_wins) == "4/9"
+  expect tiebreak(point_odds, 7, :a, Score.of(9 + extra, 8 + extra)).map(a_wins) == "5/6"
 }
 
 test "a set from a score" {
   // The games have the odds of a point, and B serves at 5-4. A wins either kind of tie at 2 to 1.
-  points = points_of("2/3", "1/2")
-  outcome = set(points, points, set_of(each("6/adv", "6/game")), :a, Score.of(5, 4))
+  point_odds = point_odds_of("2/3", "1/2")
+  outcome = set(point_odds, point_odds, set_of(each("6/adv", "6/game")), :a, Score.of(5, 4))
   expect outcome.map(found => a_wins(found.odds())) == "5/6"
 }

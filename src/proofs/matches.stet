@@ -9,18 +9,18 @@ spec fn is_multiple(scaled: Outcome, outcome: Outcome, factor: Int) -> Bool {
     and scaled.weight(:b, :odd) == outcome.weight(:b, :odd) * factor
 }
 
-proof fn scaled_is_exact(rules: Scoring, outcome: Outcome, scaled: Outcome, factor: Int) {
-  require rules.gives(outcome), is_multiple(scaled, outcome, factor)
-  claim rules.gives(scaled)
+proof fn scaled_is_exact(scoring: Scoring, outcome: Outcome, scaled: Outcome, factor: Int) {
+  require scoring.gives(outcome), is_multiple(scaled, outcome, factor)
+  claim scoring.gives(scaled)
 
   prove every limit: Number {
     every winner: Player {
-      every length: Parity { rules.is_within(scaled, winner, length, limit.value) }
+      every length: Parity { scoring.is_within(scaled, winner, length, limit.value) }
     }
   } by {
     fractions.scaled_bound(
-      rules.weight(:won(winner, length), rules.from.0, rules.from.1, limit.value),
-      rules.total(rules.from.0 + rules.from.1, limit.value),
+      scoring.weight(:won(winner, length), scoring.from.0, scoring.from.1, limit.value),
+      scoring.total(scoring.from.0 + scoring.from.1, limit.value),
       outcome.weight(winner, length),
       outcome.total_weight(),
       factor,
@@ -29,17 +29,17 @@ proof fn scaled_is_exact(rules: Scoring, outcome: Outcome, scaled: Outcome, fact
 }
 
 proof fn scaled_set_is_exact(
-  points: ByServer,
-  games: ByServer,
+  point_odds: ByServer,
+  game_odds: ByServer,
   rules: SetRules,
   opener: Player,
   outcome: Outcome,
   scaled: Outcome,
   factor: Int,
 ) {
-  claim if rulebook.is_set(points, games, rules, opener, outcome, (0, 0))
+  claim if rulebook.is_set(point_odds, game_odds, rules, opener, outcome, (0, 0))
       and is_multiple(scaled, outcome, factor) {
-    rulebook.is_set(points, games, rules, opener, scaled, (0, 0))
+    rulebook.is_set(point_odds, game_odds, rules, opener, scaled, (0, 0))
   }
 
   if is_multiple(scaled, outcome, factor) {
