@@ -87,7 +87,7 @@ pub fn Board.with_points(self, rules: Rules, points: Score) -> Board? {
   is_possible = if @tiebreak(rules) is some(target) {
     is_open(Race.to(target), true, points)
   } else {
-    is_open(Race.to(rules.game.points), rules.game.lead == 2, points)
+    is_open(Race.to(rules.game.target), rules.game.lead == 2, points)
   }
 
   if is_possible { Board { ..self, points } } else { none }

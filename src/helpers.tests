@@ -34,7 +34,7 @@ pub table SetKind | text: Str {
 
 pub fn rules_of(best_of: BestOf, set: Str, final_set: Str, lead: Lead = 2) -> Rules {
   Rules {
-    game: GameRules { points: 4, lead },
+    game: GameRules { target: 4, lead },
     set: set_of(set),
     final_set: set_of(final_set),
     best_of,

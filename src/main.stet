@@ -41,10 +41,10 @@ data Options {
   best_of: BestOf = 3,        // the most sets in the match, an odd number
   set: SetRules = usual_set,  // how a set is won
   final_set: SetRules?,       // how the last possible set is won, if it differs
-  game_points: Count = 4,     // the points that win a game
+  game_target: Count = 4,     // the points that win a game
   game_lead: Lead = 2,        // the lead that a game takes: 2, or 1 for no-ad scoring
-  score: Text?,               // each set's games in order, such as 6-4,2-3 (0-0 by default)
-  points: Text?,              // the points in this game or tiebreak, such as 30-40 (0-0 by default)
+  sets_text: Text?,           // each set's games in order, such as 6-4,2-3 (0-0 by default)
+  points_text: Text?,         // the points in this game or tiebreak, such as 30-40 (0-0 by default)
   serving: Player?,           // who serves the next point
   stakes: Bool,               // also print the match's chances if each player wins the next point
   places: Size = 4,           // decimal places in each percentage
@@ -57,14 +57,15 @@ Options is cli.Cli {
   first as "--first",
   set as "--set RULES",
   final_set as "--final-set RULES",
-  score as "--score SETS",
-  points as "--points POINTS",
+  game_target as "--game-points",
+  sets_text as "--score SETS",
+  points_text as "--points POINTS",
   serving as "--serving"
 }
 
 fn Options.rules(self) -> Rules {
   Rules {
-    game: GameRules { points: @game_points, lead: @game_lead },
+    game: GameRules { target: @game_target, lead: @game_lead },
     set: @set,
     final_set: @final_set else @set,
     best_of: @best_of,
@@ -72,15 +73,18 @@ fn Options.rules(self) -> Rules {
 }
 
 fn Options.is_live(self) -> Bool {
-  claim result == not (@score is none and @points is none and @serving is none and not @stakes)
+  claim result
+    == not (@sets_text is none and @points_text is none and @serving is none and not @stakes)
 
-  @score is not none or @points is not none or @serving is not none or @stakes
+  @sets_text is not none or @points_text is not none or @serving is not none or @stakes
 }
 
 // Returns where the match stands, and who served first in it.
 fn Options.live_score(self, rules: Rules) -> (Board, Player) {
-  claim before notation.read_board(given, sets, points) {
-    given == rules and sets == (@score else "0-0") and points == (@points else "0-0")
+  claim before notation.read_board(given, sets_text, points_text) {
+    given == rules
+      and sets_text == (@sets_text else "0-0")
+      and points_text == (@points_text else "0-0")
   }
 
   claim if succeeds {
@@ -98,7 +102,7 @@ fn Options.live_score(self, rules: Rules) -> (Board, Player) {
     }
   }
 
-  board = notation.read_board(rules, @score else "0-0", @points else "0-0")
+  board = notation.read_board(rules, @sets_text else "0-0", @points_text else "0-0")
   server = @serving else return (board, @first else :a)
   first = board.first_server(rules, server)
   if @first is some(given) and given != first {
@@ -117,7 +121,7 @@ spec fn Options.asks_for(self, point_odds: ByServer, rules: Rules) -> Bool {
     and point_odds.a.total_weight() == @a.whole.value()
     and point_odds.b.weight(:b) == @b.part.value()
     and point_odds.b.total_weight() == @b.whole.value()
-    and rules.game.points == @game_points
+    and rules.game.target == @game_target
     and rules.game.lead == @game_lead
     and rules.set == @set
     and rules.final_set == (@final_set else @set)

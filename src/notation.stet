@@ -8,7 +8,7 @@ import ./score { Score }
 pub data Mistake { message: Text }
 
 // Reads --score and --points.
-pub fn read_board(rules: Rules, sets: Str, points: Str) -> Board {
+pub fn read_board(rules: Rules, sets_text: Str, points_text: Str) -> Board {
   claim if succeeds { rulebook.is_live(rules, result) }
 
   // The numbers that were read are checked as they are, and nothing else refuses them.
@@ -28,15 +28,15 @@ pub fn read_board(rules: Rules, sets: Str, points: Str) -> Board {
       or Board.with_points returned none
   }
 
-  written = sets.split(',').list()
+  written = sets_text.split(',').list()
   games = parse_sets(written)
   board = Board.of_sets(rules, games) catch bad {
     fail Mistake { message: "--score: {explain(bad, rules, written)}" }
   }
 
-  counts = parse_points(board, rules, points) else fail wrong_form(board, rules, points)
+  counts = parse_points(board, rules, points_text) else fail wrong_form(board, rules, points_text)
   board.with_points(rules, counts) else fail Mistake {
-    message: "--points: the {contest_name(board, rules)} is already over at \"{points}\"",
+    message: "--points: the {contest_name(board, rules)} is already over at \"{points_text}\"",
   }
 }
 
@@ -69,7 +69,7 @@ pub fn contest_name(board: Board, rules: Rules) -> Text {
 }
 
 fn uses_calls(board: Board, rules: Rules) -> Bool {
-  rules.game.points == 4 and board.tiebreak(rules) is none
+  rules.game.target == 4 and board.tiebreak(rules) is none
 }
 
 const calls: List<Text> = ["0", "15", "30", "40"]
@@ -93,7 +93,7 @@ fn parse_points(board: Board, rules: Rules, text: Str) -> Score? {
   (try called_scores(rules).first_where(((call, _)) => call == text)).1
 }
 
-fn wrong_form(board: Board, rules: Rules, points: Str) -> Mistake {
+fn wrong_form(board: Board, rules: Rules, points_text: Str) -> Mistake {
   form = if not uses_calls(board, rules) {
     "plain counts, such as 2-1"
   } else if rules.game.lead == 2 {
@@ -103,7 +103,7 @@ fn wrong_form(board: Board, rules: Rules, points: Str) -> Mistake {
   }
 
   Mistake {
-    message: "--points: this {contest_name(board, rules)} takes {form}, and not \"{points}\"",
+    message: "--points: this {contest_name(board, rules)} takes {form}, and not \"{points_text}\"",
   }
 }
 

@@ -5,17 +5,20 @@ import ./race { Count }
 import ./rules { GameRules, Lead }
 
 fn rules_with_game(
-  points: Count,
+  target: Count,
   lead: Lead,
   set: Str = "6/tb4",
   final_set: Str = "6/adv",
 ) -> Rules {
-  Rules { ..rules_of(3, set, final_set), game: GameRules { points, lead } }
+  Rules { ..rules_of(3, set, final_set), game: GameRules { target, lead } }
 }
 
 // Returns the score as the report would have it, or else the mistake.
-fn echo(sets: Str, points: Str, rules: Rules = rules_with_game(4, 2)) -> Text {
-  describe(read_board(rules, sets, points) catch mistake { return mistake.message }, rules)
+fn echo(sets_text: Str, points_text: Str, rules: Rules = rules_with_game(4, 2)) -> Text {
+  describe(
+    read_board(rules, sets_text, points_text) catch mistake { return mistake.message },
+    rules,
+  )
 }
 
 test "a score is written back with its current set" {

@@ -116,7 +116,7 @@ pub fn describe(rules: Rules, first_server: Player, live_score: Board? = none) -
       "Match:",
       "best of {rules.best_of.with_noun("set", "sets")}, and {first_server.label} serves first",
     ],
-    ["Game:", "first to {rules.game.points.with_noun("point", "points")}, by {rules.game.lead}"],
+    ["Game:", "first to {rules.game.target.with_noun("point", "points")}, by {rules.game.lead}"],
     ["Set:", describe_set(if rules.best_of == 1 { rules.final_set } else { rules.set })],
   ]
 
@@ -135,9 +135,9 @@ pub fn describe(rules: Rules, first_server: Player, live_score: Board? = none) -
 fn describe_set(rules: SetRules) -> Text {
   race = "first to {rules.race.target.with_noun("game", "games")}"
   match rules.decider {
-    :tiebreak(points) if rules.race.tie_at == 0 => "just a tiebreak to {points}, by 2"
-    :tiebreak(points) =>
-      "{race}, by 2, with a tiebreak to {points}, by 2, at {level(rules.race.tie_at)}"
+    :tiebreak(target) if rules.race.tie_at == 0 => "just a tiebreak to {target}, by 2"
+    :tiebreak(target) =>
+      "{race}, by 2, with a tiebreak to {target}, by 2, at {level(rules.race.tie_at)}"
     :advantage => "{race}, by 2, with no tiebreak"
     :deciding_game => "{race}, by 1"
   }

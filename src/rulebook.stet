@@ -17,7 +17,7 @@ pub spec fn game(
   from: (Int, Int),
 ) -> Scoring {
   Scoring {
-    target: rules.points,
+    target: rules.target,
     lead: rules.lead,
     serving: Serving { first: server, rotation: :same_server, contests: point_odds },
     from,
@@ -206,7 +206,7 @@ pub spec fn tiebreak_target(rules: Rules, board: Board) -> Int? {
 // The finish of the game or the tiebreak that's being played.
 pub spec fn game_finish(rules: Rules, board: Board) -> Finish {
   if tiebreak_target(rules, board) is some(target) { return Finish { target, lead: 2 } }
-  Finish { target: rules.game.points, lead: rules.game.lead }
+  Finish { target: rules.game.target, lead: rules.game.lead }
 }
 
 // Whether play can reach this board, and the match isn't over there.

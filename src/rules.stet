@@ -2,10 +2,10 @@
 import ./race { Count, Race }
 
 pub type Lead = Int where 1 <= it <= 2
-pub data GameRules { points: Count, lead: Lead }
+pub data GameRules { target: Count, lead: Lead }
 
 // What decides a set that reaches its tie.
-pub type Decider = tiebreak(points: Count) | advantage | deciding_game
+pub type Decider = tiebreak(target: Count) | advantage | deciding_game
 
 // Only a tiebreak can be put off. Any other set's tie comes one game short of its target.
 pub data SetRules { race: Race, decider: Decider }
@@ -24,8 +24,8 @@ pub fn Rules.of_set(self, earlier: Size) -> SetRules {
 pub SetRules is Shown {
   fn text(self) -> Text {
     match @decider {
-      :tiebreak(points) if @race.tie_at == 0 => "tb{points}"
-      :tiebreak(points) => "{@race.target}/tb{points}@{@race.tie_at}"
+      :tiebreak(target) if @race.tie_at == 0 => "tb{target}"
+      :tiebreak(target) => "{@race.target}/tb{target}@{@race.tie_at}"
       :advantage => "{@race.target}/adv"
       :deciding_game => "{@race.target}/game"
     }

@@ -30,14 +30,16 @@ test "a set's rules read back as they're printed" (target: Count, ending: Str) {
 fn spellings(numbers: [Size]) -> Map<Text, SetRules> {
   var found = Map<Text, SetRules>()
   counts = numbers.filter_map(number => Count.of(number))
-  for games in counts {
-    found["tb{games}"] = expected_set(1, 0, :tiebreak(games))
-    found["{games}/adv"] = expected_set(games, games - 1, :advantage)
-    found["{games}/game"] = expected_set(games, games - 1, :deciding_game)
-    for points in counts {
-      found["{games}/tb{points}"] = expected_set(games, games, :tiebreak(points))
-      for at in numbers.filter(at => at >= games - 1) {
-        found["{games}/tb{points}@{at}"] = expected_set(games, at, :tiebreak(points))
+  for target in counts {
+    found["tb{target}"] = expected_set(1, 0, :tiebreak(target))
+    found["{target}/adv"] = expected_set(target, target - 1, :advantage)
+    found["{target}/game"] = expected_set(target, target - 1, :deciding_game)
+    for tiebreak_target in counts {
+      found["{target}/tb{tiebreak_target}"] =
+        expected_set(target, target, :tiebreak(tiebreak_target))
+      for at in numbers.filter(at => at >= target - 1) {
+        found["{target}/tb{tiebreak_target}@{at}"] =
+          expected_set(target, at, :tiebreak(tiebreak_target))
       }
     }
   }

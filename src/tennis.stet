@@ -22,7 +22,7 @@ pub fn game(
     (result.weight(player) > 0) == (point_odds.get(server).weight(player) > 0)
   }
 
-  race = Race.to(rules.points)
+  race = Race.to(rules.target)
   serving = Serving { first: server, rotation: :same_server, contests: point_odds }
   if rules.lead == 1 {
     return race.play_with_decider(serving, point_odds.get(server), from).odds()

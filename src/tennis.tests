@@ -1,7 +1,7 @@
 // The long figures here come from a separate calculation in exact fractions.
 import ./helpers { a_wins, point_odds_of, set_of }
 
-const usual_game = GameRules { points: 4, lead: 2 }
+const usual_game = GameRules { target: 4, lead: 2 }
 
 test "a game depends only on its server's chance" {
   expect a_wins(game(point_odds_of("0.6", "0.7"), usual_game, :a)) == "29889/40625"
@@ -11,9 +11,9 @@ test "a game depends only on its server's chance" {
 }
 
 test "with a lead of one, a single point decides deuce" {
-  expect a_wins(game(point_odds_of("0.6", "0.7"), GameRules { points: 4, lead: 1 }, :a))
+  expect a_wins(game(point_odds_of("0.6", "0.7"), GameRules { target: 4, lead: 1 }, :a))
     == "11097/15625"
-  expect a_wins(game(point_odds_of("0.6", "0.7"), GameRules { points: 1, lead: 1 }, :b)) == "3/10"
+  expect a_wins(game(point_odds_of("0.6", "0.7"), GameRules { target: 1, lead: 1 }, :b)) == "3/10"
 }
 
 test "a tiebreak's odds don't depend on who serves first" {
@@ -61,7 +61,7 @@ test "a game from a score" {
   expect a_wins(game(point_odds, usual_game, :a, Score.of(3, 3))) == "9/13"
   expect a_wins(game(point_odds, usual_game, :a, Score.of(2, 3))) == "27/65"
   expect a_wins(game(point_odds, usual_game, :a, Score.of(4, 3))) == "57/65"
-  expect a_wins(game(point_odds, GameRules { points: 4, lead: 1 }, :a, Score.of(2, 3))) == "9/25"
+  expect a_wins(game(point_odds, GameRules { target: 4, lead: 1 }, :a, Score.of(2, 3))) == "9/25"
 }
 
 test "deep in a tiebreak, only the lead and the server matter" {

@@ -14,7 +14,7 @@ fn umpires_lines(format: Format, on_serve: OnServe, first: Player) -> List<(Text
   one_game = Format {
     ..format,
     best_of: 1,
-    final_set: SetFormat { games: 1, ending: :deciding_game },
+    final_set: SetFormat { target: 1, ending: :deciding_game },
   }
 
   var asked: List<(Str, Str, Format, umpire.Question, Int)> = [
@@ -68,7 +68,7 @@ test "any small match agrees with an umpire's model" (
 test "the command refuses just when the model can get stuck" with scenarios {
   endings: List<SmallEnding> = [:tiebreak(1, 2), :advantage, :deciding_game]
   format = Format {
-    game_points: 2,
+    game_target: 2,
     game_lead: 2,
     set: small_set(2, each(endings)),
     final_set: small_set(2, each(endings)),
@@ -94,10 +94,10 @@ test "any small match between sure servers is stuck just where the model is" (
 
 test "a full five-set match agrees with an umpire's model" with scenarios {
   format = Format {
-    game_points: 4,
+    game_target: 4,
     game_lead: 2,
-    set: SetFormat { games: 6, ending: :tiebreak(6, 7) },
-    final_set: SetFormat { games: 6, ending: :tiebreak(12, 10) },
+    set: SetFormat { target: 6, ending: :tiebreak(6, 7) },
+    final_set: SetFormat { target: 6, ending: :tiebreak(12, 10) },
     best_of: 5,
   }
 

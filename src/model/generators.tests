@@ -7,13 +7,13 @@ import ./umpire { Card, Format, OnServe, SetFormat, start_of_set }
 pub type UpToFour = Int where 0 <= it <= 4
 pub type Few = Int where 1 <= it <= 4
 pub type SmallBestOf = Int where 1 <= it <= 5, it % 2 == 1
-pub type SmallEnding = tiebreak(delay: UpToFour, points: Few) | advantage | deciding_game
+pub type SmallEnding = tiebreak(delay: UpToFour, target: Few) | advantage | deciding_game
 
-pub fn small_set(games: Few, ending: SmallEnding) -> SetFormat {
+pub fn small_set(set_target: Few, ending: SmallEnding) -> SetFormat {
   SetFormat {
-    games,
+    target: set_target,
     ending: match ending {
-      :tiebreak(delay, points) => :tiebreak(games - 1 + delay, points)
+      :tiebreak(delay, target) => :tiebreak(set_target - 1 + delay, target)
       :advantage => :advantage
       :deciding_game => :deciding_game
     },
@@ -30,7 +30,7 @@ pub data SmallFormat {
 
 pub fn SmallFormat.format(self) -> Format {
   Format {
-    game_points: @game.0,
+    game_target: @game.0,
     game_lead: @game.1,
     set: small_set(@set.0, @set.1),
     final_set: small_set(@final_set.0, @final_set.1),

@@ -69,15 +69,15 @@ pub fn figures_of(answer: CommandResult, label: Str) -> List<Text> {
 
 // Lists the target and the lead that the model plays a set's games to, and then its tiebreak.
 fn races_in(set: SetFormat) -> List<Text> {
-  games = "to {set.games} by {set.lead()}"
-  :tiebreak(at, points) = set.ending else return [games]
-  tiebreak = "to {points} by {umpire.tiebreak_lead}"
+  games = "to {set.target} by {set.lead()}"
+  :tiebreak(at, target) = set.ending else return [games]
+  tiebreak = "to {target} by {umpire.tiebreak_lead}"
   if at == 0 { [tiebreak] } else { [games, tiebreak] }
 }
 
 // Expects the heading to give each target that the model plays to, followed by its lead.
 pub fn expect_leads(heading: Str, format: Format) {
-  var played: List<Text> = ["to {format.game_points} by {format.game_lead}"]
+  var played: List<Text> = ["to {format.game_target} by {format.game_lead}"]
   if format.best_of > 1 and format.set != format.final_set { played += races_in(format.set) }
   played += races_in(format.final_set)
 

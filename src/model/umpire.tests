@@ -3,8 +3,8 @@
 // come up, and solves them all by elimination.
 import ./residues { Residue }
 
-pub type Ending = tiebreak(at: Int, points: Int) | advantage | deciding_game
-pub data SetFormat { games: Int, ending: Ending }
+pub type Ending = tiebreak(at: Int, target: Int) | advantage | deciding_game
+pub data SetFormat { target: Int, ending: Ending }
 
 pub const tiebreak_lead = 2
 
@@ -13,7 +13,7 @@ pub fn SetFormat.lead(self) -> Int {
 }
 
 pub data Format {
-  game_points: Int,
+  game_target: Int,
   game_lead: Int,
   set: SetFormat,
   final_set: SetFormat,
@@ -35,8 +35,8 @@ fn Format.set_at(self, board: Board) -> SetFormat {
 
 // Returns the target of the tiebreak that's being played, if one is.
 pub fn Format.tiebreak_at(self, board: Board) -> Int? {
-  if @set_at(board).ending is :tiebreak(at, points) and board.games == [at, at] {
-    points
+  if @set_at(board).ending is :tiebreak(at, target) and board.games == [at, at] {
+    target
   } else {
     none
   }
@@ -55,7 +55,7 @@ fn wind_back(edit score: [Int; 2], floor: Int) {
 fn Format.after_point(self, before: Board, winner: Int, floor: Int) -> Board {
   set = @set_at(before)
   tiebreak = @tiebreak_at(before)
-  target = tiebreak else @game_points
+  target = tiebreak else @game_target
   var board = before
   board.points[winner] += 1
   lead = if tiebreak is none { @game_lead } else { tiebreak_lead }
@@ -69,11 +69,11 @@ fn Format.after_point(self, before: Board, winner: Int, floor: Int) -> Board {
   board.games[winner] += 1
   board.server = 1 - board.first_server_of_game
   board.first_server_of_game = board.server
-  if tiebreak is not none or has_won(board.games, winner, set.games, set.lead()) {
+  if tiebreak is not none or has_won(board.games, winner, set.target, set.lead()) {
     board.games = [0, 0]
     board.sets[winner] += 1
   } else if set.ending is :advantage {
-    wind_back(edit board.games, max(set.games, floor))
+    wind_back(edit board.games, max(set.target, floor))
   }
 
   board
@@ -215,7 +215,7 @@ pub fn Format.endless_place(self, on_serve: OnServe, start: Board) -> Place? {
       and if tiebreak is some(target) {
         board.games == looping.games and is_deuce(board.points, target)
       } else {
-        is_deuce(board.games, @set_at(looping).games)
+        is_deuce(board.games, @set_at(looping).target)
       }
   }) else panic("a loop begins at deuce")
 
