@@ -80,10 +80,15 @@ pub fn Board.of_sets(rules: Rules, sets: [Score]) -> Board {
 
 // Returns the board at these points, or none unless its game or tiebreak can be open there.
 pub fn Board.with_points(self, rules: Rules, points: Score) -> Board? {
-  claim (result is not none) == rulebook.game_finish(rules, self).can_be_open_at(points.value())
+  claim (result is not none)
+    == rulebook.current_game_finish(rules, self).can_be_open_at(points.value())
   claim if result is some(board) { board == Board { ..self, points } }
 
-  proof reaches_what_is_open(rulebook.game_finish(rules, self), points.a.value(), points.b.value())
+  proof reaches_what_is_open(
+    rulebook.current_game_finish(rules, self),
+    points.a.value(),
+    points.b.value(),
+  )
   is_possible = if @tiebreak(rules) is some(target) {
     is_open(Race.to(target), true, points)
   } else {

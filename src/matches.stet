@@ -8,7 +8,7 @@ import ./rulebook
 import ./rules { BestOf, Rules, SetRules }
 import ./proofs/fractions
 import ./score { Score, love_all }
-import ./scoring { Number, Scoring, Standing, Tiebreak }
+import ./scoring { Number, Scoring, Standing }
 import ./serving { ByServer, Rotation }
 import ./tennis
 

@@ -7,7 +7,7 @@ import big { Nat }
 import ./odds { Odds, Player, win_by_two }
 import ./proofs/fractions
 import ./score { Score, love_all }
-import ./scoring { Number, Scoring, Standing, Tiebreak, is_at_most }
+import ./scoring { Finish, Number, Scoring, Standing, is_at_most }
 import ./serving { Serving }
 
 pub type Count = Int where 1 <= it <= 1 << 56  // Any Size but zero.
@@ -228,10 +228,9 @@ pub fn Race.play_with_decider(
   from: Score = love_all,
 ) -> Outcome {
   spec with_tiebreak = Scoring {
-    target: @target,
-    lead: 2,
+    finish: Finish { target: @target, lead: 2, tiebreak_at: @tie_at },
     serving,
-    tiebreak: Tiebreak { at: @tie_at, odds: decider },
+    tiebreak_odds: decider,
     from: from.value(),
   }
 
@@ -240,7 +239,7 @@ pub fn Race.play_with_decider(
   }
 
   // If the decider is just the next contest, and comes one short of the target, any lead wins.
-  spec by_one = Scoring { target: @target, lead: 1, serving, from: from.value() }
+  spec by_one = Scoring { finish: Finish { target: @target, lead: 1 }, serving, from: from.value() }
   claim if serving.contests.is_playable()
       and @tie_at == @target - 1
       and decider == serving.umpires_odds(2 * @tie_at) {
@@ -277,14 +276,14 @@ fn Race.shortened(self, from: Score) -> (Race, Size, Size) {
 // ever can from there. In every rotation, each pair of contests from a tie has the same two
 // servers.
 pub fn Race.play_with_deuce(self, serving: Serving, from: Score = love_all) -> Outcome? {
-  spec by_two = Scoring { target: @target, lead: 2, serving, from: from.value() }
+  spec by_two = Scoring { finish: Finish { target: @target, lead: 2 }, serving, from: from.value() }
   claim if serving.contests.is_playable() and result is some(outcome) { by_two.gives(outcome) }
 
   (race, a, b) = @shortened(from)
   deuce = try win_by_two(serving.odds(2 * race.tie_at), serving.odds(2 * race.tie_at + 1))
   setup = Setup { race, serving, tie: Outcome.of(deuce, :even) }
   outcome = setup.play(a, b)
-  spec short = Scoring { target: race.target, lead: 2, serving, from: (a, b) }
+  spec short = Scoring { finish: Finish { target: race.target, lead: 2 }, serving, from: (a, b) }
   proof deuce_is_exact(setup, short, outcome)
   proof wound_back_is_exact(by_two, short, outcome)
   outcome

@@ -16,5 +16,5 @@ import ./odds { Odds, Player }
 import ./race { Outcome, Parity }
 import ./rules { GameRules, Rules, SetRules }
 import ./score { Score }
-import ./scoring { Finish, Scoring, Tiebreak }
+import ./scoring { Finish, Scoring }
 import ./serving { ByServer, Rotation, Serving }

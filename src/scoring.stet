@@ -8,9 +8,6 @@ import ./serving { Serving }
 // Any whole number. An `every` or an `any` over Int would stop at 64 bits.
 pub spec data Number { value: Int }
 
-// The contest that settles a set once both players have `at` games.
-pub spec data Tiebreak { at: Int, odds: Odds }
-
 // The winner is the first to have `target` contests and this lead, or else the tiebreak's winner.
 pub spec data Finish { target: Int, lead: Int, tiebreak_at: Int? = none }
 
@@ -36,24 +33,21 @@ pub spec fn Finish.can_end_at(self, score: (Int, Int)) -> Bool {
   @can_reach(score.0, score.1) and @is_over(score.0, score.1)
 }
 
-// A finish, with the odds of each contest on the way to it.
+// A finish, with the odds of each contest on the way to it, and of its tiebreak if it has one.
 // The chances are for play from the score `from`, though the serve order is counted from 0-0.
 pub spec data Scoring {
-  target: Int,
-  lead: Int,
+  finish: Finish,
   serving: Serving,
-  tiebreak: Tiebreak? = none,
+  tiebreak_odds: Odds? = none,
   from: (Int, Int) = (0, 0),
-}
-
-pub spec fn Scoring.is_over(self, a: Int, b: Int) -> Bool {
-  tiebreak_at: Int? = if @tiebreak is some(tiebreak) { tiebreak.at } else { none }
-  Finish { target: @target, lead: @lead, tiebreak_at }.is_over(a, b)
 }
 
 // The odds of the next contest. A tiebreak is one contest, as any other game is.
 pub spec fn Scoring.odds(self, played: Int) -> Odds {
-  if @tiebreak is some(tiebreak) and played == 2 * tiebreak.at { return tiebreak.odds }
+  if @finish.tiebreak_at is some(at) and played == 2 * at and @tiebreak_odds is some(odds) {
+    return odds
+  }
+
   @serving.umpires_odds(played)
 }
 
@@ -73,7 +67,7 @@ pub spec fn Scoring.weight(self, standing: Standing, a: Int, b: Int, limit: Int)
   claim result >= 0
   decreases limit - a - b
 
-  if @is_over(a, b) {
+  if @finish.is_over(a, b) {
     is_this_result = standing is :won(winner, length)
       and (winner == :a) == (a > b)
       and (length == :even) == ((a + b) % 2 == 0)
@@ -176,7 +170,7 @@ pub spec fn Scoring.is_sure_to_give(self, winner: Player, length: Parity) -> Boo
 }
 
 // What each player has at the first deuce that play is at, or can come to.
-pub spec fn Scoring.next_deuce(self) -> Int { max(@target - 1, max(@from.0, @from.1)) }
+pub spec fn Scoring.next_deuce(self) -> Int { max(@finish.target - 1, max(@from.0, @from.1)) }
 
 // Whether the score is sure to come to `tie`-`tie`. From one short of the target, that's the only
 // score of its length that leaves play open.

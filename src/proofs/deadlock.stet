@@ -42,11 +42,11 @@ proof fn total_is_positive(scoring: Scoring, played: Int, limit: Int) {
 // The leader has won by the time that the players could both have `tie`.
 proof fn stays_ahead(scoring: Scoring, winner: Player, a: Int, b: Int, tie: Int) {
   require matches.is_deadlocked(scoring),
-    1 <= scoring.lead <= 2,
+    1 <= scoring.finish.lead <= 2,
     min(a, b) >= 0,
-    not scoring.is_over(a, b)
+    not scoring.finish.is_over(a, b)
   require lead_in(scoring, a, b) != 0, winner == favorite(lead_in(scoring, a, b))
-  require tie >= scoring.target - 1, a + b <= 2 * tie
+  require tie >= scoring.finish.target - 1, a + b <= 2 * tie
   claim is_sure_from(scoring, winner, :even, a, b, 2 * tie)
     or is_sure_from(scoring, winner, :odd, a, b, 2 * tie)
   claim if scoring.serving.rotation == :alternate {
@@ -60,7 +60,9 @@ proof fn stays_ahead(scoring: Scoring, winner: Player, a: Int, b: Int, tie: Int)
   total_is_positive(scoring, a + b + 1, 2 * tie)
   follows_sure_contest(scoring, winner, :even, a, b, 2 * tie)
   follows_sure_contest(scoring, winner, :odd, a, b, 2 * tie)
-  if not scoring.is_over(next_a, next_b) { stays_ahead(scoring, winner, next_a, next_b, tie) }
+  if not scoring.finish.is_over(next_a, next_b) {
+    stays_ahead(scoring, winner, next_a, next_b, tie)
+  }
 }
 
 proof fn follows_sure_contest(
@@ -71,7 +73,7 @@ proof fn follows_sure_contest(
   b: Int,
   limit: Int,
 ) {
-  require matches.is_deadlocked(scoring), not scoring.is_over(a, b), a + b < limit
+  require matches.is_deadlocked(scoring), not scoring.finish.is_over(a, b), a + b < limit
 
   spec next = if scoring.odds(a + b).is_certain(:a) { (a + 1, b) } else { (a, b + 1) }
   claim if is_sure_from(scoring, winner, length, next.0, next.1, limit) {

@@ -22,14 +22,16 @@ spec fn pair_total(scoring: Scoring, tie: Int) -> Int {
 
 // Each pair has the same two servers, though in a tiebreak they take turns to go first.
 proof fn pairs_are_alike(scoring: Scoring, tie: Int) {
-  require scoring.tiebreak is none, tie >= 0
+  require scoring.finish.tiebreak_at is none, tie >= 0
   claim sweeps(scoring, :a, tie) == sweeps(scoring, :a, 0)
   claim sweeps(scoring, :b, tie) == sweeps(scoring, :b, 0)
   claim splits(scoring, tie) == splits(scoring, 0)
 }
 
 spec fn is_deuce(scoring: Scoring, tie: Int) -> Bool {
-  scoring.lead == 2 and scoring.tiebreak is none and 1 <= scoring.target <= tie + 1
+  scoring.finish.lead == 2
+    and scoring.finish.tiebreak_at is none
+    and 1 <= scoring.finish.target <= tie + 1
 }
 
 // The shares of a pair that end play this way.

@@ -12,11 +12,11 @@ spec fn is_wound_back(target: Int, long: (Int, Int), short: (Int, Int)) -> Bool 
 
 spec fn stands_in(long: Scoring, short: Scoring) -> Bool {
   long.serving == short.serving
-    and long.lead == 2
-    and short.lead == 2
-    and long.tiebreak is none
-    and short.tiebreak is none
-    and short.target == 1
+    and long.finish.lead == 2
+    and short.finish.lead == 2
+    and long.finish.tiebreak_at is none
+    and short.finish.tiebreak_at is none
+    and short.finish.target == 1
 }
 
 proof fn totals_repeat(long: Scoring, short: Scoring, laps: Int, played: Int, limit: Int) {
@@ -37,7 +37,10 @@ proof fn weights_repeat(
   b: Int,
   limit: Int,
 ) {
-  require stands_in(long, short), laps >= 0, min(a, b) >= 0, min(a, b) + 2 * laps >= long.target - 1
+  require stands_in(long, short),
+    laps >= 0,
+    min(a, b) >= 0,
+    min(a, b) + 2 * laps >= long.finish.target - 1
   claim long.weight(standing, a + 2 * laps, b + 2 * laps, limit + 4 * laps)
     == short.weight(standing, a, b, limit)
   decreases limit - a - b
@@ -57,7 +60,7 @@ proof fn bounds_repeat(
   part: Int,
   whole: Int,
 ) {
-  require stands_in(long, short), is_wound_back(long.target, long.from, short.from)
+  require stands_in(long, short), is_wound_back(long.finish.target, long.from, short.from)
   claim long.has_at_most(standing, limit + 2 * (long.from.0 - short.from.0), part, whole)
     == short.has_at_most(standing, limit, part, whole)
 
@@ -69,7 +72,7 @@ proof fn bounds_repeat(
 
 proof fn wound_back_is_exact(long: Scoring, short: Scoring, outcome: Outcome) {
   spec applies = stands_in(long, short)
-    and is_wound_back(long.target, long.from, short.from)
+    and is_wound_back(long.finish.target, long.from, short.from)
     and short.gives(outcome)
   claim if applies { long.gives(outcome) }
 

@@ -6,8 +6,8 @@ pub spec fn is_deadlocked(scoring: Scoring) -> Bool {
   scoring.serving.contests.is_playable()
     and scoring.serving.contests.is_deadlock()
     and scoring.serving.rotation != :same_server
-    and scoring.tiebreak is none
-    and scoring.target >= 1
+    and scoring.finish.tiebreak_at is none
+    and scoring.finish.target >= 1
 }
 
 pub spec fn sure_winner(contests: ByServer, server: Player) -> Player {
@@ -25,21 +25,21 @@ pub spec fn stays_close(scoring: Scoring, a: Int, b: Int) -> Bool {
 
 // Whether a deadlock stands this way at `limit`. With a lead of one, it ends at its last contest.
 spec fn is_fate(scoring: Scoring, standing: Standing, limit: Int) -> Bool {
-  if scoring.lead == 2 { return standing == :open }
-  scoring.lead == 1
-    and limit == 2 * scoring.target - 1
+  if scoring.finish.lead == 2 { return standing == :open }
+  scoring.finish.lead == 1
+    and limit == 2 * scoring.finish.target - 1
     and standing is :won(winner, :odd)
     and scoring.odds(limit - 1).is_certain(winner)
 }
 
 proof fn meets_its_fate(scoring: Scoring, standing: Standing, a: Int, b: Int, limit: Int) {
   require is_deadlocked(scoring), is_fate(scoring, standing, limit), stays_close(scoring, a, b)
-  require scoring.lead == 2 or a + b < limit
+  require scoring.finish.lead == 2 or a + b < limit
   claim scoring.weight(standing, a, b, limit) == scoring.total(a + b, limit)
   claim scoring.total(a + b, limit) > 0
   decreases limit - a - b
 
-  if a + b < (if scoring.lead == 1 { limit - 1 } else { limit }) {
+  if a + b < (if scoring.finish.lead == 1 { limit - 1 } else { limit }) {
     if scoring.odds(a + b).is_certain(:a) {
       meets_its_fate(scoring, standing, a + 1, b, limit)
     } else {
@@ -50,7 +50,7 @@ proof fn meets_its_fate(scoring: Scoring, standing: Standing, a: Int, b: Int, li
 
 pub proof fn never_ends(scoring: Scoring) {
   require is_deadlocked(scoring),
-    scoring.lead == 2,
+    scoring.finish.lead == 2,
     stays_close(scoring, scoring.from.0, scoring.from.1)
   claim scoring.sticks_at(scoring.next_deuce())
 

@@ -5,10 +5,10 @@ part of race
 spec fn Setup.is_start_of(self, scoring: Scoring) -> Bool {
   @serving.contests.is_playable()
     and scoring.serving == @serving
-    and scoring.target == @race.target
-    and (scoring.lead == 2 or (scoring.lead == 1 and @race.tie_at == @race.target - 1))
-    and (scoring.tiebreak is none
-      or (scoring.tiebreak is some(tiebreak) and tiebreak.at == @race.tie_at))
+    and scoring.finish.target == @race.target
+    and (scoring.finish.lead == 2
+      or (scoring.finish.lead == 1 and @race.tie_at == @race.target - 1))
+    and (scoring.finish.tiebreak_at is none or scoring.finish.tiebreak_at == @race.tie_at)
 }
 
 spec fn Setup.starts_by_tie(self, scoring: Scoring) -> Bool {
@@ -48,7 +48,7 @@ proof fn covers_earlier(
   decreases 2 * setup.race.tie_at - a - b
 
   won = Standing.won(winner, length)
-  if not scoring.is_over(a, b) and a + b < 2 * setup.race.tie_at and a + b < limit {
+  if not scoring.finish.is_over(a, b) and a + b < 2 * setup.race.tie_at and a + b < limit {
     covers_earlier(setup, scoring, winner, length, a + 1, b, limit)
     covers_earlier(setup, scoring, winner, length, a, b + 1, limit)
     next = scoring.odds(a + b)
@@ -81,7 +81,7 @@ proof fn rarely_open_earlier(
   claim is_rarely_open(scoring, a, b, limit, many)
   decreases 2 * setup.race.tie_at - a - b
 
-  if not scoring.is_over(a, b) and a + b < 2 * setup.race.tie_at {
+  if not scoring.finish.is_over(a, b) and a + b < 2 * setup.race.tie_at {
     rarely_open_earlier(setup, scoring, a + 1, b, limit, many)
     rarely_open_earlier(setup, scoring, a, b + 1, limit, many)
     next = scoring.odds(a + b)
@@ -106,7 +106,7 @@ proof fn total_stays_positive(setup: Setup, played: Int) {
 // Whether the tie's outcome is that of one more contest, which ends play.
 spec fn Setup.has_decider_of(self, scoring: Scoring) -> Bool {
   decider = scoring.odds(2 * @race.tie_at)
-  (scoring.lead == 1 or scoring.tiebreak is not none)
+  (scoring.finish.lead == 1 or scoring.finish.tiebreak_at is not none)
     and decider.total_weight() > 0
     and @tie.odd == decider
     and @tie.even.total_weight() == 0

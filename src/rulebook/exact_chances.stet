@@ -10,8 +10,7 @@ pub spec fn game(
   from: (Int, Int),
 ) -> Scoring {
   Scoring {
-    target: rules.target,
-    lead: rules.lead,
+    finish: game_finish(rules),
     serving: Serving { first: server, rotation: :same_server, contests: point_odds },
     from,
   }
@@ -23,7 +22,7 @@ pub spec fn are_games(point_odds: ByServer, rules: GameRules, game_odds: ByServe
     and game(point_odds, rules, :b, (0, 0)).gives_odds(game_odds.b)
 }
 
-// A tiebreak takes a lead of two, and serve changes after its first point and then every two.
+// Serve changes after a tiebreak's first point, and then every two.
 pub spec fn tiebreak(
   point_odds: ByServer,
   target: Int,
@@ -31,8 +30,7 @@ pub spec fn tiebreak(
   from: (Int, Int),
 ) -> Scoring {
   Scoring {
-    target,
-    lead: 2,
+    finish: tiebreak_finish(target),
     serving: Serving { first, rotation: :tiebreak, contests: point_odds },
     from,
   }
@@ -46,8 +44,7 @@ pub spec fn games_of_set(
   from: (Int, Int),
 ) -> Scoring {
   Scoring {
-    target: rules.race.target,
-    lead: if rules.decider is :deciding_game { 1 } else { 2 },
+    finish: Finish { ..set_finish(rules), tiebreak_at: none },
     serving: Serving { first: opener, rotation: :alternate, contests: game_odds },
     from,
   }
@@ -66,7 +63,7 @@ pub spec fn is_set(
   :tiebreak(target) = rules.decider else return set.gives(outcome)
   any odds: Odds {
     tiebreak(point_odds, target, tiebreak_server(rules, opener), (0, 0)).gives_odds(odds)
-      and Scoring { ..set, tiebreak: Tiebreak { at: rules.race.tie_at, odds } }.gives(outcome)
+      and Scoring { ..set, finish: set_finish(rules), tiebreak_odds: odds }.gives(outcome)
   }
 }
 

@@ -16,5 +16,5 @@ pub spec fn can_be_in_set(rules: Rules, finished: [Score], games: Score) -> Bool
 // Whether play can reach this board, and the match isn't over there.
 pub spec fn is_live(rules: Rules, board: Board) -> Bool {
   can_be_in_set(rules, board.finished, board.games)
-    and game_finish(rules, board).can_be_open_at(board.points.value())
+    and current_game_finish(rules, board).can_be_open_at(board.points.value())
 }

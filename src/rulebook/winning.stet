@@ -1,6 +1,14 @@
 // What wins a game, a tiebreak, a set and a match, and how a point changes the score.
 part of rulebook
 
+spec fn game_finish(rules: GameRules) -> Finish {
+  Finish { target: rules.target, lead: rules.lead }
+}
+
+// A tiebreak takes a lead of two, whatever a game does.
+spec fn tiebreak_finish(target: Int) -> Finish { Finish { target, lead: 2 } }
+
+// So does a set, unless one game or a tiebreak decides its tie.
 pub spec fn set_finish(rules: SetRules) -> Finish {
   Finish {
     target: rules.race.target,
@@ -22,9 +30,9 @@ pub spec fn tiebreak_target(rules: Rules, board: Board) -> Int? {
 }
 
 // The finish of the game or the tiebreak that's being played.
-pub spec fn game_finish(rules: Rules, board: Board) -> Finish {
-  if tiebreak_target(rules, board) is some(target) { return Finish { target, lead: 2 } }
-  Finish { target: rules.game.target, lead: rules.game.lead }
+pub spec fn current_game_finish(rules: Rules, board: Board) -> Finish {
+  if tiebreak_target(rules, board) is some(target) { return tiebreak_finish(target) }
+  game_finish(rules.game)
 }
 
 pub spec fn sets_won(sets: [Score], player: Player) -> Int {
@@ -51,7 +59,7 @@ pub spec fn sets_after(board: Board, winner: Player) -> (Int, Int) {
 pub spec fn is_after_point(rules: Rules, board: Board, winner: Player, after: Board?) -> Bool {
   points = plus_one(board.points, winner)
   games = plus_one(board.games, winner)
-  ends_game = game_finish(rules, board).is_over(points.0, points.1)
+  ends_game = current_game_finish(rules, board).is_over(points.0, points.1)
   ends_set =
     ends_game and set_finish(set_after(rules, board.finished.size)).is_over(games.0, games.1)
   ends_match = ends_set and 2 * (sets_won(board.finished, winner) + 1) > rules.best_of
