@@ -47,7 +47,7 @@ pub spec fn Forecast.is_sure(
   any winner: Player {
     any length: Parity {
       (a, b) = rulebook.sets_after(board, winner)
-      next = if length == :even { opener } else { opener.other() }
+      next = rulebook.opener_after(opener, length)
       rulebook.is_sure_to_finish(point_odds, game_odds, rules, board, opener, winner, length)
         and (if rulebook.tiebreak_target(rules, board) is none {
           rulebook.goes_as_new(point_odds, game_odds, rules, board, first_server, @game)

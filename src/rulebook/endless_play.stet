@@ -31,7 +31,7 @@ pub spec fn gets_stuck(
 ) -> Bool {
   decreases stuck.set_number - a - b
 
-  if 2 * max(a, b) > rules.best_of or a + b >= stuck.set_number { return false }
+  if wins_match(rules, max(a, b)) or a + b >= stuck.set_number { return false }
   set = set_after(rules, a + b)
   if a + b + 1 == stuck.set_number {
     return sticks_at(point_odds, game_odds, set, opener, stuck, (0, 0))
@@ -40,15 +40,16 @@ pub spec fn gets_stuck(
   // This set is sure to end one way, with no tiebreak, and the match goes on from there.
   set.decider is not :tiebreak(_) and any winner: Player {
     any length: Parity {
+      (next_a, next_b) = plus_one((a, b), winner)
       games_of_set(game_odds, set, opener, (0, 0)).is_sure_to_give(winner, length)
         and gets_stuck(
           point_odds,
           game_odds,
           rules,
           stuck,
-          if winner == :a { a + 1 } else { a },
-          if winner == :b { b + 1 } else { b },
-          if length == :even { opener } else { opener.other() },
+          next_a,
+          next_b,
+          opener_after(opener, length),
         )
     }
   }
@@ -65,19 +66,13 @@ pub spec fn is_sure_to_win(
 ) -> Bool {
   decreases rules.best_of - a - b
 
-  if 2 * max(a, b) > rules.best_of { return (champion == :a) == (a > b) }
+  if wins_match(rules, max(a, b)) { return (champion == :a) == (a > b) }
   set = set_after(rules, a + b)
   set.decider is not :tiebreak(_) and any winner: Player {
     any length: Parity {
+      (next_a, next_b) = plus_one((a, b), winner)
       games_of_set(game_odds, set, opener, (0, 0)).is_sure_to_give(winner, length)
-        and is_sure_to_win(
-          game_odds,
-          rules,
-          champion,
-          if winner == :a { a + 1 } else { a },
-          if winner == :b { b + 1 } else { b },
-          if length == :even { opener } else { opener.other() },
-        )
+        and is_sure_to_win(game_odds, rules, champion, next_a, next_b, opener_after(opener, length))
     }
   }
 }
@@ -152,14 +147,16 @@ pub spec fn gets_stuck_from(
   stuck: Stuck,
 ) -> Bool {
   opener = current_opener(board, first_server)
-  (tiebreak_target(rules, board) is not none or any odds: Odds {
+  game_goes_as_new = any odds: Odds {
     goes_as_new(point_odds, game_odds, rules, board, first_server, odds)
-  })
+  }
+
+  (tiebreak_target(rules, board) is not none or game_goes_as_new)
     and (current_set_sticks(point_odds, game_odds, rules, board, opener, stuck)
       or any winner: Player {
         any length: Parity {
           (a, b) = sets_after(board, winner)
-          next = if length == :even { opener } else { opener.other() }
+          next = opener_after(opener, length)
           is_sure_to_finish(point_odds, game_odds, rules, board, opener, winner, length)
             and gets_stuck(point_odds, game_odds, rules, stuck, a, b, next)
         }

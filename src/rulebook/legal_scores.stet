@@ -3,7 +3,7 @@ part of rulebook
 
 // Whether a match can begin with these finished sets, and still go on.
 pub spec fn can_go_on_after(rules: Rules, sets: [Score]) -> Bool {
-  2 * max(sets_won(sets, :a), sets_won(sets, :b)) < rules.best_of
+  not wins_match(rules, max(sets_won(sets, :a), sets_won(sets, :b)))
     and every at, games in sets { set_finish(set_after(rules, at)).can_end_at(games.value()) }
 }
 

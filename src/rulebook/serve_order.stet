@@ -8,6 +8,12 @@ pub spec fn current_opener(board: Board, first_server: Player) -> Player {
   Rotation.alternate.umpires_server(first_server, games_in(board.finished))
 }
 
+// So the same player opens the next set after an even number of games, and otherwise the other
+// does.
+pub spec fn opener_after(opener: Player, length: Parity) -> Player {
+  if length == :even { opener } else { opener.other() }
+}
+
 // Whoever would have served the next game serves first in the tiebreak.
 pub spec fn tiebreak_server(rules: SetRules, opener: Player) -> Player {
   Rotation.alternate.umpires_server(opener, 2 * rules.race.tie_at)

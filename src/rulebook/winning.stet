@@ -17,6 +17,9 @@ pub spec fn set_finish(rules: SetRules) -> Finish {
   }
 }
 
+// A match goes to whoever has won more than half of the sets that could be played.
+spec fn wins_match(rules: Rules, sets: Int) -> Bool { 2 * sets > rules.best_of }
+
 // The final set is the last one that could be played.
 pub spec fn set_after(rules: Rules, earlier: Int) -> SetRules {
   if earlier == rules.best_of - 1 { rules.final_set } else { rules.set }
@@ -43,26 +46,25 @@ pub spec fn sets_won(sets: [Score], player: Player) -> Int {
   }
 }
 
-pub spec fn plus_one(score: Score, winner: Player) -> (Int, Int) {
-  (a, b) = score.value()
+pub spec fn plus_one(score: (Int, Int), winner: Player) -> (Int, Int) {
+  (a, b) = score
   if winner == :a { (a + 1, b) } else { (a, b + 1) }
 }
 
 // The score in sets once this player has won the current one.
 pub spec fn sets_after(board: Board, winner: Player) -> (Int, Int) {
-  (a, b) = (sets_won(board.finished, :a), sets_won(board.finished, :b))
-  if winner == :a { (a + 1, b) } else { (a, b + 1) }
+  plus_one((sets_won(board.finished, :a), sets_won(board.finished, :b)), winner)
 }
 
 // Whether this is where the match stands once `winner` has won the next point. It's none if that
 // point wins them the match.
 pub spec fn is_after_point(rules: Rules, board: Board, winner: Player, after: Board?) -> Bool {
-  points = plus_one(board.points, winner)
-  games = plus_one(board.games, winner)
+  points = plus_one(board.points.value(), winner)
+  games = plus_one(board.games.value(), winner)
   ends_game = current_game_finish(rules, board).is_over(points.0, points.1)
   ends_set =
     ends_game and set_finish(set_after(rules, board.finished.size)).is_over(games.0, games.1)
-  ends_match = ends_set and 2 * (sets_won(board.finished, winner) + 1) > rules.best_of
+  ends_match = ends_set and wins_match(rules, sets_won(board.finished, winner) + 1)
   next = after else return ends_match
   played = board.finished.size
   if ends_set {
