@@ -6,15 +6,48 @@
 // to its tie.
 part proofs/deadlock
 
+import big { Nat }
 import ./board { Board }
-import ./matches { Stuck, are_deadlocked, stays_close, sure_winner }
-import ./odds { Player }
+import ./live { Forecast }
+import ./matches { next_opener }
+import ./odds { Odds, Player }
 import ./race { Parity }
 import ./rulebook
-import ./rules { Rules }
+import ./rules { Rules, SetRules }
 import ./score { Score, love_all }
-import ./scoring { Number, Scoring }
-import ./serving { ByServer, Rotation, Serving }
+import ./scoring { Number, Scoring, Standing }
+import ./serving { ByServer, Serving }
+import ./tennis
+
+pub spec fn are_deadlocked(point_odds: ByServer, game_odds: ByServer) -> Bool {
+  point_odds.is_playable()
+    and point_odds.is_deadlock()
+    and game_odds.is_playable()
+    and game_odds.is_deadlock()
+}
+
+// The tie that never ends, by what each player has there. Sets count from 1.
+pub data Stuck { set_number: Size, games_each: Nat, tiebreak_points_each: Nat? }
+
+// Returns the set's first deuce from these games on, and from these points of its tiebreak.
+pub fn Stuck.in_set(
+  set_number: Size,
+  rules: SetRules,
+  games: Score = love_all,
+  points: Score = love_all,
+) -> Stuck {
+  tiebreak_points: Nat? = if rules.decider is :tiebreak(target) {
+    points.next_tie(target - 1)
+  } else {
+    none
+  }
+
+  Stuck {
+    set_number,
+    games_each: games.next_tie(rules.race.tie_at),
+    tiebreak_points_each: tiebreak_points,
+  }
+}
 
 fn winner_on_serve(contests: ByServer, server: Player) -> Player {
   if contests.get(server).a.is_zero() { :b } else { :a }
@@ -32,7 +65,7 @@ fn winner_before_tie(serving: Serving, from: Score) -> Player? {
 }
 
 // Returns who wins the current set, and its length. Fails with Stuck if it never ends.
-pub fn finish_set(
+fn finish_set(
   point_odds: ByServer,
   game_odds: ByServer,
   rules: Rules,
@@ -72,7 +105,7 @@ pub fn finish_set(
 
 // Returns who wins the match from `a`-`b` in sets, when `opener` is next to serve. Fails with Stuck
 // if it never ends.
-pub fn finish_match(game_odds: ByServer, rules: Rules, a: Size, b: Size, opener: Player) -> Player {
+fn finish_match(game_odds: ByServer, rules: Rules, a: Size, b: Size, opener: Player) -> Player {
   claim every point_odds: ByServer {
     if are_deadlocked(point_odds, game_odds) and succeeds {
       rulebook.is_sure_to_win(game_odds, rules, result, a, b, opener)
@@ -105,4 +138,50 @@ pub fn finish_match(game_odds: ByServer, rules: Rules, a: Size, b: Size, opener:
   }
 
   if (a + b) % 2 == 0 { next } else { next.other() }
+}
+
+// Returns the forecast for a deadlock, in which nothing is left to chance.
+pub fn play_out(
+  point_odds: ByServer,
+  game_odds: ByServer,
+  rules: Rules,
+  board: Board,
+  first_server: Player,
+) -> Forecast {
+  proved require are_deadlocked(point_odds, game_odds) and rulebook.is_live(rules, board)
+  proved require game_odds.a.is_certain(:a) == point_odds.a.is_certain(:a)
+  claim if succeeds {
+    result.point == point_odds.get(rulebook.next_server(rules, board, first_server))
+  }
+
+  claim if succeeds {
+    result.is_sure(point_odds, game_odds, rules, board, first_server)
+  }
+
+  claim if fails Stuck(stuck) {
+    rulebook.gets_stuck_from(point_odds, game_odds, rules, board, first_server, stuck)
+  }
+
+  opener = board.opener(first_server)
+  server = board.server(rules, first_server)
+  game: Odds? = if board.tiebreak(rules) is none {
+    tennis.game(point_odds, rules.game, server, board.points)
+  } else {
+    none
+  }
+
+  prove if game is some(odds) {
+    rulebook.goes_as_new(point_odds, game_odds, rules, board, first_server, odds)
+  }
+
+  (winner, length) = finish_set(point_odds, game_odds, rules, board, opener)
+  a = board.sets_won(:a) + if winner == :a { 1 } else { 0 }
+  b = board.sets_won(:b) + if winner == :b { 1 } else { 0 }
+  champion = finish_match(game_odds, rules, a, b, next_opener(opener, length))
+  Forecast {
+    point: point_odds.get(server),
+    game: game else Odds.sure_win(winner),  // A tiebreak goes to the set's winner.
+    set: Odds.sure_win(winner),
+    whole_match: Odds.sure_win(champion),
+  }
 }

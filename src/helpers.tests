@@ -1,7 +1,7 @@
 import big { Nat }
 import ./board { Board }
 import ./chance { Chance }
-import ./matches { Stuck }
+import ./deadlock { Stuck }
 import ./odds { Odds, Player }
 import ./rules { BestOf, GameRules, Lead, Rules, SetRules }
 import ./score { Score }

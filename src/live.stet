@@ -1,8 +1,7 @@
 // The odds of a match that's under way, from its next point up.
-import big { Nat }
 import ./board { Board }
-import ./deadlock
-import ./matches { Sets, Stuck, next_opener }
+import ./deadlock { Stuck }
+import ./matches { Sets, next_opener }
 import ./odds { Odds, Player, win_by_two }
 import ./race { Outcome, Parity }
 import ./rulebook
@@ -63,12 +62,6 @@ pub spec fn Forecast.is_sure(
   }
 }
 
-pub fn sure_win(winner: Player) -> Odds {
-  claim result.is_all_for(winner)
-
-  Odds.certain(winner, Nat.from_u64(1))
-}
-
 // Fails with Stuck if there's any chance of playing forever from this score.
 pub fn forecast(
   point_odds: ByServer,
@@ -107,55 +100,9 @@ pub fn forecast(
   }
 
   if win_by_two(point_odds.a, point_odds.b) is none {
-    play_out(point_odds, game_odds, rules, board, first_server)
+    deadlock.play_out(point_odds, game_odds, rules, board, first_server)
   } else {
     solve(point_odds, game_odds, rules, board, first_server)
-  }
-}
-
-// Returns the forecast for a deadlock, in which nothing is left to chance.
-fn play_out(
-  point_odds: ByServer,
-  game_odds: ByServer,
-  rules: Rules,
-  board: Board,
-  first_server: Player,
-) -> Forecast {
-  proved require matches.are_deadlocked(point_odds, game_odds) and rulebook.is_live(rules, board)
-  proved require game_odds.a.is_certain(:a) == point_odds.a.is_certain(:a)
-  claim if succeeds {
-    result.point == point_odds.get(rulebook.next_server(rules, board, first_server))
-  }
-
-  claim if succeeds {
-    result.is_sure(point_odds, game_odds, rules, board, first_server)
-  }
-
-  claim if fails Stuck(stuck) {
-    rulebook.gets_stuck_from(point_odds, game_odds, rules, board, first_server, stuck)
-  }
-
-  opener = board.opener(first_server)
-  server = board.server(rules, first_server)
-  game: Odds? = if board.tiebreak(rules) is none {
-    tennis.game(point_odds, rules.game, server, board.points)
-  } else {
-    none
-  }
-
-  prove if game is some(odds) {
-    rulebook.goes_as_new(point_odds, game_odds, rules, board, first_server, odds)
-  }
-
-  (winner, length) = deadlock.finish_set(point_odds, game_odds, rules, board, opener)
-  a = board.sets_won(:a) + if winner == :a { 1 } else { 0 }
-  b = board.sets_won(:b) + if winner == :b { 1 } else { 0 }
-  champion = deadlock.finish_match(game_odds, rules, a, b, next_opener(opener, length))
-  Forecast {
-    point: point_odds.get(server),
-    game: game else sure_win(winner),  // A tiebreak goes to the set's winner.
-    set: sure_win(winner),
-    whole_match: sure_win(champion),
   }
 }
 
@@ -207,7 +154,7 @@ fn set_from(
   claim result.total_weight() > 0
 
   if board.set_winner(rules, from) is some(winner) {
-    return Outcome.of(sure_win(winner), Parity.of(from.turn()))
+    return Outcome.of(Odds.sure_win(winner), Parity.of(from.turn()))
   }
 
   tennis.set(point_odds, game_odds, rules, opener, from) else panic("only a deadlock is endless")

@@ -3,6 +3,7 @@ import io
 import system
 import ./board { Board }
 import ./chance { Chance }
+import ./deadlock { Stuck }
 import ./matches
 import ./notation { Mistake }
 import ./odds { Odds, Player }
@@ -240,7 +241,7 @@ fn answer_live(options: Options, point_odds: ByServer, rules: Rules) -> u8 {
   write_report(options, heading, figures, report.endless_notes(analysis, point_odds))
 }
 
-fn refuse(stuck: matches.Stuck, point_odds: ByServer) -> u8 {
+fn refuse(stuck: Stuck, point_odds: ByServer) -> u8 {
   io.report(1, "matchodds: {system.unquoted_line(report.refusal(stuck, point_odds))}")
 }
 

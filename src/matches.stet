@@ -1,14 +1,14 @@
 // The odds of a match, with the serve order carried from each set into the next.
-part proofs/matches, proofs/stuck
+part proofs/matches
 
 import big { Nat }
+import ./deadlock { Stuck }
 import ./odds { Odds, Player }
 import ./race { Outcome, Parity, Race }
 import ./rulebook
 import ./rules { BestOf, Rules, SetRules }
 import ./proofs/fractions
-import ./score { Score, love_all }
-import ./scoring { Number, Scoring, Standing }
+import ./scoring { Number, Scoring }
 import ./serving { ByServer, Rotation }
 import ./tennis
 
@@ -27,29 +27,6 @@ pub data Forecast {
   set: ByOpener?,  // none in a one-set match, which only has a final set
   final_set: ByOpener,
   whole_match: Odds,
-}
-
-// The tie that never ends, by what each player has there. Sets count from 1.
-pub data Stuck { set_number: Size, games_each: Nat, tiebreak_points_each: Nat? }
-
-// Returns the set's first deuce from these games on, and from these points of its tiebreak.
-pub fn Stuck.in_set(
-  set_number: Size,
-  rules: SetRules,
-  games: Score = love_all,
-  points: Score = love_all,
-) -> Stuck {
-  tiebreak_points: Nat? = if rules.decider is :tiebreak(target) {
-    points.next_tie(target - 1)
-  } else {
-    none
-  }
-
-  Stuck {
-    set_number,
-    games_each: games.next_tie(rules.race.tie_at),
-    tiebreak_points_each: tiebreak_points,
-  }
 }
 
 // Returns who serves first in the set after one of this length.
@@ -320,7 +297,7 @@ pub fn forecast(point_odds: ByServer, rules: Rules, first_server: Player) -> For
     b: tennis.game(point_odds, rules.game, :b),
   }
 
-  proof deadlock_gets_stuck(point_odds, game_odds, rules, first_server)
+  proof deadlock.sticks_from_start(point_odds, game_odds, rules, first_server)
 
   var set: ByOpener? = none
   if rules.best_of > 1 {

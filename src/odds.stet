@@ -35,6 +35,12 @@ pub fn Odds.certain(winner: Player, take total: Nat) -> Odds {
   if winner == :a { Odds { a: total, b: Nat.zero() } } else { Odds { a: Nat.zero(), b: total } }
 }
 
+pub fn Odds.sure_win(winner: Player) -> Odds {
+  claim result.is_all_for(winner)
+
+  Odds.certain(winner, Nat.from_u64(1))
+}
+
 // Returns the odds of a contest that `player` wins with this chance.
 pub fn Odds.of(player: Player, chance: Chance) -> Odds {
   claim result.weight(player) == chance.part.value()

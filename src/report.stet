@@ -1,7 +1,8 @@
 // The words and figures that the command prints.
 import unicode
 import ./board { Board }
-import ./matches { ByOpener, Forecast, Stuck, next_opener }
+import ./deadlock { Stuck }
+import ./matches { ByOpener, Forecast, next_opener }
 import ./notation
 import ./odds { Odds, Player }
 import ./rules { Rules, SetRules }

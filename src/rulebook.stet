@@ -11,7 +11,8 @@ part rulebook/winning, rulebook/legal_scores, rulebook/serve_order
 part rulebook/exact_chances, rulebook/endless_play
 
 import ./board { Board }
-import ./matches { Sets, Stuck }
+import ./deadlock { Stuck }
+import ./matches { Sets }
 import ./odds { Odds, Player }
 import ./race { Outcome, Parity }
 import ./rules { GameRules, Rules, SetRules }

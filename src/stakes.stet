@@ -1,7 +1,7 @@
 // What hangs on the next point: the match's odds once each player has won it.
 import ./board { Board }
 import ./live { Forecast }
-import ./matches { Stuck }
+import ./deadlock { Stuck }
 import ./odds { Odds, Player }
 import ./rulebook
 import ./rules { Rules }
@@ -85,7 +85,7 @@ fn prospect(
   // A line only goes without figures between servers who always win, or always lose.
   claim if result is :endless(_) { point_odds.is_deadlock() }
 
-  next = board.after_point(rules, winner) else return :ends(live.sure_win(winner))
+  next = board.after_point(rules, winner) else return :ends(Odds.sure_win(winner))
   forecast = live.forecast(point_odds, rules, next, first_server) catch stuck {
     return :endless(stuck)
   }

@@ -1,5 +1,184 @@
-// Lemmas that whoever leads after a pair of a deadlock's contests is sure to win.
+// Lemmas about a deadlock, in which every pair of contests is split. The first half shows that a
+// level score keeps coming back, and the second that whoever leads after a pair is sure to win.
 part of deadlock
+
+spec fn is_deadlocked(scoring: Scoring) -> Bool {
+  scoring.serving.contests.is_playable()
+    and scoring.serving.contests.is_deadlock()
+    and scoring.serving.rotation != :same_server
+    and scoring.finish.tiebreak_at is none
+    and scoring.finish.target >= 1
+}
+
+spec fn sure_winner(contests: ByServer, server: Player) -> Player {
+  if contests.a.is_certain(:a) { server } else { server.other() }
+}
+
+// Whether the score is level, or is sure to be after the next contest.
+spec fn stays_close(scoring: Scoring, a: Int, b: Int) -> Bool {
+  a >= 0
+    and b >= 0
+    and (a == b
+      or (a == b + 1 and scoring.odds(a + b).is_certain(:b))
+      or (b == a + 1 and scoring.odds(a + b).is_certain(:a)))
+}
+
+// Whether a deadlock stands this way at `limit`. With a lead of one, it ends at its last contest.
+spec fn is_fate(scoring: Scoring, standing: Standing, limit: Int) -> Bool {
+  if scoring.finish.lead == 2 { return standing == :open }
+  scoring.finish.lead == 1
+    and limit == 2 * scoring.finish.target - 1
+    and standing is :won(winner, :odd)
+    and scoring.odds(limit - 1).is_certain(winner)
+}
+
+proof fn meets_its_fate(scoring: Scoring, standing: Standing, a: Int, b: Int, limit: Int) {
+  require is_deadlocked(scoring), is_fate(scoring, standing, limit), stays_close(scoring, a, b)
+  require scoring.finish.lead == 2 or a + b < limit
+  claim scoring.weight(standing, a, b, limit) == scoring.total(a + b, limit)
+  claim scoring.total(a + b, limit) > 0
+  decreases limit - a - b
+
+  if a + b < (if scoring.finish.lead == 1 { limit - 1 } else { limit }) {
+    if scoring.odds(a + b).is_certain(:a) {
+      meets_its_fate(scoring, standing, a + 1, b, limit)
+    } else {
+      meets_its_fate(scoring, standing, a, b + 1, limit)
+    }
+  }
+}
+
+proof fn never_ends(scoring: Scoring) {
+  require is_deadlocked(scoring),
+    scoring.finish.lead == 2,
+    stays_close(scoring, scoring.from.0, scoring.from.1)
+  claim scoring.sticks_at(scoring.next_deuce())
+
+  prove every limit: Number { scoring.is_sure(:open, limit.value) } by {
+    meets_its_fate(scoring, :open, scoring.from.0, scoring.from.1, limit.value)
+  }
+}
+
+// A set that takes a lead of two gets stuck at its tie.
+proof fn set_sticks(
+  point_odds: ByServer,
+  game_odds: ByServer,
+  rules: SetRules,
+  opener: Player,
+  set_number: Size,
+  from: Score,
+) {
+  require are_deadlocked(point_odds, game_odds), rules.decider is not :deciding_game
+  require stays_close(
+    rulebook.games_of_set(game_odds, rules, opener, from.value()),
+    from.a.value(),
+    from.b.value(),
+  )
+  require rules.decider is :advantage or max(from.a.value(), from.b.value()) <= rules.race.tie_at
+  claim rulebook.sticks_at(
+    point_odds,
+    game_odds,
+    rules,
+    opener,
+    Stuck.in_set(set_number, rules, from),
+    from.value(),
+  )
+
+  set = rulebook.games_of_set(game_odds, rules, opener, from.value())
+  if rules.decider is :tiebreak(target) {
+    meets_its_fate(set, :open, from.a.value(), from.b.value(), 2 * rules.race.tie_at)
+    never_ends(
+      rulebook.tiebreak(point_odds, target, rulebook.tiebreak_server(rules, opener), (0, 0))
+    )
+  } else {
+    never_ends(set)  // With no tiebreak, it's the games that go on forever.
+  }
+}
+
+// One that doesn't goes to the deciding game, which its opener serves.
+proof fn set_is_decided(
+  point_odds: ByServer,
+  game_odds: ByServer,
+  rules: SetRules,
+  opener: Player,
+  from: (Int, Int),
+) {
+  require are_deadlocked(point_odds, game_odds), rules.decider is :deciding_game
+  require stays_close(rulebook.games_of_set(game_odds, rules, opener, from), from.0, from.1)
+  require max(from.0, from.1) < rules.race.target
+
+  spec set = rulebook.games_of_set(game_odds, rules, opener, from)
+  claim set.is_sure_to_give(sure_winner(game_odds, opener), :odd)
+
+  limit = Number { value: 2 * rules.race.target - 1 }
+  meets_its_fate(set, :won(sure_winner(game_odds, opener), :odd), from.0, from.1, limit.value)
+}
+
+// The players open those sets in turn, and so they win them in turn, up to the final set.
+proof fn final_set_sticks(
+  point_odds: ByServer,
+  game_odds: ByServer,
+  rules: Rules,
+  a: Int,
+  b: Int,
+  opener: Player,
+) {
+  require are_deadlocked(point_odds, game_odds), rules.final_set.decider is not :deciding_game
+  require a + b == rules.best_of - 1 or rules.set.decider is :deciding_game
+  require a >= 0, b >= 0, a + b < rules.best_of
+  require a == b or (if sure_winner(game_odds, opener) == :a { b == a + 1 } else { a == b + 1 })
+
+  spec stuck = Stuck.in_set(rules.best_of, rules.final_set)
+  claim rulebook.gets_stuck(point_odds, game_odds, rules, stuck, a, b, opener)
+
+  decreases rules.best_of - a - b
+
+  if a + b == rules.best_of - 1 {
+    set_sticks(point_odds, game_odds, rules.final_set, opener, rules.best_of, love_all)
+  } else {
+    set_is_decided(point_odds, game_odds, rules.set, opener, (0, 0))
+    if sure_winner(game_odds, opener) == :a {
+      final_set_sticks(point_odds, game_odds, rules, a + 1, b, opener.other())
+    } else {
+      final_set_sticks(point_odds, game_odds, rules, a, b + 1, opener.other())
+    }
+  }
+}
+
+// From 0-0, play gets stuck in the first set that takes a lead of two.
+pub proof fn sticks_from_start(
+  point_odds: ByServer,
+  game_odds: ByServer,
+  rules: Rules,
+  first: Player,
+) {
+  spec sticks_at_once = rules.best_of > 1 and rules.set.decider is not :deciding_game
+  claim if are_deadlocked(point_odds, game_odds) and sticks_at_once {
+    rulebook.gets_stuck(point_odds, game_odds, rules, Stuck.in_set(1, rules.set), 0, 0, first)
+  }
+
+  claim if are_deadlocked(point_odds, game_odds)
+      and not sticks_at_once
+      and rules.final_set.decider is not :deciding_game {
+    rulebook.gets_stuck(
+      point_odds,
+      game_odds,
+      rules,
+      Stuck.in_set(rules.best_of, rules.final_set),
+      0,
+      0,
+      first,
+    )
+  }
+
+  if are_deadlocked(point_odds, game_odds) {
+    if sticks_at_once {
+      set_sticks(point_odds, game_odds, rules.set, first, 1, love_all)
+    } else if rules.final_set.decider is not :deciding_game {
+      final_set_sticks(point_odds, game_odds, rules, 0, 0, first)
+    }
+  }
+}
 
 // A's lead once the current pair is over.
 spec fn lead_after_pair(a: Int, b: Int, a_wins_next: Bool) -> Int {
@@ -32,7 +211,7 @@ spec fn is_sure_from(
 }
 
 proof fn total_is_positive(scoring: Scoring, played: Int, limit: Int) {
-  require matches.is_deadlocked(scoring)
+  require is_deadlocked(scoring)
   claim scoring.total(played, limit) > 0
   decreases limit - played
 
@@ -41,7 +220,7 @@ proof fn total_is_positive(scoring: Scoring, played: Int, limit: Int) {
 
 // The leader has won by the time that the players could both have `tie`.
 proof fn stays_ahead(scoring: Scoring, winner: Player, a: Int, b: Int, tie: Int) {
-  require matches.is_deadlocked(scoring),
+  require is_deadlocked(scoring),
     1 <= scoring.finish.lead <= 2,
     min(a, b) >= 0,
     not scoring.finish.is_over(a, b)
@@ -73,7 +252,7 @@ proof fn follows_sure_contest(
   b: Int,
   limit: Int,
 ) {
-  require matches.is_deadlocked(scoring), not scoring.finish.is_over(a, b), a + b < limit
+  require is_deadlocked(scoring), not scoring.finish.is_over(a, b), a + b < limit
 
   spec next = if scoring.odds(a + b).is_certain(:a) { (a + 1, b) } else { (a, b + 1) }
   claim if is_sure_from(scoring, winner, length, next.0, next.1, limit) {
@@ -98,7 +277,7 @@ proof fn tiebreak_has_fate(
     rulebook.is_sure_to_finish(point_odds, game_odds, rules, board, opener, favorite(lead), :odd)
   }
 
-  if applies and lead == 0 { matches.never_ends(rest) }
+  if applies and lead == 0 { never_ends(rest) }
   if applies and lead != 0 {
     stays_ahead(rest, favorite(lead), rest.from.0, rest.from.1, rest.next_deuce())
   }
@@ -156,9 +335,9 @@ proof fn set_has_fate(
     tie = if set.decider is :tiebreak(_) { set.race.tie_at } else { rest.next_deuce() }
     stays_ahead(rest, favorite(lead), rest.from.0, rest.from.1, tie)
   } else if applies and set.decider is :deciding_game {
-    matches.set_is_decided(point_odds, game_odds, set, opener, rest.from)
+    set_is_decided(point_odds, game_odds, set, opener, rest.from)
   } else if applies {
-    matches.set_sticks(point_odds, game_odds, set, opener, board.finished.size + 1, board.games)
+    set_sticks(point_odds, game_odds, set, opener, board.finished.size + 1, board.games)
   }
 }
 
@@ -191,7 +370,7 @@ proof fn sets_are_decided(
   )
   decreases rules.best_of - a - b
 
-  matches.set_is_decided(point_odds, game_odds, rulebook.set_after(rules, a + b), opener, (0, 0))
+  set_is_decided(point_odds, game_odds, rulebook.set_after(rules, a + b), opener, (0, 0))
   (next_a, next_b) = if sure_winner(game_odds, opener) == :a { (a + 1, b) } else { (a, b + 1) }
   if 2 * max(next_a, next_b) < rules.best_of {
     sets_are_decided(point_odds, game_odds, rules, next_a, next_b, opener.other())
@@ -253,9 +432,9 @@ proof fn match_has_fate(
   }
 
   if applies and sticks_at_once {
-    matches.set_sticks(point_odds, game_odds, rules.set, opener, a + b + 1, love_all)
+    set_sticks(point_odds, game_odds, rules.set, opener, a + b + 1, love_all)
   } else if applies and sticks_in_final {
-    matches.final_set_sticks(point_odds, game_odds, rules, a, b, opener)
+    final_set_sticks(point_odds, game_odds, rules, a, b, opener)
   } else if applies {
     sets_are_decided(point_odds, game_odds, rules, a, b, opener)
   }
