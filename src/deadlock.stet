@@ -1,5 +1,6 @@
-// Play from a live score when the server is sure to win every point, or to lose every one. Only
-// then can a tie be endless, and a player who's ahead may never come to it.
+// A deadlock is when the server is sure to win every point, or to lose every one. Only then can a
+// tie be endless, though a player who's ahead may never come to it. This finds a deadlock, and says
+// who wins it or where it gets stuck.
 //
 // Nothing is left to chance. Counting from 0-0, each pair of contests has both servers, and so is
 // split. Whoever leads once the current pair is over therefore wins, and if nobody does, play comes
@@ -19,11 +20,25 @@ import ./scoring { Number, Scoring, Standing }
 import ./serving { ByServer, Serving }
 import ./tennis
 
-pub spec fn are_deadlocked(point_odds: ByServer, game_odds: ByServer) -> Bool {
+pub type Deadlock = server_always_wins | server_always_loses
+
+// Returns none unless these odds make a deadlock.
+pub fn Deadlock.of(point_odds: ByServer) -> Deadlock? {
+  claim (result is not none) == rulebook.is_deadlock(point_odds)
+
+  a_serving = point_odds.get(:a)
+  b_serving = point_odds.get(:b)
+  if a_serving.b.is_zero() and b_serving.a.is_zero() { return :server_always_wins }
+  if a_serving.a.is_zero() and b_serving.b.is_zero() { return :server_always_loses }
+  none
+}
+
+// Whether the deadlock holds for games as well as points, so that who serves settles each of them.
+pub spec fn serve_decides_all(point_odds: ByServer, game_odds: ByServer) -> Bool {
   point_odds.is_playable()
-    and point_odds.is_deadlock()
+    and rulebook.is_deadlock(point_odds)
     and game_odds.is_playable()
-    and game_odds.is_deadlock()
+    and rulebook.is_deadlock(game_odds)
 }
 
 // The tie that never ends, by what each player has there. Sets count from 1.
@@ -72,7 +87,7 @@ fn finish_set(
   board: Board,
   opener: Player,
 ) -> (Player, Parity) {
-  spec applies = are_deadlocked(point_odds, game_odds) and rulebook.is_live(rules, board)
+  spec applies = serve_decides_all(point_odds, game_odds) and rulebook.is_live(rules, board)
   claim if applies and succeeds {
     rulebook.is_sure_to_finish(point_odds, game_odds, rules, board, opener, result.0, result.1)
   }
@@ -107,7 +122,7 @@ fn finish_set(
 // if it never ends.
 fn finish_match(game_odds: ByServer, rules: Rules, a: Size, b: Size, opener: Player) -> Player {
   claim every point_odds: ByServer {
-    if are_deadlocked(point_odds, game_odds) and succeeds {
+    if serve_decides_all(point_odds, game_odds) and succeeds {
       rulebook.is_sure_to_win(game_odds, rules, result, a, b, opener)
     }
   } by {
@@ -115,7 +130,7 @@ fn finish_match(game_odds: ByServer, rules: Rules, a: Size, b: Size, opener: Pla
   }
 
   claim every point_odds: ByServer {
-    if are_deadlocked(point_odds, game_odds) and fails Stuck(stuck) {
+    if serve_decides_all(point_odds, game_odds) and fails Stuck(stuck) {
       rulebook.gets_stuck(point_odds, game_odds, rules, stuck, a, b, opener)
     }
   } by {
@@ -148,7 +163,7 @@ pub fn play_out(
   board: Board,
   first_server: Player,
 ) -> Forecast {
-  proved require are_deadlocked(point_odds, game_odds) and rulebook.is_live(rules, board)
+  proved require serve_decides_all(point_odds, game_odds) and rulebook.is_live(rules, board)
   proved require game_odds.a.is_certain(:a) == point_odds.a.is_certain(:a)
   claim if succeeds {
     result.point == point_odds.get(rulebook.next_server(rules, board, first_server))

@@ -1,5 +1,13 @@
 import ./helpers { board_of, point_odds_of, rules_of, stuck_at }
 
+test "it takes both players to make a deadlock" {
+  expect Deadlock.of(point_odds_of("1", "1")) == :server_always_wins
+  expect Deadlock.of(point_odds_of("0", "0")) == :server_always_loses
+
+  (a, b) = each(("1", "0"), ("0", "1"), ("1", "0.999"), ("0.001", "0"), ("0.5", "0.5"))
+  expect Deadlock.of(point_odds_of(a, b)) is none
+}
+
 // A opens the set, and every server holds.
 fn held_set(set: Str, games: (Size, Size), points: (Size, Size) = (0, 0)) -> (Player, Parity) {
   rules = rules_of(3, set, set)

@@ -1,8 +1,8 @@
 // The odds of a match that's under way, from its next point up.
 import ./board { Board }
-import ./deadlock { Stuck }
+import ./deadlock { Deadlock, Stuck }
 import ./matches { Sets, next_opener }
-import ./odds { Odds, Player, win_by_two }
+import ./odds { Odds, Player }
 import ./race { Outcome, Parity }
 import ./rulebook
 import ./rules { Rules, SetRules }
@@ -92,14 +92,14 @@ pub fn forecast(
     }
   }
 
-  claim if fails { point_odds.is_deadlock() }
+  claim if fails { rulebook.is_deadlock(point_odds) }
 
   game_odds = ByServer {
     a: tennis.game(point_odds, rules.game, :a),
     b: tennis.game(point_odds, rules.game, :b),
   }
 
-  if win_by_two(point_odds.a, point_odds.b) is none {
+  if Deadlock.of(point_odds) is not none {
     deadlock.play_out(point_odds, game_odds, rules, board, first_server)
   } else {
     solve(point_odds, game_odds, rules, board, first_server)

@@ -287,7 +287,7 @@ pub fn forecast(point_odds: ByServer, rules: Rules, first_server: Player) -> For
   // lead of two.
   claim if point_odds.is_playable() {
     fails
-      == (point_odds.is_deadlock()
+      == (rulebook.is_deadlock(point_odds)
         and (rules.final_set.decider is not :deciding_game
           or (rules.best_of > 1 and rules.set.decider is not :deciding_game)))
   }

@@ -1,7 +1,7 @@
 // The words and figures that the command prints.
 import unicode
 import ./board { Board }
-import ./deadlock { Stuck }
+import ./deadlock { Deadlock, Stuck }
 import ./matches { ByOpener, Forecast, next_opener }
 import ./notation
 import ./odds { Odds, Player }
@@ -171,7 +171,12 @@ fn explain(stuck: Stuck, point_odds: ByServer) -> Text {
     "{games} in games, with no tiebreak"
   }
 
-  verb = if point_odds.a.b.is_zero() { "win" } else { "lose" }
+  kind = Deadlock.of(point_odds) else panic("only a deadlock gets stuck")
+  verb = match kind {
+    :server_always_wins => "win"
+    :server_always_loses => "lose"
+  }
+
   "Play gets stuck in set {stuck.set_number}, at {place}. "
     + "Both players {verb} every point that they serve, so neither can ever lead by two."
 }

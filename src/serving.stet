@@ -54,11 +54,6 @@ pub fn ByServer.get(self, server: Player) -> read Odds {
 // Whether both are real odds, and not 0 to 0.
 pub spec fn ByServer.is_playable(self) -> Bool { @a.total_weight() > 0 and @b.total_weight() > 0 }
 
-// Whether the server is sure to win, or sure to lose, whoever it is.
-pub spec fn ByServer.is_deadlock(self) -> Bool {
-  (@a.is_certain(:a) and @b.is_certain(:b)) or (@a.is_certain(:b) and @b.is_certain(:a))
-}
-
 pub data Serving { first: Player, rotation: Rotation, contests: ByServer }
 
 // The odds of the next contest, by the umpire's serve order.

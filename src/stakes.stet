@@ -83,7 +83,7 @@ fn prospect(
   }
 
   // A line only goes without figures between servers who always win, or always lose.
-  claim if result is :endless(_) { point_odds.is_deadlock() }
+  claim if result is :endless(_) { rulebook.is_deadlock(point_odds) }
 
   next = board.after_point(rules, winner) else return :ends(Odds.sure_win(winner))
   forecast = live.forecast(point_odds, rules, next, first_server) catch stuck {

@@ -40,7 +40,7 @@ pub fn tiebreak(
   first: Player,
   from: Score = love_all,
 ) -> Odds? {
-  claim if point_odds.is_playable() { (result is none) == point_odds.is_deadlock() }
+  claim if point_odds.is_playable() { (result is none) == rulebook.is_deadlock(point_odds) }
   claim if point_odds.is_playable() and result is some(odds) {
     rulebook.tiebreak(point_odds, target, first, from.value()).gives_odds(odds)
   }
@@ -62,8 +62,8 @@ pub fn set(
 ) -> Outcome? {
   claim if point_odds.is_playable()
       and game_odds.is_playable()
-      and game_odds.is_deadlock() == point_odds.is_deadlock() {
-    (result is none) == (point_odds.is_deadlock() and rules.decider is not :deciding_game)
+      and rulebook.is_deadlock(game_odds) == rulebook.is_deadlock(point_odds) {
+    (result is none) == (rulebook.is_deadlock(point_odds) and rules.decider is not :deciding_game)
   }
 
   claim if point_odds.is_playable() and game_odds.is_playable() and result is some(outcome) {

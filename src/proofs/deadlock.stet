@@ -2,9 +2,10 @@
 // level score keeps coming back, and the second that whoever leads after a pair is sure to win.
 part of deadlock
 
-spec fn is_deadlocked(scoring: Scoring) -> Bool {
+// Whether this is a deadlock whose players take turns to serve, so each wins one of every pair.
+spec fn splits_every_pair(scoring: Scoring) -> Bool {
   scoring.serving.contests.is_playable()
-    and scoring.serving.contests.is_deadlock()
+    and rulebook.is_deadlock(scoring.serving.contests)
     and scoring.serving.rotation != :same_server
     and scoring.finish.tiebreak_at is none
     and scoring.finish.target >= 1
@@ -33,7 +34,7 @@ spec fn is_fate(scoring: Scoring, standing: Standing, limit: Int) -> Bool {
 }
 
 proof fn meets_its_fate(scoring: Scoring, standing: Standing, a: Int, b: Int, limit: Int) {
-  require is_deadlocked(scoring), is_fate(scoring, standing, limit), stays_close(scoring, a, b)
+  require splits_every_pair(scoring), is_fate(scoring, standing, limit), stays_close(scoring, a, b)
   require scoring.finish.lead == 2 or a + b < limit
   claim scoring.weight(standing, a, b, limit) == scoring.total(a + b, limit)
   claim scoring.total(a + b, limit) > 0
@@ -49,7 +50,7 @@ proof fn meets_its_fate(scoring: Scoring, standing: Standing, a: Int, b: Int, li
 }
 
 proof fn never_ends(scoring: Scoring) {
-  require is_deadlocked(scoring),
+  require splits_every_pair(scoring),
     scoring.finish.lead == 2,
     stays_close(scoring, scoring.from.0, scoring.from.1)
   claim scoring.sticks_at(scoring.next_deuce())
@@ -68,7 +69,7 @@ proof fn set_sticks(
   set_number: Size,
   from: Score,
 ) {
-  require are_deadlocked(point_odds, game_odds), rules.decider is not :deciding_game
+  require serve_decides_all(point_odds, game_odds), rules.decider is not :deciding_game
   require stays_close(
     rulebook.games_of_set(game_odds, rules, opener, from.value()),
     from.a.value(),
@@ -103,7 +104,7 @@ proof fn set_is_decided(
   opener: Player,
   from: (Int, Int),
 ) {
-  require are_deadlocked(point_odds, game_odds), rules.decider is :deciding_game
+  require serve_decides_all(point_odds, game_odds), rules.decider is :deciding_game
   require stays_close(rulebook.games_of_set(game_odds, rules, opener, from), from.0, from.1)
   require max(from.0, from.1) < rules.race.target
 
@@ -123,7 +124,7 @@ proof fn final_set_sticks(
   b: Int,
   opener: Player,
 ) {
-  require are_deadlocked(point_odds, game_odds), rules.final_set.decider is not :deciding_game
+  require serve_decides_all(point_odds, game_odds), rules.final_set.decider is not :deciding_game
   require a + b == rules.best_of - 1 or rules.set.decider is :deciding_game
   require a >= 0, b >= 0, a + b < rules.best_of
   require a == b or (if sure_winner(game_odds, opener) == :a { b == a + 1 } else { a == b + 1 })
@@ -153,11 +154,11 @@ pub proof fn sticks_from_start(
   first: Player,
 ) {
   spec sticks_at_once = rules.best_of > 1 and rules.set.decider is not :deciding_game
-  claim if are_deadlocked(point_odds, game_odds) and sticks_at_once {
+  claim if serve_decides_all(point_odds, game_odds) and sticks_at_once {
     rulebook.gets_stuck(point_odds, game_odds, rules, Stuck.in_set(1, rules.set), 0, 0, first)
   }
 
-  claim if are_deadlocked(point_odds, game_odds)
+  claim if serve_decides_all(point_odds, game_odds)
       and not sticks_at_once
       and rules.final_set.decider is not :deciding_game {
     rulebook.gets_stuck(
@@ -171,7 +172,7 @@ pub proof fn sticks_from_start(
     )
   }
 
-  if are_deadlocked(point_odds, game_odds) {
+  if serve_decides_all(point_odds, game_odds) {
     if sticks_at_once {
       set_sticks(point_odds, game_odds, rules.set, first, 1, love_all)
     } else if rules.final_set.decider is not :deciding_game {
@@ -211,7 +212,7 @@ spec fn is_sure_from(
 }
 
 proof fn total_is_positive(scoring: Scoring, played: Int, limit: Int) {
-  require is_deadlocked(scoring)
+  require splits_every_pair(scoring)
   claim scoring.total(played, limit) > 0
   decreases limit - played
 
@@ -220,7 +221,7 @@ proof fn total_is_positive(scoring: Scoring, played: Int, limit: Int) {
 
 // The leader has won by the time that the players could both have `tie`.
 proof fn stays_ahead(scoring: Scoring, winner: Player, a: Int, b: Int, tie: Int) {
-  require is_deadlocked(scoring),
+  require splits_every_pair(scoring),
     1 <= scoring.finish.lead <= 2,
     min(a, b) >= 0,
     not scoring.finish.is_over(a, b)
@@ -252,7 +253,7 @@ proof fn follows_sure_contest(
   b: Int,
   limit: Int,
 ) {
-  require is_deadlocked(scoring), not scoring.finish.is_over(a, b), a + b < limit
+  require splits_every_pair(scoring), not scoring.finish.is_over(a, b), a + b < limit
 
   spec next = if scoring.odds(a + b).is_certain(:a) { (a + 1, b) } else { (a, b + 1) }
   claim if is_sure_from(scoring, winner, length, next.0, next.1, limit) {
@@ -269,7 +270,7 @@ proof fn tiebreak_has_fate(
 ) {
   spec target = rulebook.tiebreak_target(rules, board) else 0
   spec applies =
-    are_deadlocked(point_odds, game_odds) and rulebook.is_live(rules, board) and target > 0
+    serve_decides_all(point_odds, game_odds) and rulebook.is_live(rules, board) and target > 0
   spec rest = rulebook.tiebreak(point_odds, target, opener, board.points.value())
   spec lead = lead_in(rest, rest.from.0, rest.from.1)
   claim if applies and lead == 0 { rest.sticks_at(rest.next_deuce()) }
@@ -290,7 +291,7 @@ proof fn set_has_fate(
   board: Board,
   opener: Player,
 ) {
-  spec applies = are_deadlocked(point_odds, game_odds)
+  spec applies = serve_decides_all(point_odds, game_odds)
     and rulebook.is_live(rules, board)
     and rulebook.tiebreak_target(rules, board) is none
   spec set = rulebook.set_after(rules, board.finished.size)
@@ -356,7 +357,7 @@ proof fn sets_are_decided(
   b: Int,
   opener: Player,
 ) {
-  require are_deadlocked(point_odds, game_odds), min(a, b) >= 0, 2 * max(a, b) < rules.best_of
+  require serve_decides_all(point_odds, game_odds), min(a, b) >= 0, 2 * max(a, b) < rules.best_of
   require a + b == rules.best_of - 1 or rules.set.decider is :deciding_game
   require lead_after_pair(a, b, sure_winner(game_odds, opener) == :a) != 0
     or rules.final_set.decider is :deciding_game
@@ -394,7 +395,7 @@ proof fn match_has_fate(
   b: Size,
   opener: Player,
 ) {
-  spec applies = are_deadlocked(point_odds, game_odds) and 2 * max(a, b) < rules.best_of
+  spec applies = serve_decides_all(point_odds, game_odds) and 2 * max(a, b) < rules.best_of
   spec sticks_at_once = a + b < rules.best_of - 1 and rules.set.decider is not :deciding_game
   spec sticks_in_final = lead_after_pair(a, b, sure_winner(game_odds, opener) == :a) == 0
     and rules.final_set.decider is not :deciding_game

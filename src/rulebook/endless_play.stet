@@ -1,6 +1,12 @@
 // When play is sure to go on forever, or sure to end one way.
 part of rulebook
 
+// A deadlock is when the server is sure to win, or sure to lose, whoever it is.
+pub spec fn is_deadlock(contests: ByServer) -> Bool {
+  (contests.a.is_certain(:a) and contests.b.is_certain(:b))
+    or (contests.a.is_certain(:b) and contests.b.is_certain(:a))
+}
+
 // Whether a set is sure to reach this tie, and never to end.
 pub spec fn sticks_at(
   point_odds: ByServer,
