@@ -9,7 +9,7 @@ part proofs/deadlock
 
 import big { Nat }
 import ./board { Board }
-import ./live { Forecast }
+import ./live { LiveForecast }
 import ./matches { next_opener }
 import ./odds { Odds, Player }
 import ./race { Parity }
@@ -162,7 +162,7 @@ pub fn play_out(
   rules: Rules,
   board: Board,
   first_server: Player,
-) -> Forecast {
+) -> LiveForecast {
   proved require serve_decides_all(point_odds, game_odds) and rulebook.is_live(rules, board)
   proved require game_odds.a.is_certain(:a) == point_odds.a.is_certain(:a)
   claim if succeeds {
@@ -193,7 +193,7 @@ pub fn play_out(
   a = board.sets_won(:a) + if winner == :a { 1 } else { 0 }
   b = board.sets_won(:b) + if winner == :b { 1 } else { 0 }
   champion = finish_match(game_odds, rules, a, b, next_opener(opener, length))
-  Forecast {
+  LiveForecast {
     point: point_odds.get(server),
     game: game else Odds.sure_win(winner),  // A tiebreak goes to the set's winner.
     set: Odds.sure_win(winner),

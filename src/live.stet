@@ -11,10 +11,10 @@ import ./serving { ByServer }
 import ./tennis
 
 // `game` is for the current game or tiebreak.
-pub data Forecast { point: Odds, game: Odds, set: Odds, whole_match: Odds }
+pub data LiveForecast { point: Odds, game: Odds, set: Odds, whole_match: Odds }
 
 // Whether these are the exact odds, level by level, where no tie is endless.
-pub spec fn Forecast.is_solved(
+pub spec fn LiveForecast.is_solved(
   self,
   point_odds: ByServer,
   game_odds: ByServer,
@@ -34,7 +34,7 @@ pub spec fn Forecast.is_solved(
 }
 
 // Whether play is sure to end one way, and these odds give all of each chance to its winner.
-pub spec fn Forecast.is_sure(
+pub spec fn LiveForecast.is_sure(
   self,
   point_odds: ByServer,
   game_odds: ByServer,
@@ -68,7 +68,7 @@ pub fn forecast(
   rules: Rules,
   board: Board,
   first_server: Player,
-) -> Forecast {
+) -> LiveForecast {
   proved require point_odds.is_playable() and rulebook.is_live(rules, board)
 
   // The figures are exact. That includes that the match is sure to end.
@@ -94,10 +94,7 @@ pub fn forecast(
 
   claim if fails { rulebook.is_deadlock(point_odds) }
 
-  game_odds = ByServer {
-    a: tennis.game(point_odds, rules.game, :a),
-    b: tennis.game(point_odds, rules.game, :b),
-  }
+  game_odds = tennis.game_by_server(point_odds, rules.game)
 
   if Deadlock.of(point_odds) is not none {
     deadlock.play_out(point_odds, game_odds, rules, board, first_server)
@@ -113,7 +110,7 @@ fn solve(
   rules: Rules,
   board: Board,
   first_server: Player,
-) -> Forecast {
+) -> LiveForecast {
   proved require point_odds.is_playable()
     and game_odds.is_playable()
     and rulebook.is_live(rules, board)
@@ -138,7 +135,7 @@ fn solve(
   prove rulebook.current_game(point_odds, rules, board, first_server).gives_odds(game)
   prove rulebook.is_current_set(point_odds, game_odds, rules, board, opener, game, set)
   whole_match = match_from(point_odds, game_odds, rules, board, opener, set)
-  Forecast { point: point_odds.get(server), game, set: set.odds(), whole_match }
+  LiveForecast { point: point_odds.get(server), game, set: set.odds(), whole_match }
 }
 
 // Returns a set's outcome from the end of a game, which may have finished it.

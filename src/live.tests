@@ -1,7 +1,7 @@
 import ./helpers { SetKind, a_wins, board_of, point_odds_of, rules_of, stuck_at }
 import ./deadlock { Stuck }
 
-fn percentages(found: Forecast) -> Text {
+fn percentages(found: LiveForecast) -> Text {
   figures = [found.point, found.game, found.set, found.whole_match]
   figures.map(odds => odds.chance(:a).percent(4)).join(" ")
 }

@@ -22,7 +22,7 @@ pub fn ByOpener.get(self, opener: Player) -> read Outcome {
 
 fn ByOpener.odds(self) -> ByServer { ByServer { a: @a.odds(), b: @b.odds() } }
 
-pub data Forecast {
+pub data PreMatchForecast {
   game_odds: ByServer,
   set: ByOpener?,  // none in a one-set match, which only has a final set
   final_set: ByOpener,
@@ -252,7 +252,7 @@ pub fn solve_set(point_odds: ByServer, game_odds: ByServer, rules: SetRules) -> 
 }
 
 // Whether every figure is the exact one for these rules. A one-set match has only a final set.
-pub spec fn Forecast.follows(
+pub spec fn PreMatchForecast.follows(
   self,
   point_odds: ByServer,
   rules: Rules,
@@ -271,7 +271,7 @@ pub spec fn Forecast.follows(
 }
 
 // Fails with Stuck if there's any chance of playing forever.
-pub fn forecast(point_odds: ByServer, rules: Rules, first_server: Player) -> Forecast {
+pub fn forecast(point_odds: ByServer, rules: Rules, first_server: Player) -> PreMatchForecast {
   // The figures are exact. That includes that each game, tiebreak and set is sure to end.
   claim if point_odds.is_playable() and succeeds { result.follows(point_odds, rules, first_server) }
 
@@ -292,10 +292,7 @@ pub fn forecast(point_odds: ByServer, rules: Rules, first_server: Player) -> For
           or (rules.best_of > 1 and rules.set.decider is not :deciding_game)))
   }
 
-  game_odds = ByServer {
-    a: tennis.game(point_odds, rules.game, :a),
-    b: tennis.game(point_odds, rules.game, :b),
-  }
+  game_odds = tennis.game_by_server(point_odds, rules.game)
 
   proof deadlock.sticks_from_start(point_odds, game_odds, rules, first_server)
 
@@ -315,5 +312,5 @@ pub fn forecast(point_odds: ByServer, rules: Rules, first_server: Player) -> For
     final_set.odds()
   }
 
-  Forecast { game_odds, set, final_set, whole_match: by_first_server.get(first_server) }
+  PreMatchForecast { game_odds, set, final_set, whole_match: by_first_server.get(first_server) }
 }

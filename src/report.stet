@@ -2,7 +2,7 @@
 import unicode
 import ./board { Board }
 import ./deadlock { Deadlock, Stuck }
-import ./matches { ByOpener, Forecast, next_opener }
+import ./matches { ByOpener, PreMatchForecast, next_opener }
 import ./notation
 import ./odds { Odds, Player }
 import ./rules { Rules, SetRules }
@@ -16,7 +16,7 @@ pub data Line { label: Text, odds: Odds? }
 const no_figure = "endless"
 
 // Returns the report's figures, from a point up to the match.
-pub fn lines(point_odds: ByServer, rules: Rules, forecast: Forecast) -> List<Line> {
+pub fn lines(point_odds: ByServer, rules: Rules, forecast: PreMatchForecast) -> List<Line> {
   var found = List<Line>()
   found += for_each_player(server => Line {
     label: "Wins a point that {server.label} serves",

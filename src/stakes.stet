@@ -1,6 +1,6 @@
 // What hangs on the next point: the match's odds once each player has won it.
 import ./board { Board }
-import ./live { Forecast }
+import ./live { LiveForecast }
 import ./deadlock { Stuck }
 import ./odds { Odds, Player }
 import ./rulebook
@@ -19,7 +19,7 @@ pub fn Stakes.get(self, winner: Player) -> read Prospect {
 }
 
 // All that's worked out from a live score.
-pub data Analysis { forecast: Forecast, stakes: Stakes? }
+pub data Analysis { forecast: LiveForecast, stakes: Stakes? }
 
 // Fails with Stuck if there's any chance of playing forever from this score.
 pub fn analyze(

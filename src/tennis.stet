@@ -33,6 +33,11 @@ pub fn game(
   outcome.odds()
 }
 
+// Returns the odds of a game on each player's serve.
+pub fn game_by_server(point_odds: ByServer, rules: GameRules) -> ByServer {
+  ByServer { a: game(point_odds, rules, :a), b: game(point_odds, rules, :b) }
+}
+
 // Returns the odds of a tiebreak that this player serves first in, or none if its deuce is endless.
 pub fn tiebreak(
   point_odds: ByServer,

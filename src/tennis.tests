@@ -22,7 +22,7 @@ test "a tiebreak's odds don't depend on who serves first" {
 
 fn play_set(a: Str, b: Str, rules: Str, opener: Player) -> Outcome? {
   point_odds = point_odds_of(a, b)
-  game_odds = ByServer { a: game(point_odds, usual_game, :a), b: game(point_odds, usual_game, :b) }
+  game_odds = game_by_server(point_odds, usual_game)
   set(point_odds, game_odds, set_of(rules), opener)
 }
 
