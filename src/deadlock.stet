@@ -45,7 +45,7 @@ pub spec fn serve_decides_all(point_odds: ByServer, game_odds: ByServer) -> Bool
 pub data Stuck { set_number: Size, games_each: Nat, tiebreak_points_each: Nat? }
 
 // Returns the set's first deuce from these games on, and from these points of its tiebreak.
-pub fn Stuck.in_set(
+fn Stuck.in_set(
   set_number: Size,
   rules: SetRules,
   games: Score = love_all,
@@ -62,6 +62,14 @@ pub fn Stuck.in_set(
     games_each: games.next_tie(rules.race.tie_at),
     tiebreak_points_each: tiebreak_points,
   }
+}
+
+// Returns where a deadlock gets stuck from 0-0, if one of its sets takes a lead of two.
+pub fn Stuck.from_start(rules: Rules) -> Stuck {
+  if rules.first_set().decider is not :deciding_game { return Stuck.in_set(1, rules.first_set()) }
+
+  // The players win the earlier sets in turn, so the match is sure to get this far.
+  Stuck.in_set(rules.best_of, rules.final_set)
 }
 
 fn winner_on_serve(contests: ByServer, server: Player) -> Player {

@@ -170,13 +170,6 @@ fn match_from(
   claim rulebook.is_current_match(point_odds, game_odds, rules, board, opener, current, result)
 
   if board.finished.size == rules.best_of - 1 { return current.odds() }
-  sets = Sets {
-    best_of: rules.best_of,
-    set: matches.solve_set(point_odds, game_odds, rules.set)
-      else panic("only a deadlock is endless"),
-    final_set: matches.solve_set(point_odds, game_odds, rules.final_set)
-      else panic("only a deadlock is endless"),
-  }
-
+  sets = Sets.solve(point_odds, game_odds, rules) else panic("only a deadlock is endless")
   sets.play_during(board.sets_won(:a), board.sets_won(:b), opener, current)
 }

@@ -22,12 +22,8 @@ pub fn ByOpener.get(self, opener: Player) -> read Outcome {
 
 fn ByOpener.odds(self) -> ByServer { ByServer { a: @a.odds(), b: @b.odds() } }
 
-pub data PreMatchForecast {
-  game_odds: ByServer,
-  set: ByOpener?,  // none in a one-set match, which only has a final set
-  final_set: ByOpener,
-  whole_match: Odds,
-}
+// The odds of a match that hasn't begun, from a game up.
+pub data PreMatchForecast { game_odds: ByServer, sets: Sets, whole_match: Odds }
 
 // Returns who serves first in the set after one of this length.
 pub fn next_opener(opener: Player, length: Parity) -> Player {
@@ -39,7 +35,7 @@ pub fn next_opener(opener: Player, length: Parity) -> Player {
   if length == :even { opener } else { opener.other() }
 }
 
-// All that settles a match's odds.
+// All that settles a match's odds. `set` is for the first set, and any other before the final one.
 pub data Sets { best_of: BestOf, set: ByOpener, final_set: ByOpener }
 
 fn Sets.race(self) -> Race { Race.to(@best_of / 2 + 1) }
@@ -232,7 +228,7 @@ pub spec fn ByOpener.follows(
 }
 
 // Returns none if the set never ends.
-pub fn solve_set(point_odds: ByServer, game_odds: ByServer, rules: SetRules) -> ByOpener? {
+fn solve_set(point_odds: ByServer, game_odds: ByServer, rules: SetRules) -> ByOpener? {
   claim if point_odds.is_playable() and game_odds.is_playable() and result is some(set) {
     set.follows(point_odds, game_odds, rules) and set.a.total_weight() > 0
   }
@@ -251,22 +247,31 @@ pub fn solve_set(point_odds: ByServer, game_odds: ByServer, rules: SetRules) -> 
   }
 }
 
-// Whether every figure is the exact one for these rules. A one-set match has only a final set.
+// Whether these are the exact chances of this match's sets.
+pub spec fn Sets.follows(self, point_odds: ByServer, game_odds: ByServer, rules: Rules) -> Bool {
+  @best_of == rules.best_of
+    and @set.follows(point_odds, game_odds, rulebook.set_after(rules, 0))
+    and @final_set.follows(point_odds, game_odds, rules.final_set)
+}
+
+// Returns none if one of the match's sets never ends.
+pub fn Sets.solve(point_odds: ByServer, game_odds: ByServer, rules: Rules) -> Sets? {
+  set = try solve_set(point_odds, game_odds, rules.first_set())
+  if not rules.final_set_differs() { return Sets { best_of: rules.best_of, set, final_set: set } }
+  final_set = try solve_set(point_odds, game_odds, rules.final_set)
+  Sets { best_of: rules.best_of, set, final_set }
+}
+
+// Whether every figure is the exact one for these rules.
 pub spec fn PreMatchForecast.follows(
   self,
   point_odds: ByServer,
   rules: Rules,
   first_server: Player,
 ) -> Bool {
-  sets = Sets { best_of: rules.best_of, set: @set else @final_set, final_set: @final_set }
   rulebook.are_games(point_odds, rules.game, @game_odds)
-    and (if @set is some(set) {
-      rules.best_of > 1 and set.follows(point_odds, @game_odds, rules.set)
-    } else {
-      rules.best_of == 1
-    })
-    and @final_set.follows(point_odds, @game_odds, rules.final_set)
-    and sets.opener_leads_to(0, 0, first_server, @whole_match)
+    and @sets.follows(point_odds, @game_odds, rules)
+    and @sets.opener_leads_to(0, 0, first_server, @whole_match)
     and @whole_match.total_weight() > 0
 }
 
@@ -293,24 +298,8 @@ pub fn forecast(point_odds: ByServer, rules: Rules, first_server: Player) -> Pre
   }
 
   game_odds = tennis.game_by_server(point_odds, rules.game)
-
   proof deadlock.sticks_from_start(point_odds, game_odds, rules, first_server)
-
-  var set: ByOpener? = none
-  if rules.best_of > 1 {
-    set = solve_set(point_odds, game_odds, rules.set) else fail Stuck.in_set(1, rules.set)
-  }
-
-  // If the final set never ends, then every earlier one went to a deciding game. The players have
-  // won those sets in turn, so the match is sure to get this far.
-  final_set = solve_set(point_odds, game_odds, rules.final_set)
-    else fail Stuck.in_set(rules.best_of, rules.final_set)
-
-  by_first_server = if set is some(earlier) {
-    Sets { best_of: rules.best_of, set: earlier, final_set }.play()
-  } else {
-    final_set.odds()
-  }
-
-  PreMatchForecast { game_odds, set, final_set, whole_match: by_first_server.get(first_server) }
+  sets = Sets.solve(point_odds, game_odds, rules) else fail Stuck.from_start(rules)
+  whole_match = sets.play().get(first_server)
+  PreMatchForecast { game_odds, sets, whole_match }
 }

@@ -84,7 +84,10 @@ test "a better serve always helps in a set, and in the match unless the serve or
   rules = rules_of(3, set.text, final_set.text)
   worse = forecast(point_odds_of("{a}%", "{b}%"), rules, first)
   better = forecast(point_odds_of("{a + 1}%", "{b}%"), rules, first)
-  expect favors_a_more(better.final_set.get(first).odds(), worse.final_set.get(first).odds())
+  expect favors_a_more(
+    better.sets.final_set.get(first).odds(),
+    worse.sets.final_set.get(first).odds(),
+  )
   if better_serve_backfires(a, b, set, final_set, first) {
     expect favors_a_more(worse.whole_match, better.whole_match)
   } else {

@@ -28,13 +28,14 @@ pub fn lines(point_odds: ByServer, rules: Rules, forecast: PreMatchForecast) -> 
     odds: forecast.game_odds.get(server),
   })
 
-  if forecast.set is some(set) {
-    found += winning_lines("a set", set)
-    found += for_each_player(opener => opening_line(set, opener))
-    if rules.final_set != rules.set { found += winning_lines("a final set", forecast.final_set) }
-  } else {
-    found += winning_lines("a set", forecast.final_set)
+  sets = forecast.sets
+  found += winning_lines("a set", sets.set)
+  has_next_set = rules.best_of > 1
+  if has_next_set {
+    found += for_each_player(opener => opening_line(sets.set, opener))
   }
+
+  if rules.final_set_differs() { found += winning_lines("a final set", sets.final_set) }
 
   found.push(Line { label: "Wins the match", odds: forecast.whole_match })
   found
@@ -118,12 +119,10 @@ pub fn describe(rules: Rules, first_server: Player, live_score: Board? = none) -
       "best of {rules.best_of.with_noun("set", "sets")}, and {first_server.label} serves first",
     ],
     ["Game:", "first to {rules.game.target.with_noun("point", "points")}, by {rules.game.lead}"],
-    ["Set:", describe_set(if rules.best_of == 1 { rules.final_set } else { rules.set })],
+    ["Set:", describe_set(rules.first_set())],
   ]
 
-  if rules.best_of > 1 and rules.final_set != rules.set {
-    rows.push(["Final set:", describe_set(rules.final_set)])
-  }
+  if rules.final_set_differs() { rows.push(["Final set:", describe_set(rules.final_set)]) }
 
   if live_score is some(board) {
     server = board.server(rules, first_server)

@@ -21,6 +21,12 @@ pub fn Rules.of_set(self, earlier: Size) -> SetRules {
   if earlier == @best_of - 1 { @final_set } else { @set }
 }
 
+// In a one-set match, this is the final set.
+pub fn Rules.first_set(self) -> SetRules { @of_set(0) }
+
+// Whether the final set is played by other rules than the sets before it.
+pub fn Rules.final_set_differs(self) -> Bool { @final_set != @first_set() }
+
 pub SetRules is Shown {
   fn text(self) -> Text {
     match @decider {

@@ -153,31 +153,17 @@ pub proof fn sticks_from_start(
   rules: Rules,
   first: Player,
 ) {
-  spec sticks_at_once = rules.best_of > 1 and rules.set.decider is not :deciding_game
-  claim if serve_decides_all(point_odds, game_odds) and sticks_at_once {
-    rulebook.gets_stuck(point_odds, game_odds, rules, Stuck.in_set(1, rules.set), 0, 0, first)
+  spec sticks_at_once = rules.first_set().decider is not :deciding_game
+  spec applies = serve_decides_all(point_odds, game_odds)
+    and (sticks_at_once or rules.final_set.decider is not :deciding_game)
+  claim if applies {
+    rulebook.gets_stuck(point_odds, game_odds, rules, Stuck.from_start(rules), 0, 0, first)
   }
 
-  claim if serve_decides_all(point_odds, game_odds)
-      and not sticks_at_once
-      and rules.final_set.decider is not :deciding_game {
-    rulebook.gets_stuck(
-      point_odds,
-      game_odds,
-      rules,
-      Stuck.in_set(rules.best_of, rules.final_set),
-      0,
-      0,
-      first,
-    )
-  }
-
-  if serve_decides_all(point_odds, game_odds) {
-    if sticks_at_once {
-      set_sticks(point_odds, game_odds, rules.set, first, 1, love_all)
-    } else if rules.final_set.decider is not :deciding_game {
-      final_set_sticks(point_odds, game_odds, rules, 0, 0, first)
-    }
+  if applies and sticks_at_once {
+    set_sticks(point_odds, game_odds, rules.first_set(), first, 1, love_all)
+  } else if applies {
+    final_set_sticks(point_odds, game_odds, rules, 0, 0, first)
   }
 }
 

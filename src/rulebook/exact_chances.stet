@@ -146,9 +146,6 @@ pub spec fn is_current_match(
   if board.finished.size == rules.best_of - 1 { return adds_up_to(this_set, odds) }
   (a, b) = (sets_won(board.finished, :a), sets_won(board.finished, :b))
   odds.total_weight() > 0 and any sets: Sets {
-    sets.best_of == rules.best_of
-      and sets.set.follows(point_odds, game_odds, rules.set)
-      and sets.final_set.follows(point_odds, game_odds, rules.final_set)
-      and sets.set_leads_to(a, b, opener, this_set, odds)
+    sets.follows(point_odds, game_odds, rules) and sets.set_leads_to(a, b, opener, this_set, odds)
   }
 }
