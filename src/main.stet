@@ -3,11 +3,12 @@ import io
 import system
 import ./command_line { Options, repeated_flag }
 import ./deadlock { Stuck }
+import ./live
 import ./matches
-import ./report
-import ./rules { Rules }
+import ./notation { Mistake }
+import ./report { Report }
 import ./serving { ByServer }
-import ./stakes
+import ./stakes { Stakes }
 
 fn main() -> u8 {
   // The forecast is for the user's match, with the real odds that its claims suppose.
@@ -19,41 +20,59 @@ fn main() -> u8 {
     }
   }
 
-  claim before stakes.analyze(point_odds, rules, board, first_server, with_stakes) {
+  // Only the stakes ask about any other score, and only once the user's own has its forecast.
+  claim before live.forecast(point_odds, rules, board, first_server) {
     any cli.read<Options>(_, _, _, _, _) returned options {
       options.asks_for(point_odds, rules)
         and options.is_live()
-        and with_stakes == options.stakes
-        and Options.live_score(options, rules) returned (board, first_server)
+        and (Options.live_score(options, rules) returned (board, first_server)
+          or (options.stakes and live.forecast returned _))
+    }
+  }
+
+  claim before Stakes.at(point_odds, rules, board, first_server) {
+    any cli.read<Options>(_, _, _, _, _) returned options {
+      options.stakes and live.forecast(point_odds, rules, board, first_server) returned _
     }
   }
 
   // The report is made from that forecast, and isn't written for a match that's refused.
-  claim before report.lines(point_odds, rules, forecast) {
-    matches.forecast(point_odds, rules, _) returned forecast
+  claim before Report.usual(point_odds, rules, first_server, forecast) {
+    matches.forecast(point_odds, rules, first_server) returned forecast
   }
 
-  claim before report.live_lines(rules, board, analysis) {
-    stakes.analyze(_, rules, board, _, _) returned analysis
-  }
-
-  claim before report.endless_notes(analysis, point_odds) {
-    stakes.analyze(point_odds, _, _, _, _) returned analysis
+  claim before Report.live(point_odds, rules, board, first_server, forecast, _) {
+    Options.live_score(_, rules) returned (board, first_server)
+      and live.forecast(point_odds, rules, board, first_server) returned forecast
   }
 
   claim before io.write_stdout(_) {
     matches.forecast returned _
-      or stakes.analyze returned _
+      or live.forecast returned _
       or (matches.forecast never called
-        and stakes.analyze never called
+        and live.forecast never called
         and cli.read<Options> failed cli.Error { reason: :help, .. })
   }
 
-  // A match is called endless just if its forecast failed, and the message is given that tie.
-  claim (result == 1) == (matches.forecast failed _ or stakes.analyze failed _)
+  // It has the stakes at that score just if they're asked for.
+  claim before Report.live(point_odds, rules, board, first_server, _, stakes) {
+    any cli.read<Options>(_, _, _, _, _) returned options {
+      if stakes is some(found) {
+        options.stakes and Stakes.at(point_odds, rules, board, first_server) returned found
+      } else {
+        not options.stakes
+      }
+    }
+  }
+
+  // A match is called endless just if its own forecast failed, and the message is given that tie.
+  claim (result == 1)
+    == (matches.forecast failed _ or (live.forecast failed _ and Stakes.at never called))
   claim before report.refusal(stuck, point_odds) {
     matches.forecast(point_odds, _, _) failed stuck
-      or stakes.analyze(point_odds, _, _, _, _) failed stuck
+      or any Options.live_score(_, rules) returned (board, first_server) {
+        live.forecast(point_odds, rules, board, first_server) failed stuck
+      }
   }
 
   // Every command line that has no mistake gets its answer.
@@ -61,12 +80,13 @@ fn main() -> u8 {
     or repeated_flag returned some(_)
     or Options.live_score failed _
     or matches.forecast called
-    or stakes.analyze called
-  claim matches.forecast.calls.size + stakes.analyze.calls.size <= 1
+    or live.forecast called
+  claim matches.forecast.calls.size + live.forecast.calls.size <= 1 or Stakes.at called
+  claim matches.forecast.calls.size + Stakes.at.calls.size <= 1
   claim after matches.forecast returned _ { io.write_stdout called }
   claim after matches.forecast failed _ { report.refusal called }
-  claim after stakes.analyze returned _ { io.write_stdout called }
-  claim after stakes.analyze failed _ { report.refusal called }
+  claim after live.forecast returned _ { io.write_stdout called }
+  claim Stakes.at called or after live.forecast failed _ { report.refusal called }
   claim if Options.live_score failed _ { result == 2 }
 
   // All output goes through one call, and the exit code says how that went.
@@ -87,42 +107,35 @@ fn main() -> u8 {
     return report_mistake("{system.unquoted_line(flag)} was given twice")
   }
 
-  point_odds = options.point_odds()
-  rules = options.rules()
-  if options.is_live() { return answer_live(options, point_odds, rules) }
-
-  first = options.first_server()
-  forecast = matches.forecast(point_odds, rules, first) catch stuck {
-    return refuse(stuck, point_odds)
+  answer = (if options.is_live() { live_report(options) } else { usual_report(options) }) catch e {
+    return match e {
+      Mistake(mistake) => report_mistake(system.unquoted_line(mistake.message))
+      Stuck(stuck) => refuse(stuck, options.point_odds())
+    }
   }
 
-  write_report(options, report.describe(rules, first), report.lines(point_odds, rules, forecast))
+  write_output(answer.printed(options.places, options.fractions))
 }
 
-fn answer_live(options: Options, point_odds: ByServer, rules: Rules) -> u8 {
-  proved require point_odds.is_playable()
+fn usual_report(options: Options) -> Report {
+  point_odds = options.point_odds()
+  rules = options.rules()
+  first_server = options.first_server()
+  forecast = matches.forecast(point_odds, rules, first_server)
+  Report.usual(point_odds, rules, first_server, forecast)
+}
 
-  (board, first) = options.live_score(rules) catch mistake {
-    return report_mistake(system.unquoted_line(mistake.message))
-  }
-
-  analysis = stakes.analyze(point_odds, rules, board, first, options.stakes) catch stuck {
-    return refuse(stuck, point_odds)
-  }
-
-  heading = report.describe(rules, first, board)
-  figures = report.live_lines(rules, board, analysis)
-  write_report(options, heading, figures, report.endless_notes(analysis, point_odds))
+fn live_report(options: Options) -> Report {
+  point_odds = options.point_odds()
+  rules = options.rules()
+  (board, first_server) = options.live_score(rules)
+  forecast = live.forecast(point_odds, rules, board, first_server)
+  stakes = if options.stakes { Stakes.at(point_odds, rules, board, first_server) } else { none }
+  Report.live(point_odds, rules, board, first_server, forecast, stakes)
 }
 
 fn refuse(stuck: Stuck, point_odds: ByServer) -> u8 {
   io.report(1, "matchodds: {system.unquoted_line(report.refusal(stuck, point_odds))}")
-}
-
-fn write_report(options: Options, heading: Str, figures: [report.Line], notes: Str = "") -> u8 {
-  var output = "{heading}\n{report.percentages(figures, options.places)}{notes}"
-  if options.fractions { output.add("\n{report.fractions(figures)}") }
-  write_output(output)
 }
 
 fn report_mistake(mistake: LogLine) -> u8 { io.report(2, "matchodds: {mistake} (see --help)") }

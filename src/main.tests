@@ -132,3 +132,10 @@ test "--stakes leaves a refusal or a mistake as it was" with scenarios {
     expect answer == run_command(arguments)
   })
 }
+
+test "a match that would never end is refused, even if one point could end it" with scenarios {
+  with_tool(() => {
+    expect run_command("1 1 --best-of 1 --score 5-4 --points 40-30 --stakes")
+      == refused("set 1, at 6-6 in games, in the tiebreak, from 6-6 in points", "win")
+  })
+}

@@ -2,21 +2,59 @@
 import unicode
 import ./board { Board }
 import ./deadlock { Deadlock, Stuck }
+import ./live { LiveForecast }
 import ./matches { ByOpener, PreMatchForecast, next_opener }
 import ./notation
 import ./odds { Odds, Player }
 import ./rules { Rules, SetRules }
 import ./serving { ByServer }
-import ./stakes { Analysis }
+import ./stakes { Stakes }
 
 // Something that one of the players will do, and the odds that it's A. There are none if the
 // line supposes a point after which play would never end.
-pub data Line { label: Text, odds: Odds? }
+data Line { label: Text, odds: Odds? }
 
 const no_figure = "endless"
 
-// Returns the report's figures, from a point up to the match.
-pub fn lines(point_odds: ByServer, rules: Rules, forecast: PreMatchForecast) -> List<Line> {
+pub type Report { heading: Text, figures: List<Line>, notes: Text = "" }
+
+// Returns the report on a match that hasn't begun.
+pub fn Report.usual(
+  point_odds: ByServer,
+  rules: Rules,
+  first_server: Player,
+  forecast: PreMatchForecast,
+) -> Report {
+  Report {
+    heading: describe(rules, first_server),
+    figures: usual_lines(point_odds, rules, forecast),
+  }
+}
+
+// Returns the report from a live score.
+pub fn Report.live(
+  point_odds: ByServer,
+  rules: Rules,
+  board: Board,
+  first_server: Player,
+  forecast: LiveForecast,
+  stakes: Stakes?,
+) -> Report {
+  Report {
+    heading: describe(rules, first_server, board),
+    figures: live_lines(rules, board, forecast, stakes),
+    notes: endless_notes(stakes, point_odds),
+  }
+}
+
+pub fn Report.printed(self, places: Size, with_fractions: Bool) -> Text {
+  var output = "{@heading}\n{percentages(@figures, places)}{@notes}"
+  if with_fractions { output.add("\n{fractions(@figures)}") }
+  output
+}
+
+// Returns the usual report's figures, from a point up to the match.
+fn usual_lines(point_odds: ByServer, rules: Rules, forecast: PreMatchForecast) -> List<Line> {
   var found = List<Line>()
   found += for_each_player(server => Line {
     label: "Wins a point that {server.label} serves",
@@ -42,8 +80,7 @@ pub fn lines(point_odds: ByServer, rules: Rules, forecast: PreMatchForecast) -> 
 }
 
 // Returns the figures from a live score.
-pub fn live_lines(rules: Rules, board: Board, analysis: Analysis) -> List<Line> {
-  forecast = analysis.forecast
+fn live_lines(rules: Rules, board: Board, forecast: LiveForecast, stakes: Stakes?) -> List<Line> {
   var found: List<Line> = [
     Line { label: "Wins this point", odds: forecast.point },
     Line { label: "Wins this {notation.contest_name(board, rules)}", odds: forecast.game },
@@ -51,7 +88,7 @@ pub fn live_lines(rules: Rules, board: Board, analysis: Analysis) -> List<Line> 
     Line { label: "Wins the match", odds: forecast.whole_match },
   ]
 
-  if analysis.stakes is some(at_stake) {
+  if stakes is some(at_stake) {
     found += for_each_player(winner => Line {
       label: "Wins the match if {winner.label} wins this point",
       odds: if at_stake.get(winner) is :ends(odds) { odds } else { none },
@@ -86,7 +123,7 @@ fn opening_line(set: ByOpener, opener: Player) -> Line {
 }
 
 // Returns a table with a column of percentages for each player.
-pub fn percentages(figures: [Line], places: Size) -> Text {
+fn percentages(figures: [Line], places: Size) -> Text {
   var rows: List<List<Text>> = [["", "A", "B"]]
   for line in figures {
     rows.push([
@@ -101,7 +138,7 @@ pub fn percentages(figures: [Line], places: Size) -> Text {
 
 // Returns A's chances as fractions. They can run to hundreds of digits, which wouldn't suit a
 // table.
-pub fn fractions(figures: [Line]) -> Text {
+fn fractions(figures: [Line]) -> Text {
   var text = "A's exact chances\n"
   for line in figures {
     fraction = line.odds.map(odds => odds.chance(:a).fraction()) else no_figure
@@ -112,7 +149,7 @@ pub fn fractions(figures: [Line]) -> Text {
 }
 
 // Returns the rules and any live score in words, so that a reader can check what was worked out.
-pub fn describe(rules: Rules, first_server: Player, live_score: Board? = none) -> Text {
+fn describe(rules: Rules, first_server: Player, live_score: Board? = none) -> Text {
   var rows: List<List<Text>> = [
     [
       "Match:",
@@ -148,8 +185,8 @@ pub fn refusal(stuck: Stuck, point_odds: ByServer) -> Text {
 }
 
 // Returns a paragraph for each line of the stakes that has no figures.
-pub fn endless_notes(analysis: Analysis, point_odds: ByServer) -> Text {
-  at_stake = analysis.stakes else return ""
+fn endless_notes(stakes: Stakes?, point_odds: ByServer) -> Text {
+  at_stake = stakes else return ""
   var notes = ""
   for winner in Player.all {
     :endless(stuck) = at_stake.get(winner) else continue

@@ -1,7 +1,7 @@
 // What hangs on the next point: the match's odds once each player has won it.
 import ./board { Board }
-import ./live { LiveForecast }
 import ./deadlock { Stuck }
+import ./live
 import ./odds { Odds, Player }
 import ./rulebook
 import ./rules { Rules }
@@ -18,42 +18,18 @@ pub fn Stakes.get(self, winner: Player) -> read Prospect {
   if winner == :a { @a } else { @b }
 }
 
-// All that's worked out from a live score.
-pub data Analysis { forecast: LiveForecast, stakes: Stakes? }
-
-// Fails with Stuck if there's any chance of playing forever from this score.
-pub fn analyze(
-  point_odds: ByServer,
-  rules: Rules,
-  board: Board,
-  first_server: Player,
-  with_stakes: Bool,
-) -> Analysis {
+// This can't fail, so a point that's only supposed never gets a match refused.
+pub fn Stakes.at(point_odds: ByServer, rules: Rules, board: Board, first_server: Player) -> Stakes {
   proved require point_odds.is_playable() and rulebook.is_live(rules, board)
 
-  // With the stakes or without, the forecast or the refusal is the one from this score. So a point
-  // that's only supposed never gets a match refused.
-  claim if succeeds {
-    live.forecast(point_odds, rules, board, first_server) returned result.forecast
-  }
+  // Each prospect goes with its own player.
+  claim prospect(point_odds, rules, board, first_server, :a) returned result.a
+    and prospect(point_odds, rules, board, first_server, :b) returned result.b
 
-  claim if fails Stuck(stuck) {
-    live.forecast(point_odds, rules, board, first_server) failed stuck
+  Stakes {
+    a: prospect(point_odds, rules, board, first_server, :a),
+    b: prospect(point_odds, rules, board, first_server, :b),
   }
-
-  // The stakes are worked out just if they're asked for, and each goes with its own player.
-  claim if not with_stakes { live.forecast.calls.size <= 1 }
-  claim if succeeds { (result.stakes is not none) == with_stakes }
-  claim if succeeds and result.stakes is some(found) {
-    prospect(point_odds, rules, board, first_server, :a) returned found.a
-      and prospect(point_odds, rules, board, first_server, :b) returned found.b
-  }
-
-  forecast = live.forecast(point_odds, rules, board, first_server)
-  if not with_stakes { return Analysis { forecast, stakes: none } }
-  a = prospect(point_odds, rules, board, first_server, :a)
-  b = prospect(point_odds, rules, board, first_server, :b)
-  Analysis { forecast, stakes: Stakes { a, b } }
 }
 
 // Asks again, from the score once this player has won the next point.

@@ -1,7 +1,7 @@
 import ./helpers { board_of, point_odds_of, rules_of, stuck_at }
 
 fn stakes_of(point_odds: ByServer, rules: Rules, board: Board) -> Stakes {
-  analyze(point_odds, rules, board, :a, with_stakes: true).stakes else panic("they were asked for")
+  Stakes.at(point_odds, rules, board, :a)
 }
 
 fn percentage(found: Prospect) -> Text {
@@ -25,11 +25,4 @@ test "an endless tie that the match can't reach only shows in that point's prosp
   rules = rules_of(3, "6/tb7", "6/tb7", lead: 1)
   found = stakes_of(point_odds_of("1", "1"), rules, board_of(rules, [(6, 3), (5, 4)], (3, 3)))
   expect percentage(found.a) == "100.0000%" and found.b == :endless(stuck_at(2, 6, 6))
-}
-
-test "a match that would never end is refused, even if one point could end it" {
-  rules = rules_of(1, "6/tb7", "6/tb7")
-  expect stakes_of(point_odds_of("1", "1"), rules, board_of(rules, [(5, 4)], (3, 2))) fails Stuck(
-    stuck
-  ) and stuck == stuck_at(1, 6, 6)
 }
