@@ -254,6 +254,10 @@ pub fn Race.play_with_decider(
   outcome
 }
 
+// The short race that stands in for a long tie. Its target is 1, so any lead of two wins. Its tie
+// is at 2 because the solver can't start past the tie, and a score that's wound back may be 2-1.
+const stand_in = Race { target: 1, tie_at: 2 }
+
 // Returns a race and a score in it that play out as this race does from an open score, if it has
 // deuce. Past the first deuce, only the lead and the serve order matter, and that repeats every
 // four contests. So a short race stands in for a tie of any length.
@@ -263,12 +267,13 @@ fn Race.shortened(self, from: Score) -> (Race, Size, Size) {
     or (result.0.target == 1 and is_wound_back(@target, from.value(), (result.1, result.2)))
 
   if from.within(@tie_at) is some((a, b)) { return (self, a, b) }
+
+  // Taking an even number from each player keeps the lead and the place in the serve order.
   level: Size = if from.low().is_odd() { 1 } else { 0 }
-  short = Race { target: 1, tie_at: 2 }
   match from.leader() {
-    some(:a) => (short, level + 1, level)
-    some(:b) => (short, level, level + 1)
-    none => (short, level, level)
+    some(:a) => (stand_in, level + 1, level)
+    some(:b) => (stand_in, level, level + 1)
+    none => (stand_in, level, level)
   }
 }
 

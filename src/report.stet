@@ -172,7 +172,7 @@ fn describe(rules: Rules, first_server: Player, live_score: Board? = none) -> Te
 fn describe_set(rules: SetRules) -> Text {
   race = "first to {rules.race.target.with_noun("game", "games")}"
   match rules.decider {
-    :tiebreak(target) if rules.race.tie_at == 0 => "just a tiebreak to {target}, by 2"
+    :tiebreak(target) if rules.is_just_a_tiebreak() => "just a tiebreak to {target}, by 2"
     :tiebreak(target) =>
       "{race}, by 2, with a tiebreak to {target}, by 2, at {level(rules.race.tie_at)}"
     :advantage => "{race}, by 2, with no tiebreak"

@@ -11,6 +11,14 @@ pub type Decider = tiebreak(target: Count) | advantage | deciding_game
 pub data SetRules { race: Race, decider: Decider }
   where decider is :tiebreak(_) or race.tie_at == race.target - 1
 
+// A set that's just a tiebreak is kept as a race to one game. Its tie is at 0-0, so the tiebreak
+// comes at once, and counts as that game.
+fn SetRules.just_a_tiebreak(target: Count) -> SetRules {
+  SetRules { race: Race.to(1), decider: :tiebreak(target) }
+}
+
+pub fn SetRules.is_just_a_tiebreak(self) -> Bool { @decider is :tiebreak(_) and @race.tie_at == 0 }
+
 pub type BestOf = Count where it % 2 == 1, "must be odd"
 
 // The final set is the last one that could be played.
@@ -30,7 +38,7 @@ pub fn Rules.final_set_differs(self) -> Bool { @final_set != @first_set() }
 pub SetRules is Shown {
   fn text(self) -> Text {
     match @decider {
-      :tiebreak(target) if @race.tie_at == 0 => "tb{target}"
+      :tiebreak(target) if @is_just_a_tiebreak() => "tb{target}"
       :tiebreak(target) => "{@race.target}/tb{target}@{@race.tie_at}"
       :advantage => "{@race.target}/adv"
       :deciding_game => "{@race.target}/game"
@@ -46,8 +54,8 @@ pub SetRules is FromText {
 
 // Reads GAMES/tbPOINTS, GAMES/tbPOINTS@TIE, GAMES/adv, GAMES/game or tbPOINTS.
 pub fn parse_set(text: Str) -> SetRules? {
-  (before, some(ending)) = text.cut('/')
-    else return SetRules { race: Race.to(1), decider: try parse_tiebreak(text) }
+  (before, some(ending)) =
+    text.cut('/') else return SetRules.just_a_tiebreak(try parse_tiebreak_target(text))
 
   target = try Count.of(try parse_size(before))
   if ending == "adv" {
@@ -63,11 +71,14 @@ pub fn parse_set(text: Str) -> SetRules? {
 
   // A set could pass an earlier tie by, and the rules wouldn't say what decides it then.
   if tie_at < target - 1 { return none }
-  SetRules { race: Race { target, tie_at }, decider: try parse_tiebreak(tiebreak) }
+  SetRules {
+    race: Race { target, tie_at },
+    decider: :tiebreak(try parse_tiebreak_target(tiebreak)),
+  }
 }
 
-fn parse_tiebreak(text: Str) -> Decider? {
-  :tiebreak(try Count.of(try parse_size(try text.strip_prefix("tb"))))
+fn parse_tiebreak_target(text: Str) -> Count? {
+  Count.of(try parse_size(try text.strip_prefix("tb")))
 }
 
 fn parse_size(text: Str) -> Size? { Size.of(try text.parse_digits(10)) }
