@@ -1,7 +1,7 @@
 // An exact probability, and how it's read and printed.
 part proofs/chance
 
-import big { Integer, Nat }
+import big { Nat }
 import system
 
 // The fraction `part / whole`, which needn't be in its lowest terms.

@@ -1,7 +1,7 @@
 // The odds of a match that's under way, from its next point up.
 import ./board { Board }
 import ./deadlock { Deadlock, Stuck }
-import ./matches { Sets, next_opener }
+import ./matches { Sets }
 import ./odds { Odds, Player }
 import ./race { Outcome, Parity }
 import ./rulebook

@@ -1,5 +1,4 @@
 import ./helpers { SetKind, a_wins, board_of, point_odds_of, rules_of, stuck_at }
-import ./deadlock { Stuck }
 
 fn percentages(found: LiveForecast) -> Text {
   figures = [found.point, found.game, found.set, found.whole_match]
