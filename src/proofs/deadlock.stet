@@ -153,7 +153,8 @@ pub proof fn sticks_from_start(
   rules: Rules,
   first: Player,
 ) {
-  spec sticks_at_once = rules.first_set().decider is not :deciding_game
+  spec first_set = rulebook.set_after(rules, 0)
+  spec sticks_at_once = first_set.decider is not :deciding_game
   spec applies = serve_decides_all(point_odds, game_odds)
     and (sticks_at_once or rules.final_set.decider is not :deciding_game)
   claim if applies {
@@ -161,7 +162,7 @@ pub proof fn sticks_from_start(
   }
 
   if applies and sticks_at_once {
-    set_sticks(point_odds, game_odds, rules.first_set(), first, 1, love_all)
+    set_sticks(point_odds, game_odds, first_set, first, 1, love_all)
   } else if applies {
     final_set_sticks(point_odds, game_odds, rules, 0, 0, first)
   }
