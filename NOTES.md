@@ -32,13 +32,9 @@
 - No size gets a warning, and neither `--places` nor a score in a tie has a limit. A slip such as
   `--game-points 100000` or `--places 4294967296` runs with no message until it's stopped.
 - A one-set match uses `--final-set` if it's given, and `--set` then has no effect.
-- A tiebreak can't come earlier than one game short of the set's target, since a set could pass an
-  earlier tie by.
 - A refusal names the first endless deuce that play is at or will reach, and counts sets from the
   match's start. From 0-0, that's when both players are one short of the tiebreak's or the advantage
   set's target. A set at 8-8 is still at 8-8 while its next game is being played.
-- A set's figures are for a set that's played. They don't include the chance of getting that far.
-- The final set has its own lines only if its rules differ from the other sets'.
 - A score is written with no spaces, and `AD` in capitals. Every deuce of a game to 4 points is
   `40-40`. A tiebreak takes plain counts even if it's to 4.
 - If a score has several mistakes, one is named. The sets are checked before the points, and those
