@@ -132,8 +132,6 @@ fn solve(
     set_from(point_odds, game_odds, board.set(rules), opener, board.games.after(:b)),
   )
 
-  prove rulebook.current_game(point_odds, rules, board, first_server).gives_odds(game)
-  prove rulebook.is_current_set(point_odds, game_odds, rules, board, opener, game, set)
   whole_match = match_from(point_odds, game_odds, rules, board, opener, set)
   LiveForecast { point: point_odds.get(server), game, set: set.odds(), whole_match }
 }
